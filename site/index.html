@@ -1,0 +1,12 @@
+<!doctype html>
+<html lang="en">
+<head>
+  <meta charset="utf-8">
+  <meta name="viewport" content="width=device-width, initial-scale=1">
+  <meta name="description" content="Tend a few reindeer, watch their antlers grow, and compare them on a long wall.">
+  <title>Antlers Under the Midnight Sun</title>
+  %SCRIPTS%
+  %STYLES%
+</head>
+<body></body>
+</html>
