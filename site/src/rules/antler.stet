@@ -1,0 +1,126 @@
+// One antler, and how it lengthens and forks. It's measured in grams of bone, and art/shape.stet
+// turns those into centimeters.
+import json { Json }
+import ./bumps { Quirk }
+import ./grazing { Lick, Pasture, summer_weeks }
+import ./habits { Habits }
+import ./minerals { Grams, share }
+
+// The beam sprouts a brow tine, a bez tine and a back tine, and then the tines of its crown. Those
+// fork into points. Each tip pulls on the minerals for some weeks, and then hardens.
+pub table Role | pull: Size | growing_weeks: Int {
+  beam         | 9          | summer_weeks
+  brow         | 4          | 4
+  bez          | 8          | 6
+  back         | 3          | 3
+  crown        | 8          | 6
+  point        | 3          | 4
+}
+
+// Where a branch leaves its parent, counted in grams from the parent's base.
+pub data Fork { parent: Size, at: Grams }
+
+// `growth` has the bone that the branch has gained in each week since it sprouted.
+pub data Branch { role: Role, fork: Fork? = none, growth: List<Grams> = [] }
+
+pub data Diet { pasture: Pasture, lick: Lick }
+
+pub type Antler {
+  pub readonly habits: Habits,
+  // This decides the small wobbles that make no two antlers quite alike.
+  pub readonly seed: u16,
+  pub readonly quirks: List<Quirk>,
+  pub readonly diary: List<Diet> = [],
+  pub readonly branches: List<Branch> = [Branch { role: :beam }],
+}
+
+Role is Json
+Fork is Json
+Branch is Json
+Diet is Json
+Antler is Json
+
+pub fn Antler.new(habits: Habits, seed: u16, take quirks: List<Quirk>) -> Antler {
+  Antler { habits, seed, quirks }
+}
+
+pub fn Branch.weight(self) -> Int { @growth.sum() }
+
+pub fn Branch.is_growing(self) -> Bool { @growth.size < @role.growing_weeks }
+
+// Claims weigh antlers with this, since its sums can't overflow.
+pub spec fn bone_in(branches: [Branch]) -> Int { branches.sum(branch => branch.growth.sum()) }
+
+pub fn Antler.weight(self) -> Int {
+  claim result == bone_in(@branches)
+
+  @branches.sum(branch => branch.growth.sum())
+}
+
+// A bud that never got any minerals isn't counted.
+pub fn Antler.points(self) -> Int { @branches.count(branch => branch.weight() > 0) }
+
+pub fn Antler.add_quirk(edit self, quirk: Quirk) { @quirks.push(quirk) }
+
+// Passes a week, in which the growing tips share `minerals`.
+pub fn Antler.grow(edit self, minerals: Grams, diet: Diet) {
+  claim bone_in(@branches) == old bone_in(@branches) + minerals
+  claim @quirks == old @quirks and @habits == old @habits
+
+  feed(edit @branches, minerals, @habits)
+  @branches.append(buds(@branches, @habits, diet.lick))
+  @diary.push(diet)
+}
+
+fn feed(edit branches: List<Branch>, minerals: Grams, habits: Habits) {
+  claim bone_in(branches) == old bone_in(branches) + minerals
+
+  // No tip loses bone, and one that has hardened gains none.
+  claim every index, before in old branches {
+    gain = branches[index].growth.sum() - before.growth.sum()
+    if before.is_growing() { gain >= 0 } else { gain == 0 }
+  }
+
+  shares = share(minerals, branches.map(branch => pull_of(branch, habits)))
+  for index, grams in shares {
+    invariant bone_in(branches) == old bone_in(branches) + shares[..index].sum()
+
+    if branches[index].is_growing() { branches[index].growth.push(grams) }
+  }
+}
+
+fn pull_of(branch: Branch, habits: Habits) -> Size {
+  if not branch.is_growing() { return 0 }
+  branch.role.pull + (if branch.role == :beam { habits.reach } else { 0 })
+}
+
+// Each growing tip forks once it has gone far enough past its last fork.
+fn buds(branches: [Branch], habits: Habits, lick: Lick) -> List<Branch> {
+  claim bone_in(result) == 0
+
+  var found = List<Branch>()
+  for parent, branch in branches {
+    invariant bone_in(found) == 0
+
+    if not branch.is_growing() { continue }
+    forks = branches.filter_map(other => other.fork).filter(fork => fork.parent == parent)
+    (role, gap) = next_fork(branch.role, forks.size, habits.forking) else continue
+    at = (forks.last()?.at else 0) + (if lick == :ash { gap * 2 / 3 } else { gap })
+    if at < branch.weight() { found.push(Branch { role, fork: Fork { parent, at } }) }
+  }
+
+  found
+}
+
+// What a branch that has forked `count` times sprouts next, and how many grams further along.
+table next_fork(role: Role, count: Size, forking: Int) -> (Role, Int)? {
+  :beam  | 0     | _ => (:brow, 10)
+  :beam  | 1     | _ => (:bez, 32)
+  :beam  | 2     | _ => (:back, 125 - 5 * forking)
+  :beam  | _     | _ => (:crown, 135 - 9 * forking)
+  :brow  | 0     | _ => (:point, 42 - 3 * forking)
+  :bez   | 0     | _ => (:point, 90 - 6 * forking)
+  :bez   | 1..=2 | _ => (:point, 50 - 4 * forking)
+  :crown | 0..=1 | _ => (:point, 68 - 6 * forking)
+  _      | _     | _ => none
+}
