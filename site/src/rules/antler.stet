@@ -38,7 +38,7 @@ Role is Json
 Fork is Json
 Branch is Json
 Diet is Json
-Antler is Json
+pub Antler is Json
 
 pub fn Antler.new(habits: Habits, seed: u16, take quirks: List<Quirk>) -> Antler {
   Antler { habits, seed, quirks }
@@ -60,7 +60,7 @@ pub fn Antler.weight(self) -> Int {
 // A bud that never got any minerals isn't counted.
 pub fn Antler.points(self) -> Int { @branches.count(branch => branch.weight() > 0) }
 
-pub fn Antler.add_quirk(edit self, quirk: Quirk) { @quirks.push(quirk) }
+pub fn Antler.set_quirks(edit self, take quirks: List<Quirk>) { @quirks = quirks }
 
 // Passes a week, in which the growing tips share `minerals`.
 pub fn Antler.grow(edit self, minerals: Grams, diet: Diet) {

@@ -25,7 +25,8 @@ Quirk is Json
 const yearly_fading = 10
 
 pub fn Bump.strength_in(self, year: Int) -> Percent {
-  if year < @year { 0 } else { max(0, 100 - yearly_fading * (year - @year)) }
+  age = year.checked_sub(@year) else return 0
+  if 0 <= age < 100 / yearly_fading { 100 - yearly_fading * age } else { 0 }
 }
 
 // A quirk starts at full strength, and is a little weaker in each of the nine sets that follow.

@@ -1,0 +1,156 @@
+// The herd, its wall and the turning year. This is all that the page saves, and it can only be
+// changed by the methods here.
+import json { Json }
+import random { Rng }
+import ./antler { Diet }
+import ./bumps { Cause, Kind, Side }
+import ./grazing { Conditions, Lick, Pasture, Percent, Temper, Week, summer_weeks }
+import ./minerals { Budget }
+import ./reindeer { Id, Reindeer }
+import ./wall { Label, Shed, Wall }
+
+// In summer, the number is the week that comes next.
+pub type Season = summer(Week) | autumn | winter
+
+pub data Care { pasture: Pasture, lick: Lick = :bare, companion: Id? = none }
+
+// An animal that has gone back to the wild herd stays on the list, since its antlers are on the
+// wall.
+pub data Member { name: Text, animal: Reindeer, care: Care, is_home: Bool = true }
+
+pub type Herd {
+  seed: u32,
+  pub readonly members: List<Member>,
+  pub readonly year: Int = 1,
+  pub readonly season: Season = :summer(0),
+  pub readonly wall: Wall = Wall(),
+}
+  // Every antler on the wall is from one of these animals, and from a winter that has come.
+  claim every shed in @wall.sheds {
+    shed.label.animal < @members.size
+      and (shed.label.year < @year or (shed.label.year == @year and @season == :winter))
+  }
+
+  claim every method { @wall.sheds.starts_with(old @wall.sheds) }
+
+Season is Json
+Care is Json
+Member is Json
+pub Herd is Json
+
+pub fn Herd.new(seed: u32, take members: List<Member>) -> Herd { Herd { seed, members } }
+
+pub fn Herd.at_home(self) -> List<Id> {
+  List.filled_by(@members.size, id => Size(id)).filter(id => @members[id].is_home)
+}
+
+// Chance depends only on the seed and the date, so reloading the page can't change what happens.
+fn Herd.luck(self, week: Int) -> Rng { random.stream(@seed, @year * (summer_weeks + 1) + week) }
+
+fn Herd.companion_temper(self, id: Id) -> Temper? {
+  @members[try @members[id].care.companion].animal.nature.temper
+}
+
+pub fn Herd.is_nursing(self, id: Id) -> Bool {
+  @members.any(
+    member => member.animal.nature.born == @year and member.animal.nature.parents?.mother == id
+  )
+}
+
+// What an animal would eat and need in `week`, with everyone where they are now.
+pub fn Herd.budget(self, id: Id, week: Week) -> Budget {
+  Member { animal, care, .. } = @members[id]
+  Conditions {
+    sex: animal.nature.sex,
+    age: animal.age(),
+    week,
+    pasture: care.pasture,
+    lick: care.lick,
+    companion: @companion_temper(id),
+    is_nursing: @is_nursing(id),
+    on_pasture: @members.count(other => other.is_home and other.care.pasture == care.pasture),
+    at_lick: @members.count(other => other.is_home and other.care.lick == care.lick),
+  }.budget()
+}
+
+// An animal's chance of a knock in one week of the summer.
+pub fn Herd.knock_risk(self, id: Id) -> Int {
+  if @members[id].animal.is_wary() { return 0 }
+  @members[id].care.pasture.knock_risk + (@companion_temper(id)?.knock_risk else 0)
+}
+
+pub fn Herd.pass_week(edit self) {
+  // Each animal's antlers gain just what its own budget has to spare, and only in summer.
+  claim every id, before in old @members {
+    gain = @members[id].animal.bone() - before.animal.bone()
+    match old @season {
+      :summer(week) if before.is_home => gain == old @budget(id, week).spare()
+      else => gain == 0
+    }
+  }
+
+  :summer(week) = @season else return
+  plans = List.filled_by(@members.size, id => (@budget(id, week), @knock_risk(id)))
+  var rng = @luck(week)
+  for id, (budget, risk) in plans {
+    if @members[id].is_home { @members[id].live_through(week, budget, risk, edit rng) }
+  }
+
+  @season = if week + 1 < summer_weeks { :summer(week + 1) } else { :autumn }
+}
+
+fn Member.live_through(edit self, week: Week, budget: Budget, risk: Int, edit rng: Rng) {
+  claim @animal.bone() == old @animal.bone() + budget.spare()
+
+  roll = rng.below(100)
+  if roll < risk {
+    side: Side = if rng.chance(0.5) { :left } else { :right }
+    kind = Kind.all[rng.below(Kind.all.size)]
+    @animal.knock(week, side, kind, cause_of(roll, @care.pasture))
+  }
+
+  @animal.graze(budget, Diet { pasture: @care.pasture, lick: @care.lick })
+}
+
+// The lowest rolls are the pasture's share of the risk, and the rest are the companion's.
+fn cause_of(roll: Int, pasture: Pasture) -> Cause {
+  if roll >= pasture.knock_risk { return :sparring }
+  if pasture == :birch { :bough } else { :driftwood }
+}
+
+// Autumn turns to winter, and every antler drops and is hung on the wall.
+pub fn Herd.shed(edit self) {
+  claim if old @season == :autumn {
+    every id, member in old @members {
+      if member.is_home {
+        @wall.sheds.has(member.shed(id, :left, @year))
+          and @wall.sheds.has(member.shed(id, :right, @year))
+      }
+    }
+  }
+
+  // Nothing else goes up, so none is hung a second time under another label.
+  claim @wall.sheds.size
+    == old @wall.sheds.size
+      + (if old @season == :autumn { 2 * @members.count(member => member.is_home) } else { 0 })
+
+  if @season != :autumn { return }
+  for id, member in @members {
+    invariant every shed in @wall.sheds {
+      shed.label.animal < @members.size and (shed.label.year, shed.label.animal) < (@year, id)
+    }
+
+    if not member.is_home { continue }
+    @wall.hang(Label { animal: id, side: :left, year: @year }, member.animal.left)
+    @wall.hang(Label { animal: id, side: :right, year: @year }, member.animal.right)
+  }
+
+  @season = :winter
+}
+
+spec fn Member.shed(self, id: Id, side: Side, year: Int) -> Shed {
+  Shed {
+    label: Label { animal: id, side, year },
+    antler: if side == :left { @animal.left } else { @animal.right },
+  }
+}

@@ -1,0 +1,147 @@
+// One animal: what it was born with, what has happened to it since, and this year's antlers.
+import json { Json }
+import random { Rng }
+import ./antler { Antler, Diet, bone_in }
+import ./bumps { Bump, Cause, Kind, Side, quirks_from }
+import ./grazing { Sex, Temper, Week }
+import ./habits { Habits }
+import ./minerals { Budget }
+
+// An animal's place in the herd's list, which it keeps for good.
+pub type Id = Size
+
+pub type Coat = umber | slate | fawn | snow
+
+pub data Parents { mother: Id, father: Id }
+
+// Everything that's settled at birth.
+pub data Nature {
+  sex: Sex,
+  temper: Temper,
+  coat: Coat,
+  habits: Habits,
+  born: Int,
+  parents: Parents? = none,
+}
+
+pub type Reindeer {
+  pub readonly nature: Nature,
+  pub readonly bumps: List<Bump>,
+  // The year in which `left` and `right` began to grow.
+  pub readonly year: Int,
+  pub readonly left: Antler,
+  pub readonly right: Antler,
+}
+  // An antler has a quirk for each of this animal's own bumps on that side, and no others.
+  claim @left.quirks == quirks_from(@bumps, :left, @year)
+  claim @right.quirks == quirks_from(@bumps, :right, @year)
+
+  // Nothing in an animal's life changes what it passes on, and it never forgets a bump.
+  claim every method { @nature == old @nature and @bumps.starts_with(old @bumps) }
+
+Coat is Json
+Parents is Json
+Nature is Json
+pub Reindeer is Json
+
+pub fn Reindeer.new(nature: Nature, year: Int, edit rng: Rng) -> Reindeer {
+  claim result.nature == nature and result.bumps.is_empty()
+
+  Reindeer {
+    nature,
+    bumps: [],
+    year,
+    left: Antler(nature.habits, u16.wrap(rng.next()), []),
+    right: Antler(nature.habits, u16.wrap(rng.next()), []),
+  }
+}
+
+pub fn Reindeer.age(self) -> Int { @year - @nature.born }
+
+pub fn Reindeer.antler(self, side: Side) -> read Antler {
+  if side == :left { @left } else { @right }
+}
+
+pub spec fn Reindeer.bone(self) -> Int { bone_in(@left.branches) + bone_in(@right.branches) }
+
+pub fn Reindeer.graze(edit self, budget: Budget, diet: Diet) {
+  claim @bone() == old @bone() + budget.spare()
+
+  half = budget.spare() / 2
+  @left.grow(half, diet)
+  @right.grow(budget.spare() - half, diet)
+}
+
+pub fn Reindeer.knock(edit self, week: Week, side: Side, kind: Kind, cause: Cause) {
+  @bumps.push(Bump { year: @year, week, side, kind, cause })
+  @left.set_quirks(quirks_from(@bumps, :left, @year))
+  @right.set_quirks(quirks_from(@bumps, :right, @year))
+}
+
+// An animal that has had a knock is careful for the rest of that summer.
+pub fn Reindeer.is_wary(self) -> Bool { @bumps.any(bump => bump.year == @year) }
+
+// Starts the set for `year`, from bare stumps.
+pub fn Reindeer.regrow(edit self, year: Int, edit rng: Rng) {
+  @year = year
+  @left = Antler(@nature.habits, u16.wrap(rng.next()), quirks_from(@bumps, :left, year))
+  @right = Antler(@nature.habits, u16.wrap(rng.next()), quirks_from(@bumps, :right, year))
+}
+
+pub fn calf_of(
+  mother: Reindeer,
+  father: Reindeer,
+  parents: Parents,
+  year: Int,
+  seed: u64,
+) -> Reindeer {
+  var rng = random.new(seed)
+  nature = Nature {
+    sex: if rng.chance(0.5) { :cow } else { :bull },
+    temper: Temper.all[rng.below(Temper.all.size)],
+    coat: if rng.chance(0.5) { mother.nature.coat } else { father.nature.coat },
+    habits: habits.inherit(mother.nature.habits, father.nature.habits, edit rng),
+    born: year,
+    parents,
+  }
+
+  Reindeer(nature, year, edit rng)
+}
+
+// Parents who were born alike have the very same calf, whatever has happened to them since.
+pub proof fn bumps_are_not_inherited(
+  mother: Reindeer,
+  father: Reindeer,
+  bumped_mother: Reindeer,
+  bumped_father: Reindeer,
+  parents: Parents,
+  year: Int,
+  seed: u64,
+) {
+  require bumped_mother.nature == mother.nature and bumped_father.nature == father.nature
+  claim calf_of(mother, father, parents, year, seed)
+    == calf_of(bumped_mother, bumped_father, parents, year, seed)
+}
+
+// A young adult from the wild herd.
+pub fn wanderer(sex: Sex, year: Int, edit rng: Rng) -> Reindeer {
+  nature = Nature {
+    sex,
+    temper: Temper.all[rng.below(Temper.all.size)],
+    coat: Coat.all[rng.below(Coat.all.size)],
+    habits: habits.wild(edit rng),
+    born: year - rng.between(2, 3),
+  }
+
+  Reindeer(nature, year, edit rng)
+}
+
+// Whether two animals share a parent, or one is the other's parent.
+pub fn are_close_kin(a: Id, a_parents: Parents?, b: Id, b_parents: Parents?) -> Bool {
+  a_line = line_of(a, a_parents)
+  line_of(b, b_parents).any(id => a_line.has(id))
+}
+
+fn line_of(id: Id, parents: Parents?) -> List<Id> {
+  if parents is some(known) { [id, known.mother, known.father] } else { [id] }
+}

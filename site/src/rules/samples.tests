@@ -1,0 +1,32 @@
+// Small herds that the tests of several files start from.
+import random
+import ./grazing { Pasture, Sex, Temper, summer_weeks }
+import ./habits { Habits }
+import ./herd { Care, Herd, Member }
+import ./reindeer { Nature, Reindeer }
+
+pub fn member(
+  name: Str,
+  sex: Sex,
+  pasture: Pasture,
+  temper: Temper = :calm,
+  age: Int = 4,
+) -> Member {
+  habits = Habits { spread: 5, curl: 5, reach: 5, forking: 5, palm: 5 }
+  var rng = random.new(name.size)
+  nature = Nature { sex, temper, coat: :umber, habits, born: 1 - age }
+  Member { name, animal: Reindeer(nature, 1, edit rng), care: Care { pasture } }
+}
+
+// Nobody here can be knocked until the keeper moves them or pairs them.
+pub fn trio(seed: u32 = 1) -> Herd {
+  Herd(seed, [
+    member("Aila", :cow, :mire),
+    member("Biera", :bull, :fell),
+    member("Cuoika", :cow, :fell, temper: :playful),
+  ])
+}
+
+pub fn pass_summer(edit herd: Herd) {
+  for _ in 0..summer_weeks { herd.pass_week() }
+}
