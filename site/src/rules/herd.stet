@@ -2,21 +2,15 @@
 // changed by the methods here.
 import json { Json }
 import random { Rng }
-import ./antler { Diet }
-import ./bumps { Cause, Kind, Side }
-import ./grazing { Conditions, Lick, Pasture, Percent, Temper, Week, summer_weeks }
+import ./bumps { Side }
+import ./grazing { Conditions, Lick, Pasture, Temper, Week, summer_weeks }
+import ./care { Member, Name }
 import ./minerals { Budget }
-import ./reindeer { Id, Reindeer }
+import ./reindeer { Id }
 import ./wall { Label, Shed, Wall }
 
 // In summer, the number is the week that comes next.
 pub type Season = summer(Week) | autumn | winter
-
-pub data Care { pasture: Pasture, lick: Lick = :bare, companion: Id? = none }
-
-// An animal that has gone back to the wild herd stays on the list, since its antlers are on the
-// wall.
-pub data Member { name: Text, animal: Reindeer, care: Care, is_home: Bool = true }
 
 pub type Herd {
   seed: u32,
@@ -31,14 +25,21 @@ pub type Herd {
       and (shed.label.year < @year or (shed.label.year == @year and @season == :winter))
   }
 
+  claim care.are_in_pairs(@members)
+
+  // Nothing that the keeper does changes an antler that's on the wall.
   claim every method { @wall.sheds.starts_with(old @wall.sheds) }
 
 Season is Json
-Care is Json
-Member is Json
 pub Herd is Json
 
-pub fn Herd.new(seed: u32, take members: List<Member>) -> Herd { Herd { seed, members } }
+pub fn Herd.new(seed: u32, take members: List<Member>) -> Herd {
+  require care.are_in_pairs(members)
+
+  Herd { seed, members }
+}
+
+pub fn Herd.is_home(self, id: Id) -> Bool { id < @members.size and @members[id].is_home }
 
 pub fn Herd.at_home(self) -> List<Id> {
   List.filled_by(@members.size, id => Size(id)).filter(id => @members[id].is_home)
@@ -99,32 +100,13 @@ pub fn Herd.pass_week(edit self) {
   @season = if week + 1 < summer_weeks { :summer(week + 1) } else { :autumn }
 }
 
-fn Member.live_through(edit self, week: Week, budget: Budget, risk: Int, edit rng: Rng) {
-  claim @animal.bone() == old @animal.bone() + budget.spare()
-
-  roll = rng.below(100)
-  if roll < risk {
-    side: Side = if rng.chance(0.5) { :left } else { :right }
-    kind = Kind.all[rng.below(Kind.all.size)]
-    @animal.knock(week, side, kind, cause_of(roll, @care.pasture))
-  }
-
-  @animal.graze(budget, Diet { pasture: @care.pasture, lick: @care.lick })
-}
-
-// The lowest rolls are the pasture's share of the risk, and the rest are the companion's.
-fn cause_of(roll: Int, pasture: Pasture) -> Cause {
-  if roll >= pasture.knock_risk { return :sparring }
-  if pasture == :birch { :bough } else { :driftwood }
-}
-
 // Autumn turns to winter, and every antler drops and is hung on the wall.
 pub fn Herd.shed(edit self) {
   claim if old @season == :autumn {
     every id, member in old @members {
       if member.is_home {
-        @wall.sheds.has(member.shed(id, :left, @year))
-          and @wall.sheds.has(member.shed(id, :right, @year))
+        @wall.sheds.has(shed_by(member, id, :left, @year))
+          and @wall.sheds.has(shed_by(member, id, :right, @year))
       }
     }
   }
@@ -148,9 +130,38 @@ pub fn Herd.shed(edit self) {
   @season = :winter
 }
 
-spec fn Member.shed(self, id: Id, side: Side, year: Int) -> Shed {
+spec fn shed_by(member: Member, id: Id, side: Side, year: Int) -> Shed {
   Shed {
     label: Label { animal: id, side, year },
-    antler: if side == :left { @animal.left } else { @animal.right },
+    antler: if side == :left { member.animal.left } else { member.animal.right },
   }
+}
+
+pub fn Herd.move(edit self, id: Id, pasture: Pasture) {
+  if @is_home(id) { care.move(edit @members, id, pasture) }
+}
+
+pub fn Herd.set_lick(edit self, id: Id, lick: Lick) {
+  if @is_home(id) { @members[id].care.lick = lick }
+}
+
+pub fn Herd.set_companion(edit self, id: Id, companion: Id?) {
+  if not @is_home(id) { return }
+  match companion {
+    some(other) => if other != id and @is_home(other) { care.pair(edit @members, id, other) }
+    none => care.part(edit @members, id)
+  }
+}
+
+pub fn Herd.rename(edit self, id: Id, name: Name) {
+  if @is_home(id) { @members[id].name = name }
+}
+
+// An animal can only go in winter, once its antlers are on the wall. The last one has to stay.
+pub fn Herd.can_release(self, id: Id) -> Bool {
+  @season == :winter and @is_home(id) and @at_home().size > 1
+}
+
+pub fn Herd.release(edit self, id: Id) {
+  if @can_release(id) { care.send_off(edit @members, id) }
 }

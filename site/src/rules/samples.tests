@@ -2,11 +2,12 @@
 import random
 import ./grazing { Pasture, Sex, Temper, summer_weeks }
 import ./habits { Habits }
-import ./herd { Care, Herd, Member }
+import ./care { Care, Member, Name }
+import ./herd { Herd }
 import ./reindeer { Nature, Reindeer }
 
 pub fn member(
-  name: Str,
+  name: Name,
   sex: Sex,
   pasture: Pasture,
   temper: Temper = :calm,

@@ -1,0 +1,80 @@
+// The animals as their keeper sees them, each with a name, a pasture, a lick and a companion.
+import json { Json }
+import random { Rng }
+import ./antler { Diet }
+import ./bumps { Cause, Kind, Side }
+import ./grazing { Lick, Pasture, Week }
+import ./minerals { Budget }
+import ./reindeer { Id, Reindeer }
+
+pub const longest_name = 16
+
+pub type Name = Text where 1 <= it.char_count() <= longest_name
+
+pub data Care { pasture: Pasture, lick: Lick = :bare, companion: Id? = none }
+
+// An animal that has gone back to the wild herd stays on the list, since its antlers are still on
+// the wall.
+pub data Member { name: Name, animal: Reindeer, care: Care, is_home: Bool = true }
+
+Care is Json
+Member is Json
+
+// Companions have each other, are both at home and graze in the same pasture.
+pub fn are_in_pairs(members: [Member]) -> Bool {
+  every id, member in members {
+    match member.care.companion {
+      none => true
+      some(other) => member.is_home
+        and other != id
+        and other < members.size
+        and members[other].care.companion == id
+        and members[other].care.pasture == member.care.pasture
+    }
+  }
+}
+
+// An animal takes its companion along.
+pub fn move(edit members: List<Member>, id: Id, pasture: Pasture) {
+  members[id].care.pasture = pasture
+  if members[id].care.companion is some(other) { members[other].care.pasture = pasture }
+}
+
+pub fn part(edit members: List<Member>, id: Id) {
+  other = members[id].care.companion else return
+  members[other].care.companion = none
+  members[id].care.companion = none
+}
+
+// Each leaves any companion that it had, and `other` walks over to join `id`.
+pub fn pair(edit members: List<Member>, id: Id, other: Id) {
+  part(edit members, id)
+  part(edit members, other)
+  members[id].care.companion = other
+  members[other].care.companion = id
+  members[other].care.pasture = members[id].care.pasture
+}
+
+pub fn send_off(edit members: List<Member>, id: Id) {
+  part(edit members, id)
+  members[id].is_home = false
+}
+
+pub fn Member.live_through(edit self, week: Week, budget: Budget, risk: Int, edit rng: Rng) {
+  claim @animal.bone() == old @animal.bone() + budget.spare()
+
+  roll = rng.below(100)
+  if roll < risk {
+    side: Side = if rng.chance(0.5) { :left } else { :right }
+    kind = Kind.all[rng.below(Kind.all.size)]
+    @animal.knock(week, side, kind, cause_of(roll, @care.pasture))
+  }
+
+  @animal.graze(budget, Diet { pasture: @care.pasture, lick: @care.lick })
+}
+
+// The lowest rolls are the pasture's share of the risk, and the rest are the companion's.
+fn cause_of(roll: Int, pasture: Pasture) -> Cause {
+  if roll >= pasture.knock_risk { return :sparring }
+  if pasture == :birch { :bough } else { :driftwood }
+}
