@@ -7,6 +7,7 @@ import ./grazing { Conditions, Lick, Pasture, Temper, Week, summer_weeks }
 import ./care { Member, Name }
 import ./minerals { Budget }
 import ./reindeer { Id }
+import ./spring
 import ./wall { Label, Shed, Wall }
 
 // In summer, the number is the week that comes next.
@@ -27,6 +28,26 @@ pub type Herd {
 
   claim care.are_in_pairs(@members)
 
+  // Quirks fade by the herd's calendar.
+  claim every member in @members { not member.is_home or member.animal.year == @year }
+
+  // An animal keeps its nature and its bumps, and one that's born or arrives has no bumps.
+  claim every method {
+    @members.size >= old @members.size and every id, member in @members {
+      if id < old @members.size {
+        before = (old @members)[id].animal
+        member.animal.nature == before.nature and member.animal.bumps.starts_with(before.bumps)
+      } else {
+        member.animal.bumps.is_empty()
+      }
+    }
+  }
+
+  // Only the passing of time does anything to an animal or its antlers.
+  claim every method except [pass_week, begin_spring] {
+    every id, before in old @members { @members[id].animal == before.animal }
+  }
+
   // Nothing that the keeper does changes an antler that's on the wall.
   claim every method { @wall.sheds.starts_with(old @wall.sheds) }
 
@@ -34,7 +55,7 @@ Season is Json
 pub Herd is Json
 
 pub fn Herd.new(seed: u32, take members: List<Member>) -> Herd {
-  require care.are_in_pairs(members)
+  require care.are_in_pairs(members) and members.all(member => member.animal.year == 1)
 
   Herd { seed, members }
 }
@@ -135,6 +156,35 @@ spec fn shed_by(member: Member, id: Id, side: Side, year: Int) -> Shed {
     label: Label { animal: id, side, year },
     antler: if side == :left { member.animal.left } else { member.animal.right },
   }
+}
+
+// Winter turns to spring. The old leave, the young arrive, and everyone starts a new set.
+pub fn Herd.begin_spring(edit self) {
+  claim if old @season == :winter {
+    @year == old @year + 1
+      and every member in @members { not member.is_home or member.animal.bone() == 0 }
+  } else {
+    self == old self
+  }
+
+  if @season != :winter { return }
+  var rng = @luck(summer_weeks)
+  joining = spring.newcomers(@members, @year + 1, edit rng)
+  for id in 0..@members.size {
+    invariant every member in @members[..id] {
+      not member.is_home or (member.animal.year == @year + 1 and member.animal.bone() == 0)
+    }
+
+    if spring.is_staying(@members[id]) {
+      @members[id].animal.regrow(@year + 1, edit rng)
+    } else {
+      care.send_off(edit @members, id)
+    }
+  }
+
+  @members.append(joining)
+  @year += 1
+  @season = :summer(0)
 }
 
 pub fn Herd.move(edit self, id: Id, pasture: Pasture) {

@@ -45,7 +45,8 @@ Nature is Json
 pub Reindeer is Json
 
 pub fn Reindeer.new(nature: Nature, year: Int, edit rng: Rng) -> Reindeer {
-  claim result.nature == nature and result.bumps.is_empty()
+  claim result.nature == nature and result.year == year
+  claim result.bumps.is_empty() and result.bone() == 0
 
   Reindeer {
     nature,
@@ -83,6 +84,8 @@ pub fn Reindeer.is_wary(self) -> Bool { @bumps.any(bump => bump.year == @year) }
 
 // Starts the set for `year`, from bare stumps.
 pub fn Reindeer.regrow(edit self, year: Int, edit rng: Rng) {
+  claim @year == year and @bone() == 0 and @bumps == old @bumps
+
   @year = year
   @left = Antler(@nature.habits, u16.wrap(rng.next()), quirks_from(@bumps, :left, year))
   @right = Antler(@nature.habits, u16.wrap(rng.next()), quirks_from(@bumps, :right, year))
@@ -123,14 +126,14 @@ pub proof fn bumps_are_not_inherited(
     == calf_of(bumped_mother, bumped_father, parents, year, seed)
 }
 
-// A young adult from the wild herd.
-pub fn wanderer(sex: Sex, year: Int, edit rng: Rng) -> Reindeer {
+// An animal from the wild herd.
+pub fn wanderer(sex: Sex, age: Int, year: Int, edit rng: Rng) -> Reindeer {
   nature = Nature {
     sex,
     temper: Temper.all[rng.below(Temper.all.size)],
     coat: Coat.all[rng.below(Coat.all.size)],
     habits: habits.wild(edit rng),
-    born: year - rng.between(2, 3),
+    born: year - age,
   }
 
   Reindeer(nature, year, edit rng)

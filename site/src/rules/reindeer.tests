@@ -2,7 +2,7 @@ const on_the_fell = Diet { pasture: :fell, lick: :bare }
 
 test "the two antlers split what's spare" {
   var rng = random.new(1)
-  var animal = wanderer(:cow, 1, edit rng)
+  var animal = wanderer(:cow, 3, 1, edit rng)
   animal.graze(Budget { grazing: 201, body: 100 }, on_the_fell)
   expect (animal.left.weight(), animal.right.weight()) == (50, 51)
   animal.graze(Budget { grazing: 99, body: 100 }, on_the_fell)
@@ -11,7 +11,7 @@ test "the two antlers split what's spare" {
 
 test "a knock marks one side, and returns fainter in later sets" {
   var rng = random.new(1)
-  var animal = wanderer(:bull, 1, edit rng)
+  var animal = wanderer(:bull, 3, 1, edit rng)
   animal.knock(4, :right, :kink, :bough)
   expect animal.is_wary() and animal.right.quirks.map(quirk => quirk.strength) == [100]
   for (year, strength) in [(2, 90), (3, 80), (4, 70)] {
@@ -23,7 +23,7 @@ test "a knock marks one side, and returns fainter in later sets" {
 
 test "the calf of two knocked parents has no quirks" (seed: u32) {
   var rng = random.new(seed)
-  var mother = wanderer(:cow, 1, edit rng), father = wanderer(:bull, 1, edit rng)
+  var mother = wanderer(:cow, 3, 1, edit rng), father = wanderer(:bull, 3, 1, edit rng)
   mother.knock(2, :left, :wave, :sparring)
   father.knock(7, :right, :burl, :bough)
   calf = calf_of(mother, father, Parents { mother: 0, father: 1 }, 2, seed)

@@ -1,0 +1,112 @@
+// Who leaves the herd in spring, and who joins it.
+import random { Rng }
+import ./care { Care, Member, Name }
+import ./grazing { Sex }
+import ./reindeer { Id, Parents }
+
+pub const most_at_home = 6
+
+// A herd that's smaller than this is joined by a wanderer.
+const fewest_at_home = 4
+
+// An animal grows its last set at this age, and then goes back to the wild herd.
+pub const last_age = 9
+
+const breeding_age = 2
+
+const names: List<Name> = [
+  "Lumi", "Tuuli", "Sammal", "Varpu", "Pihka", "Usva", "Kaarna", "Hilla", "Naava", "Ruska",
+  "Routa", "Halla", "Kuura", "Puro", "Pilvi", "Taika", "Kivi", "Sumu", "Tuisku", "Kajo", "Loimu",
+  "Suvi", "Aamu", "Ilta", "Pyry", "Viima", "Paju", "Kanerva", "Korpi", "Salo",
+]
+
+// Whether an animal and its companion will have a calf next spring, and if not, why.
+pub type Outlook = alone | same_sex | close_kin | too_young | leaving | no_room | calf
+
+pub fn is_staying(member: Member) -> Bool { member.is_home and member.animal.age() < last_age }
+
+pub fn outlook(members: [Member], id: Id) -> Outlook {
+  found = outlook_given_room(members, id)
+  is_expecting = expecting(members).any(parents => parents.mother == id or parents.father == id)
+  if found == :calf and not is_expecting { :no_room } else { found }
+}
+
+fn outlook_given_room(members: [Member], id: Id) -> Outlook {
+  other = members[id].care.companion else return :alone
+  one = members[id].animal
+  two = members[other].animal
+  if one.nature.sex == two.nature.sex { return :same_sex }
+  if reindeer.are_close_kin(id, one.nature.parents, other, two.nature.parents) { return :close_kin }
+  if min(one.age(), two.age()) < breeding_age { return :too_young }
+  if max(one.age(), two.age()) >= last_age { return :leaving }
+  :calf
+}
+
+// If there isn't room for every pair's calf, the cows who have been here longest go first.
+fn expecting(members: [Member]) -> List<Parents> {
+  room = most_at_home - members.count(is_staying)
+  var found = List<Parents>()
+  for mother, member in members {
+    father = member.care.companion else continue
+    is_ready = member.animal.nature.sex == :cow and outlook_given_room(members, mother) == :calf
+    if is_ready and found.size < room { found.push(Parents { mother, father }) }
+  }
+
+  found
+}
+
+pub spec fn is_fresh(member: Member, year: Int) -> Bool {
+  member.animal.bumps.is_empty()
+    and member.animal.bone() == 0
+    and member.animal.year == year
+    and member.care.companion is none
+}
+
+// The calves of `year`, and a wanderer if the herd needs one.
+pub fn newcomers(members: [Member], year: Int, edit rng: Rng) -> List<Member> {
+  claim every member in result { is_fresh(member, year) }
+
+  var joining = List<Member>()
+  var taken = Set.of(members.map(member => member.name))
+  for parents in expecting(members) {
+    invariant every member in joining { is_fresh(member, year) }
+
+    mother = members[parents.mother]
+    animal =
+      reindeer.calf_of(mother.animal, members[parents.father].animal, parents, year, rng.next())
+    name = fresh_name(edit taken, edit rng)
+    joining.push(Member { name, animal, care: Care { pasture: mother.care.pasture } })
+  }
+
+  if wanted(members.filter(is_staying) + joining) is some(sex) {
+    animal = reindeer.wanderer(sex, rng.between(2, 3), year, edit rng)
+    name = fresh_name(edit taken, edit rng)
+    joining.push(Member { name, animal, care: Care { pasture: :fell } })
+  }
+
+  joining
+}
+
+// A wanderer joins a herd that's small or all of one sex, and is of the sex that's scarcer.
+fn wanted(herd: [Member]) -> Sex? {
+  cows = herd.count(member => member.animal.nature.sex == :cow)
+  bulls = herd.size - cows
+  is_lacking = herd.size < fewest_at_home or min(cows, bulls) == 0
+  if not is_lacking or herd.size >= most_at_home { return none }
+  if cows <= bulls { :cow } else { :bull }
+}
+
+// Once every name has been used, they come round again with a number.
+pub fn fresh_name(edit taken: Set<Name>, edit rng: Rng) -> Name {
+  var round = 1
+  loop {
+    offered = names.map(name => if round == 1 { "{name}" } else { "{name} {round}" })
+    unused = offered.filter(name => not taken.has(name))
+    if rng.choice(unused) is some(name) {
+      taken.add(name)
+      return name
+    }
+
+    round += 1
+  }
+}
