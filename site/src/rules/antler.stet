@@ -20,8 +20,8 @@ pub table Role | pull: Size | growing_weeks: Int {
 // Where a branch leaves its parent, counted in grams from the parent's base.
 pub data Fork { parent: Size, at: Grams }
 
-// `growth` has the bone that the branch has gained in each week since it sprouted.
-pub data Branch { role: Role, fork: Fork? = none, growth: List<Grams> = [] }
+// `growth` has the bone that the branch gained in each week, from `first_week` until it hardened.
+pub data Branch { role: Role, fork: Fork? = none, first_week: Size = 0, growth: List<Grams> = [] }
 
 pub data Diet { pasture: Pasture, lick: Lick }
 
@@ -68,8 +68,8 @@ pub fn Antler.grow(edit self, minerals: Grams, diet: Diet) {
   claim @quirks == old @quirks and @habits == old @habits
 
   feed(edit @branches, minerals, @habits)
-  @branches.append(buds(@branches, @habits, diet.lick))
   @diary.push(diet)
+  @branches.append(buds(@branches, @habits, diet.lick, @diary.size))
 }
 
 fn feed(edit branches: List<Branch>, minerals: Grams, habits: Habits) {
@@ -95,7 +95,7 @@ fn pull_of(branch: Branch, habits: Habits) -> Size {
 }
 
 // Each growing tip forks once it has gone far enough past its last fork.
-fn buds(branches: [Branch], habits: Habits, lick: Lick) -> List<Branch> {
+fn buds(branches: [Branch], habits: Habits, lick: Lick, first_week: Size) -> List<Branch> {
   claim bone_in(result) == 0
 
   var found = List<Branch>()
@@ -106,7 +106,9 @@ fn buds(branches: [Branch], habits: Habits, lick: Lick) -> List<Branch> {
     forks = branches.filter_map(other => other.fork).filter(fork => fork.parent == parent)
     (role, gap) = next_fork(branch.role, forks.size, habits.forking) else continue
     at = (forks.last()?.at else 0) + (if lick == :ash { gap * 2 / 3 } else { gap })
-    if at < branch.weight() { found.push(Branch { role, fork: Fork { parent, at } }) }
+    if at < branch.weight() {
+      found.push(Branch { role, fork: Fork { parent, at }, first_week })
+    }
   }
 
   found

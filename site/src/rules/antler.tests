@@ -13,8 +13,8 @@ test "the beam grows alone until it forks, and then its tines take their share" 
   // The beam pulls 14, the brow tine 4 and the bez tine 8.
   expect antler.branches[..3] == [
     Branch { role: :beam, growth: [90, 70, 48] },
-    Branch { role: :brow, fork: Fork { parent: 0, at: 10 }, growth: [20, 14] },
-    Branch { role: :bez, fork: Fork { parent: 0, at: 42 }, growth: [28] },
+    Branch { role: :brow, fork: Fork { parent: 0, at: 10 }, first_week: 1, growth: [20, 14] },
+    Branch { role: :bez, fork: Fork { parent: 0, at: 42 }, first_week: 2, growth: [28] },
   ]
   expect antler.weight() == 270 and antler.points() == 3
 }
