@@ -85,7 +85,7 @@ fn lengthen(
   marks: [Mark],
 ) {
   before = joints[joints.size - 1].grams
-  length = (length_of(before + grams) - length_of(before)) * stretch(diet.lick)
+  length = (course.length(before + grams) - course.length(before)) * stretch(diet.lick)
   steps = (length / longest_step).ceil()
   for step in 0..(steps * part).ceil().to_int_clamped() {
     taken = min(steps * part - F64(step), 1.0) / steps
@@ -101,9 +101,6 @@ fn lengthen(
   }
 }
 
-// A heavier branch is thicker too, so its length doesn't keep pace with its weight.
-fn length_of(grams: F64) -> F64 { 1.5 * grams.pow(0.67) }
-
 table stretch(lick: Lick) -> F64 {
   :salt  => 1.18
   :chalk => 0.85
@@ -112,10 +109,10 @@ table stretch(lick: Lick) -> F64 {
 
 fn thicken(edit joints: List<Joint>, marks: [Mark]) {
   length = joints[joints.size - 1].along
-  var girth = 1.0 / stretch(joints[0].diet.lick).powi(2)
+  var girth = 1.0 / stretch(joints[0].diet.lick)
   for edit joint in joints {
-    girth = between(girth, 1.0 / stretch(joint.diet.lick).powi(2), 0.3)
-    taper = 0.15 + 0.42 * (length - joint.along).pow(0.38)
+    girth = between(girth, 1.0 / stretch(joint.diet.lick), 0.3)
+    taper = 0.15 + 0.36 * (length - joint.along).pow(0.38)
     joint.radius = taper * girth + marks.sum(mark => mark.swelling(joint.along))
   }
 }
@@ -143,11 +140,17 @@ fn Mark.swelling(self, along: F64) -> F64 {
 // leaves its parent at an angle, and then settles toward another.
 type Course = beam(lean: F64, hook: F64, sway: F64) | tine(from: F64, to: F64)
 
+// A heavier limb is thicker too, so its length doesn't keep pace with its weight.
+fn Course.length(self, grams: F64) -> F64 {
+  if self is :beam(_, _, _) { 0.9 * grams.pow(0.76) } else { 2.0 * grams.pow(0.66) }
+}
+
 fn Course.heading(self, along: F64) -> F64 {
   match self {
     :beam(lean, hook, sway) => {
       part = min(along / 95.0, 1.1)
-      lean * (1.0 - 0.8 * part) - hook * part.powi(2) + 4.0 * (along / 11.0 + sway).sin()
+      rising = 0.45 * (-along / 7.0).exp()
+      lean * (1.0 - 0.85 * part - rising) - hook * part.powi(2) + 4.0 * (along / 11.0 + sway).sin()
     }
     :tine(from, to) => between(to, from, (-along / 17.0).exp())
   }
@@ -157,7 +160,7 @@ fn course_of(antler: Antler, index: Size, parent_heading: F64?) -> Course {
   Habits { spread, curl, .. } = antler.habits
   wobble = 2.0 * noise(antler.seed, index) - 1.0
   parent = parent_heading
-    else return :beam(26.0 + 5.5 * F64(spread) + 2.0 * wobble, 9.0 * F64(curl) - 14.0, 3.0 * wobble)
+    else return :beam(30.0 + 5.2 * F64(spread) + 2.0 * wobble, 9.0 * F64(curl) - 14.0, 3.0 * wobble)
 
   branch = antler.branches[index]
   elders = antler.branches[..index].count(other => other.fork?.parent == branch.fork?.parent)

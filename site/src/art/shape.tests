@@ -31,10 +31,10 @@ fn difference(one: Antler, other: Antler) -> F64 {
 }
 
 test "a beam's length follows its weight, and salt stretches it" {
-  // 80 g in the first week is 1.5 * 80^0.67 cm.
-  expect shape_of(grown(), weeks: 1.0).beam_length().is_near(28.26, 0.01)
-  expect shape_of(grown(), weeks: 0.5).beam_length().is_near(14.13, 0.01)
-  expect shape_of(grown(lick: :salt), weeks: 1.0).beam_length().is_near(33.35, 0.01)
+  // 80 g in the first week is 0.9 * 80^0.76 cm.
+  expect shape_of(grown(), weeks: 1.0).beam_length().is_near(25.15, 0.01)
+  expect shape_of(grown(), weeks: 0.5).beam_length().is_near(12.58, 0.01)
+  expect shape_of(grown(lick: :salt), weeks: 1.0).beam_length().is_near(29.68, 0.01)
 }
 
 test "a wide habit gives a wider antler, and a curled one turns further in" {

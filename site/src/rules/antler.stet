@@ -117,12 +117,12 @@ fn buds(branches: [Branch], habits: Habits, lick: Lick, first_week: Size) -> Lis
 // What a branch that has forked `count` times sprouts next, and how many grams further along.
 table next_fork(role: Role, count: Size, forking: Int) -> (Role, Int)? {
   :beam  | 0     | _ => (:brow, 10)
-  :beam  | 1     | _ => (:bez, 32)
-  :beam  | 2     | _ => (:back, 125 - 5 * forking)
-  :beam  | _     | _ => (:crown, 135 - 9 * forking)
+  :beam  | 1     | _ => (:bez, 42)
+  :beam  | 2     | _ => (:back, 140 - 5 * forking)
+  :beam  | _     | _ => (:crown, 165 - 10 * forking)
   :brow  | 0     | _ => (:point, 42 - 3 * forking)
   :bez   | 0     | _ => (:point, 90 - 6 * forking)
-  :bez   | 1..=2 | _ => (:point, 50 - 4 * forking)
-  :crown | 0..=1 | _ => (:point, 68 - 6 * forking)
+  :bez   | 1..=2 | _ => (:point, 60 - 4 * forking)
+  :crown | 0..=1 | _ => (:point, 76 - 6 * forking)
   _      | _     | _ => none
 }

@@ -14,7 +14,7 @@ test "the beam grows alone until it forks, and then its tines take their share" 
   expect antler.branches[..3] == [
     Branch { role: :beam, growth: [90, 70, 48] },
     Branch { role: :brow, fork: Fork { parent: 0, at: 10 }, first_week: 1, growth: [20, 14] },
-    Branch { role: :bez, fork: Fork { parent: 0, at: 42 }, first_week: 2, growth: [28] },
+    Branch { role: :bez, fork: Fork { parent: 0, at: 52 }, first_week: 2, growth: [28] },
   ]
   expect antler.weight() == 270 and antler.points() == 3
 }

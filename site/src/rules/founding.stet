@@ -2,7 +2,7 @@
 // played out by the same rules, so that the wall starts with families to compare.
 import random { Rng }
 import ./care { Care, Member, Name }
-import ./grazing { Lick, Pasture, Sex, summer_weeks }
+import ./grazing { Lick, Pasture, Sex, Week, summer_weeks }
 import ./herd { Herd }
 import ./reindeer { Id }
 import ./spring
@@ -43,19 +43,26 @@ fn founding_members(edit rng: Rng) -> List<Member> {
   })
 }
 
-// The earlier keeper had no plan, and moved everyone about every four weeks.
+// The earlier keeper gave each animal the same lick every year, and moved it every four weeks.
 fn tend(edit herd: Herd, pairs: [(Id, Id)], weeks: Int, edit rng: Rng) {
   for id in herd.at_home() {
     herd.set_companion(id, none)
-    herd.set_lick(id, Lick.all[rng.below(Lick.all.size)])
+    herd.set_lick(id, Lick.all[(id + 2) % Lick.all.size])
   }
 
   for (one, other) in pairs { herd.set_companion(one, other) }
   for week in 0..weeks {
     if week % 4 == 0 {
-      for id in herd.at_home() { herd.move(id, Pasture.all[rng.below(Pasture.all.size)]) }
+      for id in herd.at_home() { herd.move(id, fair_pasture(week, edit rng)) }
     }
 
     herd.pass_week()
   }
+}
+
+// The better of two pastures that are picked at random.
+fn fair_pasture(week: Week, edit rng: Rng) -> Pasture {
+  picked = rng.sample(Pasture.all, 2)
+  worth = picked.map(pasture => grazing.forage(pasture, week) - grazing.insects(pasture, week))
+  if worth[0] >= worth[1] { picked[0] } else { picked[1] }
 }

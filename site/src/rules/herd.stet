@@ -14,7 +14,7 @@ import ./wall { Label, Shed, Wall }
 pub type Season = summer(Week) | autumn | winter
 
 pub type Herd {
-  seed: u32,
+  pub readonly seed: u32,
   pub readonly members: List<Member>,
   pub readonly year: Int = 1,
   pub readonly season: Season = :summer(0),

@@ -1,0 +1,6 @@
+.page { max-width: 1440px; margin: 0 auto; padding: 0 20px 20px; background: none }
+
+header { display: flex; flex-wrap: wrap; align-items: center; gap: 6px 28px; padding: 10px 0 }
+
+h1 { font-size: 1.5rem; color: var(--gold) }
+h1 em { font-size: 1.15rem; color: var(--foreground) }

@@ -1,0 +1,25 @@
+// What the page tests share.
+import json
+import test_tabs { BrowserTab, open_tab }
+import ./rules/herd { Herd }
+import ./rules/samples { pass_summer, trio }
+
+pub fn open_with(herd: Herd) -> BrowserTab {
+  tab = open_tab("/")
+  tab.store(:local, "herd", json.encode(herd))
+  tab.reload()
+  tab
+}
+
+// Aila and Biera spend two summers in the mire, and their calf, Kid, is there for the second.
+pub fn two_winters() -> Herd {
+  var herd = trio()
+  herd.set_companion(0, 1)
+  pass_summer(edit herd)
+  herd.shed()
+  herd.begin_spring()
+  herd.rename(3, "Kid")
+  pass_summer(edit herd)
+  herd.shed()
+  herd
+}

@@ -1,0 +1,29 @@
+.wall {
+  overflow: auto;
+  border-radius: var(--radius);
+  background:
+    repeating-linear-gradient(#0000 0 54px, #0006 54px 56px, #ffffff0d 56px 57px) local,
+    repeating-linear-gradient(0.4deg, #0000 0 5px, #0000000f 5px 7px, #0000 7px 16px) local,
+    radial-gradient(120% 130% at 50% 0, #54392a, #281a15);
+  scrollbar-color: #8a6540 #1f1410;
+}
+
+.winters { display: flex; width: max-content }
+.winters section { padding: 8px 18px 12px; border-right: 10px solid #1d120e99 }
+.winters .pairs { display: grid; grid: repeat(2, auto) / auto-flow 156px; gap: 0 4px }
+
+h3 { font-size: 1.05rem; color: #f0d9b0 }
+
+.plaque { display: grid; justify-items: center; padding: 0 0 4px; border-radius: 8px }
+.plaque:hover { background: #ffe2b014 }
+
+.plaque span {
+  padding: 0 8px;
+  border-radius: 3px;
+  background: #1a100cb3;
+  color: #f0d9b0;
+  font-size: 0.85rem;
+  white-space: nowrap;
+}
+
+.plaque small { display: inline; color: #c4a982 }
