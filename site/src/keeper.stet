@@ -1,6 +1,7 @@
 // The herd that's saved in this browser, and the only ways in which the page changes it.
 import storage
 import ./rules/founding
+import ./rules/reindeer { Id }
 
 // This seed was picked for its two families, which are easy to tell apart.
 const first_seed = 36631
@@ -8,3 +9,11 @@ const first_seed = 36631
 live saved = storage.slot("herd", founding.founded(first_seed))
 
 pub live herd = @saved.value
+
+// The first look is at the bull with the finest antlers.
+var picked: Id = 3
+
+// The animal that's being tended. If the one that was picked has gone, another takes its place.
+pub live chosen: Id = if @herd.is_home(@picked) { @picked } else { @herd.at_home().first() else 0 }
+
+pub fn choose(id: Id) { @picked = id }

@@ -1,4 +1,5 @@
 // How the page words the herd's facts.
+import ./rules/reindeer { Reindeer }
 
 pub fn age(years: Int) -> Text {
   match years {
@@ -6,4 +7,10 @@ pub fn age(years: Int) -> Text {
     1 => "yearling"
     else => "age {years}"
   }
+}
+
+// Such as "Bull, age 6, calm".
+pub fn summary(animal: Reindeer) -> Text {
+  sex = if animal.nature.sex == :cow { "Cow" } else { "Bull" }
+  "{sex}, {age(animal.age())}, {animal.nature.temper.name}"
 }

@@ -3,10 +3,11 @@ import browser
 import math { pi, tau }
 import ../rules/bumps { Side }
 import ../rules/grazing { Pasture }
+import ../rules/reindeer { Reindeer }
 import ./color { Color }
 import ./brush { Pen, placed }
 import ./point { Point }
-import ./shape { Joint, Limb, Shape }
+import ./shape { Joint, Limb, Shape, shape_of }
 
 pub data Rack { left: Shape, right: Shape }
 
@@ -24,6 +25,11 @@ pub table stain(pasture: Pasture) -> Color {
   :mire  => Color(0xcb9a72)
   :birch => Color(0xead096)
   :fell  => Color(0xefe8d6)
+}
+
+// The antlers that an animal is carrying, as they were after `weeks` of the summer.
+pub fn Rack.of(animal: Reindeer, weeks: F64) -> Rack {
+  Rack { left: shape_of(animal.left, weeks: weeks), right: shape_of(animal.right, weeks: weeks) }
 }
 
 // Draws each side in its place. The animal faces us, so its left antler is on our right.

@@ -63,3 +63,13 @@ pub fn use_gradient(pen: Pen, top: F64, bottom: F64, colors: [Color]) {
 
   pen.fill_style = gradient
 }
+
+// Matches a canvas's pixels to its size on the screen, and gives its width divided by its height.
+pub fn fit(canvas: HTMLCanvasElement) -> F64 {
+  density = min(window.device_pixel_ratio, 2.0)
+  width = (F64(canvas.client_width) * density).to_int_clamped(1, 4096)
+  height = (F64(canvas.client_height) * density).to_int_clamped(1, 4096)
+  if canvas.width != width { canvas.width = width }
+  if canvas.height != height { canvas.height = height }
+  F64(width) / F64(height)
+}

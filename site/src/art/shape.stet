@@ -148,7 +148,7 @@ fn Course.length(self, grams: F64) -> F64 {
 fn Course.heading(self, along: F64) -> F64 {
   match self {
     :beam(lean, hook, sway) => {
-      part = min(along / 95.0, 1.1)
+      part = min(along / 105.0, 1.0)
       rising = 0.45 * (-along / 7.0).exp()
       lean * (1.0 - 0.85 * part - rising) - hook * part.powi(2) + 4.0 * (along / 11.0 + sway).sin()
     }
@@ -160,7 +160,7 @@ fn course_of(antler: Antler, index: Size, parent_heading: F64?) -> Course {
   Habits { spread, curl, .. } = antler.habits
   wobble = 2.0 * noise(antler.seed, index) - 1.0
   parent = parent_heading
-    else return :beam(30.0 + 5.2 * F64(spread) + 2.0 * wobble, 9.0 * F64(curl) - 14.0, 3.0 * wobble)
+    else return :beam(30.0 + 5.2 * F64(spread) + 2.0 * wobble, 7.5 * F64(curl) - 12.0, 3.0 * wobble)
 
   branch = antler.branches[index]
   elders = antler.branches[..index].count(other => other.fork?.parent == branch.fork?.parent)

@@ -1,0 +1,50 @@
+// The screen where the herd is tended.
+import browser
+import ../art/light { Light }
+import ../art/portrait
+import ../keeper
+import ../words
+
+pub view HerdView() {
+  <div class="tending">
+    <Roster/>
+    <Portrait/>
+  </div>
+}
+
+view Roster() {
+  <div class="roster" role="group" aria-label="Your reindeer">
+    for id in keeper.herd.at_home() {
+      member = keeper.herd.members[id]
+      <button
+        class="plain"
+        aria-label={member.name}
+        aria-pressed={id == keeper.chosen}
+        on.click={keeper.choose(id)}
+      >
+        <strong>{member.name}</strong>
+        <small>{words.summary(member.animal)}</small>
+      </button>
+    }
+  </div>
+}
+
+view Portrait() {
+  live member = keeper.herd.members[keeper.chosen]
+
+  <figure class="portrait">
+    <canvas
+      role="img"
+      aria-label="A portrait of {@member.name}"
+      on.mount={await keep_painting(element)}
+    ></canvas>
+    <figcaption><h2>{@member.name}</h2></figcaption>
+  </figure>
+}
+
+fn keep_painting(canvas: HTMLCanvasElement) {
+  loop {
+    portrait.paint(canvas, keeper.herd, keeper.chosen, Light.of(keeper.herd.season))
+    _ = await Window.next_frame()
+  }
+}
