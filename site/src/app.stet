@@ -1,5 +1,7 @@
 import widgets/tabs
+import widgets/toasts
 import ./views/herd_view { HerdView }
+import ./views/season_bar { SeasonBar }
 import ./views/wall_view { WallView }
 
 table Screen | label: Str {
@@ -22,6 +24,7 @@ view Page() {
       >
         view label(tab) { {tab.label} }
       </tabs.Tabs>
+      if @screen == :herd { <SeasonBar/> }
     </header>
     <main>
       <tabs.Panel id="screens">
@@ -31,5 +34,6 @@ view Page() {
         }
       </tabs.Panel>
     </main>
+    <toasts.ToastList/>
   </div>
 }

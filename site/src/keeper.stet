@@ -17,3 +17,9 @@ var picked: Id = 3
 pub live chosen: Id = if @herd.is_home(@picked) { @picked } else { @herd.at_home().first() else 0 }
 
 pub fn choose(id: Id) { @picked = id }
+
+pub fn pass_week() { @saved.change(herd => herd.pass_week()) }
+
+pub fn shed() { @saved.change(herd => herd.shed()) }
+
+pub fn begin_spring() { @saved.change(herd => herd.begin_spring()) }

@@ -8,7 +8,14 @@ pub fn open_with(herd: Herd) -> BrowserTab {
   tab = open_tab("/")
   tab.store(:local, "herd", json.encode(herd))
   tab.reload()
+
+  // Every frame has to be drawn, so a low rate keeps the tests quick.
+  tab.set_frame_rate(5)
   tab
+}
+
+pub fn saved_herd(tab: BrowserTab) -> Herd {
+  json.try_decode<Herd>(tab.stored(:local, "herd") else "") else panic("no herd is saved")
 }
 
 // Aila and Biera spend two summers in the mire, and their calf, Kid, is there for the second.

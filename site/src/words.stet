@@ -1,5 +1,8 @@
 // How the page words the herd's facts.
-import ./rules/reindeer { Reindeer }
+import ./rules/bumps { Bump }
+import ./rules/grazing { summer_weeks }
+import ./rules/herd { Herd, Season }
+import ./rules/reindeer { Id, Reindeer }
 
 pub fn age(years: Int) -> Text {
   match years {
@@ -13,4 +16,46 @@ pub fn age(years: Int) -> Text {
 pub fn summary(animal: Reindeer) -> Text {
   sex = if animal.nature.sex == :cow { "Cow" } else { "Bull" }
   "{sex}, {age(animal.age())}, {animal.nature.temper.name}"
+}
+
+pub fn season(now: Season) -> Text {
+  match now {
+    :summer(week) => "Week {week + 1} of {summer_weeks}"
+    :autumn => "Autumn"
+    :winter => "Winter"
+  }
+}
+
+// Such as "Born to Aila and Biera".
+pub fn origin(herd: Herd, id: Id) -> Text {
+  parents = herd.members[id].animal.nature.parents else return "From the wild herd"
+  "Born to {herd.members[parents.mother].name} and {herd.members[parents.father].name}"
+}
+
+// The knocks of the given week of this summer.
+pub fn knocks(herd: Herd, week: Int) -> List<Text> {
+  herd.members.flat_map(member => {
+    fresh = member.animal.bumps.filter(bump => bump.year == herd.year and bump.week == week)
+    fresh.map(bump => knock(member.name, bump))
+  })
+}
+
+fn knock(name: Str, bump: Bump) -> Text {
+  "{name}’s {bump.side.name} antler {bump.cause.story}. It will have a {bump.kind.name}."
+}
+
+// Who has left and who has come, since the time when `earlier` were at home.
+pub fn comings_and_goings(herd: Herd, earlier: [Id]) -> List<Text> {
+  gone = earlier.filter(id => not herd.is_home(id))
+  come = herd.at_home().filter(id => not earlier.has(id))
+  farewells =
+    gone.map(id => "{herd.members[id].name} has grown old, and gone back to the wild herd.")
+  farewells + come.map(id => arrival(herd, id))
+}
+
+fn arrival(herd: Herd, id: Id) -> Text {
+  name = herd.members[id].name
+  parents =
+    herd.members[id].animal.nature.parents else return "{name} has wandered in from the wild herd."
+  "{herd.members[parents.mother].name} has had a calf, {name}."
 }

@@ -21,3 +21,23 @@ pub fn Light.tone(self, summer: Int, autumn: Int, winter: Int) -> Color {
 }
 
 pub fn Light.velvet(self) -> F64 { 1.0 - @autumn }
+
+const week_seconds = 1.8
+const season_seconds = 1.4
+
+// Moves `seconds` closer to `season`. Growth finishes before autumn comes in, and autumn before
+// winter.
+pub fn Light.approach(edit self, season: Season, seconds: F64) {
+  goal = Light.of(season)
+  hurry = max(1.0, goal.weeks - @weeks)
+  @weeks = min(goal.weeks, @weeks + hurry * seconds / week_seconds)
+
+  fading = seconds / season_seconds
+  if @weeks == goal.weeks { @autumn = min(goal.autumn, @autumn + fading) }
+  if @autumn == goal.autumn { @winter += (goal.winter - @winter).clamp(-fading, fading) }
+}
+
+pub fn Light.has_reached(self, season: Season) -> Bool {
+  goal = Light.of(season)
+  @weeks == goal.weeks and @autumn == goal.autumn and (@winter - goal.winter).abs() < 0.001
+}

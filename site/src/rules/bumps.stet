@@ -7,8 +7,8 @@ pub type Kind = kink | wave | burl
 
 pub table Cause | story: Str {
   bough         | "caught on a birch bough"
-  driftwood     | "struck on driftwood"
-  sparring      | "knocked while sparring"
+  driftwood     | "struck some driftwood"
+  sparring      | "was knocked in sparring"
 }
 
 pub data Bump { year: Int, week: Week, side: Side, kind: Kind, cause: Cause }

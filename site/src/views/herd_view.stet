@@ -1,11 +1,13 @@
 // The screen where the herd is tended.
 import browser
-import ../art/light { Light }
 import ../art/portrait
 import ../keeper
+import ../playback
 import ../words
 
 pub view HerdView() {
+  task keep_time { await playback.run() }
+
   <div class="tending">
     <Roster/>
     <Portrait/>
@@ -44,7 +46,7 @@ view Portrait() {
 
 fn keep_painting(canvas: HTMLCanvasElement) {
   loop {
-    portrait.paint(canvas, keeper.herd, keeper.chosen, Light.of(keeper.herd.season))
+    portrait.paint(canvas, keeper.herd, keeper.chosen, playback.light)
     _ = await Window.next_frame()
   }
 }

@@ -1,0 +1,60 @@
+// The passing of time. The herd moves on in whole weeks, and the light follows it smoothly.
+import widgets/toasts
+import ./art/light { Light }
+import ./keeper
+import ./words
+
+pub var light = Light.of(keeper.herd.season)
+pub var is_playing = false
+
+live is_settled = @light.has_reached(keeper.herd.season)
+
+// A season can't be ended until it has been seen, so a double click can't skip one.
+pub live can_go_on = if keeper.herd.season is :summer(_) {
+  @light.winter < 0.001
+} else {
+  @is_settled
+}
+
+// Runs for as long as the herd is on the screen, and starts out paused.
+pub fn run() {
+  @is_playing = false
+  @light = Light.of(keeper.herd.season)
+  is_calm = Window.matches_media("(prefers-reduced-motion: reduce)")
+  var last_frame = await Window.next_frame()
+  loop {
+    now = await Window.next_frame()
+
+    // A hidden tab gets no frames, and the summer waits for it.
+    seconds = min(now - last_frame, 250.0) / 1000.0
+    last_frame = now
+    @light.approach(keeper.herd.season, seconds)
+    if not is_calm { @light.seconds += seconds }
+    if @is_playing and @is_settled { pass_week() }
+  }
+}
+
+pub fn pass_week() {
+  if keeper.herd.season is :summer(week) {
+    keeper.pass_week()
+    for news in words.knocks(keeper.herd, week) { toasts.show(news, kind: :warning, duration: 7s) }
+  }
+
+  if keeper.herd.season is not :summer(_) { @is_playing = false }
+}
+
+// Does whatever comes next in the year.
+pub fn go_on() {
+  if not @can_go_on { return }
+  match keeper.herd.season {
+    :summer(_) => @is_playing = not @is_playing
+    :autumn => keeper.shed()
+    :winter => begin_spring()
+  }
+}
+
+fn begin_spring() {
+  earlier = keeper.herd.at_home()
+  keeper.begin_spring()
+  for news in words.comings_and_goings(keeper.herd, earlier) { toasts.show(news, duration: 7s) }
+}

@@ -1,0 +1,21 @@
+.season-bar { display: flex; align-items: center; gap: 8px; margin-left: auto }
+
+.date { display: flex; gap: 10px; margin: 0 8px 0 0; font-variant-numeric: tabular-nums; white-space: nowrap }
+.date span { color: var(--muted-foreground) }
+
+.primary { min-width: 10.5em; background: var(--gold); color: #22180a }
+
+/* On a phone the bar stays in reach, however far the page is scrolled. */
+@media (max-width: 760px) {
+  .season-bar {
+    position: fixed;
+    inset: auto 0 0;
+    z-index: 2;
+    padding: 8px 12px;
+    border-top: 1px solid var(--line);
+    background: var(--night);
+  }
+
+  .date { flex-direction: column; gap: 0; margin-right: auto; font-size: 0.8rem; line-height: 1.25 }
+  .primary { min-width: 0 }
+}

@@ -1,0 +1,92 @@
+import json
+import test_tabs { BrowserTab, css, wait }
+import ../pages { open_with, saved_herd }
+import ../rules/herd { Herd }
+import ../rules/samples { member, pass_summer, trio }
+
+with test_tabs
+
+fn date(tab: BrowserTab) -> Text { tab.texts(css(".date > *")).join(", ") }
+
+test "a week passes at a press, and is still there after a reload" {
+  tab = open_with(trio())
+  expect date(tab) == "Year 1, Week 1 of 12"
+  tab.click("One week")
+  tab.click("One week")
+  tab.reload()
+  expect date(tab) == "Year 1, Week 3 of 12"
+}
+
+test "the summer runs until it's paused, and stops by itself in autumn" {
+  tab = open_with(trio())
+  tab.click("Let them grow")
+  wait(3s)
+  tab.click("Pause")
+  wait(5s)
+  expect date(tab) == "Year 1, Week 3 of 12"
+
+  tab.click("Let them grow")
+  wait(25s)
+  expect date(tab) == "Year 1, Autumn" and tab.is_disabled("One week")
+  expect saved_herd(tab).wall.sheds.is_empty()
+}
+
+test "a visit to the wall pauses the summer" {
+  tab = open_with(trio())
+  tab.click("Let them grow")
+  wait(1s)
+  tab.click("The wall")
+  wait(5s)
+  tab.click("The herd")
+  wait(3s)
+  expect date(tab) == "Year 1, Week 2 of 12" and tab.is_visible("Let them grow")
+}
+
+test "a double click ends one season only, and spring brings its news" {
+  var herd = Herd(1, [
+    member("Aila", :cow, :mire),
+    member("Biera", :bull, :fell),
+    member("Old", :cow, :fell, age: 9),
+  ])
+  herd.set_companion(0, 1)
+  pass_summer(edit herd)
+  tab = open_with(herd)
+  tab.double_click("Wait for winter")
+  wait(2s)
+  expect date(tab) == "Year 1, Winter" and saved_herd(tab).wall.sheds.size == 6
+
+  tab.double_click("Wait for spring")
+  wait(2s)
+  expect date(tab) == "Year 2, Week 1 of 12" and tab.is_visible("Let them grow")
+  names = tab.texts(css(".roster strong"))
+  expect names.size == 4 and names[..2] == ["Aila", "Biera"]
+  expect tab.is_visible("Old has grown old, and gone back to the wild herd.")
+  expect tab.is_visible("Aila has had a calf, {names[2]}.")
+  expect tab.is_visible("{names[3]} has wandered in from the wild herd.")
+}
+
+test "a knock is announced in the week that it happens" {
+  var herd = Herd(2, [member("Aila", :cow, :birch)])
+  var ahead = copy herd
+  pass_summer(edit ahead)
+  bump = ahead.members[0].animal.bumps[0]
+  for _ in 0..bump.week { herd.pass_week() }
+  tab = open_with(herd)
+  tab.click("One week")
+  expect tab.is_visible(
+    "Aila’s {bump.side.name} antler caught on a birch bough. It will have a {bump.kind.name}."
+  )
+}
+
+test "two tabs that end the same autumn hang its antlers once" {
+  var herd = trio()
+  pass_summer(edit herd)
+  one = open_with(herd)
+  other = test_tabs.open_tab("/")
+
+  // The second tab hasn't heard of the first one's winter when its own button is pressed.
+  herd.shed()
+  other.store(:local, "herd", json.encode(herd), is_heard: false)
+  other.click("Wait for winter")
+  expect saved_herd(one) == herd and date(other) == "Year 1, Winter"
+}
