@@ -14,6 +14,20 @@
 
 html, body { background: var(--night) }
 
-h1, h2, h3 { font-family: var(--font-heading); font-weight: 500; letter-spacing: 0 }
+h1, h2, h3 { margin: 0; font-family: var(--font-heading); font-weight: 500; letter-spacing: 0 }
 
 canvas { display: block; width: 100% }
+
+.panel { padding: 12px 14px; border: 1px solid var(--line); border-radius: var(--radius); background: var(--panel) }
+.panel h3 { margin: 0 0 6px; font-size: 1.1rem }
+
+.hint { margin: 0; color: var(--muted-foreground); font-size: 0.82rem; line-height: 1.4 }
+
+/* These match the stains in art/antlers.stet. */
+.stain-shore { --stain: #c9d6d6 }
+.stain-mire { --stain: #cb9a72 }
+.stain-birch { --stain: #ead096 }
+.stain-fell { --stain: #efe8d6 }
+
+/* News appears in the sky, where it covers no controls. */
+.toasts { --toasts-inset: 64px 24px auto auto }

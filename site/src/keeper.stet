@@ -1,6 +1,7 @@
 // The herd that's saved in this browser, and the only ways in which the page changes it.
 import storage
 import ./rules/founding
+import ./rules/grazing { Lick, Pasture }
 import ./rules/reindeer { Id }
 
 // This seed was picked for its two families, which are easy to tell apart.
@@ -23,3 +24,9 @@ pub fn pass_week() { @saved.change(herd => herd.pass_week()) }
 pub fn shed() { @saved.change(herd => herd.shed()) }
 
 pub fn begin_spring() { @saved.change(herd => herd.begin_spring()) }
+
+pub fn move(id: Id, pasture: Pasture) { @saved.change(herd => herd.move(id, pasture)) }
+
+pub fn set_lick(id: Id, lick: Lick) { @saved.change(herd => herd.set_lick(id, lick)) }
+
+pub fn set_companion(id: Id, other: Id?) { @saved.change(herd => herd.set_companion(id, other)) }

@@ -1,8 +1,9 @@
 // How the page words the herd's facts.
 import ./rules/bumps { Bump }
-import ./rules/grazing { summer_weeks }
+import ./rules/grazing { Pasture, Temper, summer_weeks }
 import ./rules/herd { Herd, Season }
 import ./rules/reindeer { Id, Reindeer }
+import ./rules/spring { Outlook }
 
 pub fn age(years: Int) -> Text {
   match years {
@@ -59,3 +60,28 @@ fn arrival(herd: Herd, id: Id) -> Text {
     herd.members[id].animal.nature.parents else return "{name} has wandered in from the wild herd."
   "{herd.members[parents.mother].name} has had a calf, {name}."
 }
+
+pub table pasture_note(pasture: Pasture) -> Str {
+  :shore => "Best late. A little driftwood."
+  :mire  => "Best early. Then mosquitoes."
+  :birch => "Rich, but boughs knock."
+  :fell  => "Thin, windy and safe."
+}
+
+pub table company(temper: Temper?) -> Str {
+  none           => "An animal on its own frets, and that costs minerals."
+  some(:calm)    => "Calm company: no fretting, and no knocks."
+  some(:playful) => "Playful company finds more forage, but spars."
+  some(:pushy)   => "Pushy company takes the best forage, and sometimes spars."
+}
+
+pub table outlook(found: Outlook) -> Str {
+  :alone or :same_sex => "A cow and a bull who are companions can have a calf in spring."
+  :close_kin          => "They’re too closely related to have a calf."
+  :too_young          => "Both have to be two or older to have a calf."
+  :leaving            => "They won’t have a calf, since this is the last year for one of them."
+  :no_room            => "There’s no room for their calf. In winter, you can let an animal go."
+  :calf               => "If they stay together, they’ll have a calf in spring."
+}
+
+pub fn grams(amount: Int) -> Text { "{amount.with_commas()} g" }

@@ -69,7 +69,7 @@ pub fn Herd.at_home(self) -> List<Id> {
 // Chance depends only on the seed and the date, so reloading the page can't change what happens.
 fn Herd.luck(self, week: Int) -> Rng { random.stream(@seed, @year * (summer_weeks + 1) + week) }
 
-fn Herd.companion_temper(self, id: Id) -> Temper? {
+pub fn Herd.companion_temper(self, id: Id) -> Temper? {
   @members[try @members[id].care.companion].animal.nature.temper
 }
 

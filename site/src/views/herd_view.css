@@ -10,8 +10,8 @@
 .roster button {
   display: grid;
   gap: 0;
-  justify-items: start;
-  padding: 6px 10px;
+  justify-items: center;
+  padding: 6px 2px;
   border: 1px solid var(--line);
   border-radius: var(--radius);
   background: var(--panel);

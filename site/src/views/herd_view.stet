@@ -4,6 +4,8 @@ import ../art/portrait
 import ../keeper
 import ../playback
 import ../words
+import ./care_panel { CarePanel }
+import ./minerals_panel { MineralsPanel }
 
 pub view HerdView() {
   task keep_time { await playback.run() }
@@ -11,6 +13,8 @@ pub view HerdView() {
   <div class="tending">
     <Roster/>
     <Portrait/>
+    <CarePanel id={keeper.chosen} key={keeper.chosen}/>
+    <MineralsPanel id={keeper.chosen}/>
   </div>
 }
 

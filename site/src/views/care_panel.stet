@@ -1,0 +1,96 @@
+// The three choices that the keeper makes for an animal.
+import ../keeper
+import ../rules/grazing { Lick, Pasture, Week }
+import ../rules/reindeer { Id }
+import ../rules/spring
+import ../words
+
+// The first week of the early, the high and the late summer.
+const summer_parts: List<Week> = [0, 4, 8]
+
+pub view CarePanel(id: Id) {
+  live care = keeper.herd.members[id].care
+
+  <section class="panel care">
+    <fieldset class="pastures">
+      <legend>"Pasture " <small>"More than two animals crowd it."</small></legend>
+      for pasture in Pasture.all {
+        <Choice
+          group="pasture"
+          label={pasture.label}
+          note={words.pasture_note(pasture)}
+          is_chosen={@care.pasture == pasture}
+          on.choose={keeper.move(id, pasture)}
+        >
+          <ForageBars pasture={pasture}/>
+        </Choice>
+      }
+    </fieldset>
+    <fieldset class="licks">
+      <legend>
+        "Mineral lick " <small>"Its users share {grazing.lick_grams} g a week."</small>
+      </legend>
+      for lick in Lick.all {
+        <Choice
+          group="lick"
+          label={lick.label}
+          note={lick.effect}
+          is_chosen={@care.lick == lick}
+          on.choose={keeper.set_lick(id, lick)}
+        />
+      }
+    </fieldset>
+    <CompanionField id={id}/>
+  </section>
+}
+
+view Choice(group: HtmlName, label: Str, note: Str, is_chosen: Bool, children: view(), on.choose) {
+  <label class="choice">
+    <input
+      type="radio"
+      name={group}
+      aria-label={label}
+      checked={is_chosen}
+      on.change={on.choose()}
+    />
+    <strong>{label}</strong>
+    <small>{note}</small>
+    children()
+  </label>
+}
+
+// A bar for each part of the summer, which shows the forage less what the mosquitoes take.
+view ForageBars(pasture: Pasture) {
+  <span class="bars stain-{pasture.name}" aria-hidden="true">
+    for first in summer_parts {
+      worth = grazing.forage(pasture, first) - grazing.insects(pasture, first)
+      is_now = keeper.herd.season is :summer(week) and first <= week < first + 4
+      <i class.now={is_now} style.height="{(worth - 100) / 10}px"></i>
+    }
+  </span>
+}
+
+view CompanionField(id: Id) {
+  live companion = keeper.herd.members[id].care.companion
+  live outlook = spring.outlook(keeper.herd.members, id)
+
+  <div class="companion">
+    <label>
+      "Companion"
+      <select
+        value={@companion.map(other => Int(other)) else -1}
+        on.change={keeper.set_companion(id, Size.of(value))}
+      >
+        <option value="-1">"Nobody"</option>
+        for other in keeper.herd.at_home() if other != id {
+          member = keeper.herd.members[other]
+          <option value="{other}">
+            "{member.name} ({member.animal.nature.temper.name} {member.animal.nature.sex.name})"
+          </option>
+        }
+      </select>
+    </label>
+    <p class="hint">{words.company(keeper.herd.companion_temper(id))}</p>
+    <p class="hint" class.expecting={@outlook == :calf}>{words.outlook(@outlook)}</p>
+  </div>
+}
