@@ -1,5 +1,3 @@
-import random
-
 // As on a canvas, y grows downward.
 pub data Point { x: F64, y: F64 }
 
@@ -20,6 +18,5 @@ pub fn between(from: F64, to: F64, part: F64) -> F64 { from + (to - from) * part
 
 // A number from 0 to 1 that looks random, and is always the same for the same arguments.
 pub fn noise(seed: Int, index: Int) -> F64 {
-  var rng = random.stream(seed, index)
-  rng.float()
+  ((F64(seed) * 12.9898 + F64(index) * 78.233).sin() * 43758.5453).floor_mod(1.0)
 }

@@ -60,7 +60,7 @@ fn Shape.add_limb(edit self, antler: Antler, index: Size, weeks: F64) {
   }
 
   thicken(edit joints, marks)
-  is_soft = weeks < F64(branch.first_week + branch.role.growing_weeks)
+  is_soft = weeks < F64(min(summer_weeks, branch.first_week + branch.role.growing_weeks))
   @limbs.push(Limb { joints, root, is_soft })
   @marks.append(marks)
 }

@@ -69,3 +69,8 @@ test "bone that has grown stays where it is" (habits: Habits, weekly: u8, week: 
     for at, joint in limb.joints { expect joint.at == whole.limbs[index].joints[at].at }
   }
 }
+
+test "every tip is hard by the end of the summer" {
+  expect shape_of(grown(), weeks: 11.5).limbs.any(limb => limb.is_soft)
+  expect not shape_of(grown()).limbs.any(limb => limb.is_soft)
+}

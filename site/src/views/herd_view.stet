@@ -6,10 +6,12 @@ import ../playback
 import ../words
 import ./care_panel { CarePanel }
 import ./minerals_panel { MineralsPanel }
+import ./range_view { RangeView }
 
 pub view HerdView() {
   task keep_time { await playback.run() }
 
+  <RangeView/>
   <div class="tending">
     <Roster/>
     <Portrait/>
