@@ -3,7 +3,11 @@
 import ../rules/grazing { Pasture }
 import ../rules/herd { Herd }
 import ../rules/reindeer { Id }
+import ./ground
 import ./point { Point }
+
+const body_height = 36.0
+const reach = 58.0
 
 // `facing` is 1 for right and -1 for left, and `pace` is 0 for an animal that's standing still.
 pub data Walker { at: Point, facing: F64, pace: F64 = 0.0 }
@@ -48,4 +52,28 @@ fn Walker.toward(self, goal: Walker, seconds: F64) -> Walker {
     facing: if gap < 0.0 { -1.0 } else { 1.0 },
     pace: min(1.0, 0.3 + left * 20.0),
   }
+}
+
+// The pasture at `point`, or none if that's outside the picture.
+pub fn pasture_at(point: Point) -> Pasture? {
+  if not (0.0 <= point.x < 1.0 and 0.0 <= point.y <= ground.height) { return none }
+  Pasture.all[(point.x * 4.0).floor().to_int_clamped()]
+}
+
+// The nearest animal that's within reach of `point`, in a picture that's `width` units across.
+pub fn animal_at(walkers: Map<Id, Walker>, point: Point, width: F64) -> Id? {
+  within = walkers.keys().filter(id => walkers[id].distance(point, width) < reach)
+  within.min_by(id => walkers[id].distance(point, width).to_int_clamped())
+}
+
+// This is measured from the middle of the animal's body.
+fn Walker.distance(self, point: Point, width: F64) -> F64 {
+  ((point.x - @at.x) * width).hypot(point.y - @at.y + body_height)
+}
+
+// The animal as it's led along by a pointer at `point`. Its feet stay on the ground.
+pub fn Walker.led_to(self, point: Point) -> Walker {
+  at = Point { x: point.x.clamp(0.03, 0.97), y: (point.y + body_height).clamp(215.0, 270.0) }
+  facing = if at.x == @at.x { @facing } else { (at.x - @at.x).sign() }
+  Walker { at, facing, pace: 1.0 }
 }

@@ -63,7 +63,7 @@ fn sun_at(weeks: F64, width: F64) -> Point {
 }
 
 // How many of the picture's units there are to a centimeter. A narrow picture has smaller animals.
-pub fn scale_for(width: F64) -> F64 { (width / 1900.0).clamp(0.34, 0.54) }
+fn scale_for(width: F64) -> F64 { (width / 1900.0).clamp(0.34, 0.54) }
 
 fn paint_ring(pen: Pen, walker: Walker, width: F64) {
   scale = scale_for(width)

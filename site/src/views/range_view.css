@@ -1,16 +1,20 @@
 .range { position: relative; margin-bottom: 12px; overflow: hidden; border-radius: var(--radius) }
 
-canvas { height: clamp(200px, min(23vw, 100vh - 510px), 340px) }
+canvas { height: clamp(200px, min(23vw, 100vh - 510px), 340px); touch-action: pan-y }
+.can-grab { cursor: grab }
+.grabbing { cursor: grabbing }
+
+.tip, .signs { position: absolute; color: #fff; text-align: center; pointer-events: none; user-select: none }
+
+.tip { inset: 6px 0 auto; margin: 0; font-size: 0.82rem; opacity: 0.9 }
 
 .signs {
-  position: absolute;
-  inset: auto 0 0;
+  inset: 0;
   display: grid;
   grid-template-columns: repeat(4, 1fr);
-  padding: 14px 0 2px;
-  background: linear-gradient(#12151f00, #12151f8c);
-  color: #fff;
+  background: linear-gradient(#12151f00 calc(100% - 36px), #12151f73);
   font: italic 0.95rem var(--font-heading);
-  text-align: center;
-  pointer-events: none;
 }
+
+.signs span { align-content: end; padding-bottom: 2px }
+.signs .target { background: linear-gradient(#ffd98a00 35%, #ffd98a59) }
