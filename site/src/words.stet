@@ -1,5 +1,6 @@
 // How the page words the herd's facts.
-import ./rules/bumps { Bump }
+import ./rules/bumps { Bump, Quirk }
+import ./rules/gallery { Pair }
 import ./rules/grazing { Pasture, Temper, summer_weeks }
 import ./rules/herd { Herd, Season }
 import ./rules/reindeer { Id, Reindeer }
@@ -85,3 +86,13 @@ pub table outlook(found: Outlook) -> Str {
 }
 
 pub fn grams(amount: Int) -> Text { "{amount.with_commas()} g" }
+
+// Such as "Kink on its left, from year 2, at 80%".
+pub fn quirk(shown: Quirk) -> Text {
+  Bump { kind, side, year, .. } = shown.bump
+  "{kind.label} on its {side.name}, from year {year}, at {shown.strength}%"
+}
+
+pub fn pair(herd: Herd, shed: Pair) -> Text {
+  "{herd.members[shed.animal].name}, winter {shed.year}"
+}

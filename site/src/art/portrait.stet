@@ -35,12 +35,13 @@ pub fn paint(canvas: HTMLCanvasElement, herd: Herd, id: Id, light: Light) {
 
   animal = herd.members[id].animal
   rack = Rack.of(animal, light.weeks)
-  earlier = plaque.rack_of(herd, Pair { animal: id, year: herd.year - 1 }) else rack
+  earlier = plaque.rack_of(herd, Pair { animal: id, year: herd.year - 1 })
   size = face.size_at(animal.age())
-  zoom = min(zoom_for(rack, width, size), zoom_for(earlier, width, size))
+  var zoom = zoom_for(rack, width, size)
+  if earlier is some(last) { zoom = min(zoom, zoom_for(last, width, size)) }
   placed(pen, Point { x: width / 2.0, y: height - bust * size * zoom }, zoom, zoom, () => {
-    if herd.season != :winter {
-      earlier.each_side(pen, (shape, _) => paint_trace(pen, shape))
+    if herd.season != :winter and earlier is some(last) {
+      last.each_side(pen, (shape, _) => paint_trace(pen, shape))
     }
 
     paint_animal(pen, animal, rack, herd.season == :winter, light)

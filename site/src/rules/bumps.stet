@@ -3,7 +3,12 @@ import json { Json }
 import ./grazing { Percent, Week }
 
 pub type Side = left | right
-pub type Kind = kink | wave | burl
+
+pub table Kind | label: Str {
+  kink         | "Kink"
+  wave         | "Wave"
+  burl         | "Burl"
+}
 
 pub table Cause | story: Str {
   bough         | "caught on a birch bough"

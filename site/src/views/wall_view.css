@@ -27,3 +27,4 @@ h3 { font-size: 1.05rem; color: #f0d9b0 }
 }
 
 .plaque small { display: inline; color: #c4a982 }
+.plaque[aria-pressed="true"] { background: #ffd98a1f; box-shadow: inset 0 0 0 1.5px var(--gold) }

@@ -1,9 +1,11 @@
 // The long wall.
 import browser
 import ../art/plaque
+import ../bench
 import ../keeper
 import ../rules/gallery { Pair }
 import ../words
+import ./bench_view { BenchView }
 
 pub view WallView() {
   live pairs = gallery.pairs(keeper.herd)
@@ -23,6 +25,7 @@ pub view WallView() {
       }
     </div>
   </div>
+  <BenchView/>
 }
 
 view Plaque(pair: Pair, zoom: F64) {
@@ -33,7 +36,12 @@ view Plaque(pair: Pair, zoom: F64) {
     plaque.paint(canvas, rack, zoom)
   }
 
-  <button class="plain plaque" aria-label="{@name}, winter {pair.year}">
+  <button
+    class="plain plaque"
+    aria-label="{@name}, winter {pair.year}"
+    aria-pressed={bench.pairs.has(pair)}
+    on.click={bench.toggle(pair)}
+  >
     <canvas width="320" height="240" on.mount={paint(element)}></canvas>
     <span>"{@name} " <small>{words.age(pair.age(keeper.herd))}</small></span>
   </button>

@@ -1,0 +1,85 @@
+import test_tabs { BrowserTab, css }
+import ../art/antlers { stain }
+import ../pages { open_with, two_winters }
+import ../rules/grazing { Pasture }
+import ../rules/herd { Herd }
+import ../rules/samples
+
+with test_tabs
+
+fn open_wall(herd: Herd) -> BrowserTab {
+  tab = open_with(herd)
+  tab.click("The wall")
+  tab
+}
+
+fn compared(tab: BrowserTab) -> List<Text> { tab.texts(css("article:not(.overlay) h3")) }
+
+test "the bench starts with a calf between its parents, and gives their figures" {
+  tab = open_wall(two_winters())
+  expect compared(tab) == ["Aila, winter 1 age 4", "Kid, winter 2 calf", "Biera, winter 1 age 4"]
+  expect tab.is_visible("Born to Aila and Biera")
+
+  // In the three parts of a summer in the mire, Aila had 140, 50 and 50 g a week to spare, and
+  // Biera 202, 106 and 85. Kid, who crowded it and was alone, had none.
+  weights = tab.texts(css(".figures")).map(line => Text(line.cut_text(" · ").0))
+  expect weights == ["960 g", "0 g", "1,572 g"]
+  expect tab.texts(css(".figures"))[1] == "0 g · 0 points · 0 cm beam"
+}
+
+test "pairs come and go from the bench, and a fourth replaces the first" {
+  tab = open_wall(two_winters())
+  tab.click("Cuoika, winter 2")
+  expect compared(tab) == ["Kid, winter 2 calf", "Biera, winter 1 age 4", "Cuoika, winter 2 age 5"]
+  expect tab.count(css(".plaque[aria-pressed=true]")) == 3
+
+  tab.click("With parents: Kid, winter 2")
+  tab.click("With other years: Biera, winter 1")
+  expect compared(tab) == ["Biera, winter 1 age 4", "Biera, winter 2 age 5"]
+
+  tab.click("Biera, winter 1")
+  tab.click("Put back Biera, winter 2")
+  expect compared(tab).is_empty() and tab.is_visible("Pick a pair on the wall to bring it here.")
+  expect tab.count(css(".plaque")) == 7
+}
+
+test "a quirk is listed in each later set, fainter, and not in the calf's" {
+  var herd = Herd(2, [samples.member("Aila", :cow, :birch), samples.member("Biera", :bull, :fell)])
+  for _ in 0..3 {
+    samples.pass_summer(edit herd)
+    herd.shed()
+    herd.set_companion(1, 0)
+    herd.begin_spring()
+  }
+
+  [bump] = herd.members[0].animal.bumps else panic("this seed gives Aila one knock")
+  line = "{bump.kind.label} on its {bump.side.name}, from year 1, at"
+  tab = open_wall(herd)
+  expect compared(tab).size == 3 and tab.texts(css(".quirks li")) == ["{line} 100%"]
+  tab.click("With other years: Aila, winter 1")
+  expect tab.texts(css(".quirks li")) == ["{line} 100%", "{line} 90%", "{line} 80%"]
+}
+
+// The color of a card's picture at a joint of the left beam.
+fn color_on_beam(tab: BrowserTab, herd: Herd, pair: Pair, joint: Size) -> test_tabs.TestColor {
+  racks = [pair].filter_map(it => plaque.rack_of(herd, it))
+  at = racks[0].left.limbs[0].joints[joint].at
+  zoom = plaque.zoom_to_fit(racks)
+  picture = css("article canvas")
+  scale = tab.bounding_box(picture).width / 190.0
+  tab.color_at(picture, (95.0 + (5.0 + at.x) * zoom) * scale, (123.0 + at.y * zoom) * scale)
+}
+
+test "a card draws its own pair in its pasture's tint, and the replay winds it back" {
+  herd = two_winters()
+  tab = open_wall(herd)
+  tab.click("Put back Aila, winter 1")
+  tab.click("Put back Kid, winter 2")
+  biera = Pair { animal: 1, year: 1 }
+  found = color_on_beam(tab, herd, biera, 22)
+  expect found.a == 255 and (F64(found.g) - stain(Pasture.mire).green).abs() < 25.0
+
+  tab.type("Replay their summers", "1")
+  expect color_on_beam(tab, herd, biera, 22).a == 0
+  expect color_on_beam(tab, herd, biera, 4).a == 255
+}
