@@ -56,3 +56,32 @@ pub fn toggled(compared: [Pair], pair: Pair) -> List<Pair> {
   if compared.has(pair) { return compared.filter(other => other != pair) }
   compared[max(0, compared.size - most_compared + 1)..] + [pair]
 }
+
+// A stretch of the wall, with what hangs there.
+pub data Bay { key number: Int, title: Text, pairs: List<Pair> }
+
+// The pairs of an animal and its close kin, or everyone's.
+pub fn family_pairs(herd: Herd, of: Id?) -> List<Pair> {
+  id = of else return pairs(herd)
+  parents = herd.members[id].animal.nature.parents
+  pairs(herd).filter(pair => {
+    reindeer.are_close_kin(
+      id,
+      parents,
+      pair.animal,
+      herd.members[pair.animal].animal.nature.parents,
+    )
+  })
+}
+
+pub fn by_winter(shown: [Pair]) -> List<Bay> {
+  Set.of(shown.map(pair => pair.year)).keys().map(year => {
+    Bay { number: year, title: "Winter {year}", pairs: shown.filter(pair => pair.year == year) }
+  })
+}
+
+pub fn by_animal(herd: Herd, shown: [Pair]) -> List<Bay> {
+  Set.of(shown.map(pair => pair.animal)).keys().map(id => {
+    Bay { number: id, title: herd.members[id].name, pairs: shown.filter(pair => pair.animal == id) }
+  })
+}

@@ -1,5 +1,10 @@
+.toolbar { display: flex; flex-wrap: wrap; align-items: center; gap: 8px; margin-bottom: 8px }
+.toolbar select { width: auto; margin: 0; background-color: var(--night) }
+.toolbar .hint { flex: 1 0 9em }
+
 .wall {
-  overflow: auto;
+  display: flex;
+  overflow-x: auto;
   border-radius: var(--radius);
   background:
     repeating-linear-gradient(#0000 0 54px, #0006 54px 56px, #ffffff0d 56px 57px) local,
@@ -8,13 +13,13 @@
   scrollbar-color: #8a6540 #1f1410;
 }
 
-.winters { display: flex; width: max-content }
-.winters section { padding: 8px 18px 12px; border-right: 10px solid #1d120e99 }
-.winters .pairs { display: grid; grid: repeat(2, auto) / auto-flow 156px; gap: 0 4px }
+.wall section { flex: none; padding: 6px 14px 8px; border-right: 10px solid #1d120e99 }
+
+.pairs { display: grid; gap: 2px 4px }
 
 h3 { font-size: 1.05rem; color: #f0d9b0 }
 
-.plaque { display: grid; justify-items: center; padding: 0 0 4px; border-radius: 8px }
+.plaque { width: 152px; display: grid; justify-items: center; padding: 0 0 4px; border-radius: 8px }
 .plaque:hover { background: #ffe2b014 }
 
 .plaque span {
