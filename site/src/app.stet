@@ -1,17 +1,11 @@
 import widgets/tabs
 import widgets/toasts
+import ./screens { Screen }
 import ./views/herd_view { HerdView }
 import ./views/season_bar { SeasonBar }
 import ./views/wall_view { WallView }
 
-table Screen | label: Str {
-  herd       | "The herd"
-  wall       | "The wall"
-}
-
 view Page() {
-  var screen = Screen.herd
-
   <div class="page dark">
     <header>
       <h1>"Antlers " <em>"Under the Midnight Sun"</em></h1>
@@ -19,16 +13,16 @@ view Page() {
         id="screens"
         aria-label="Screens"
         items={Screen.all}
-        selected={@screen}
-        on.select={@screen = value}
+        selected={screens.current}
+        on.select={screens.open(value)}
       >
         view label(tab) { {tab.label} }
       </tabs.Tabs>
-      if @screen == :herd { <SeasonBar/> }
+      if screens.current == :herd { <SeasonBar/> }
     </header>
     <main>
       <tabs.Panel id="screens">
-        match @screen {
+        match screens.current {
           :herd => <HerdView/>
           :wall => <WallView/>
         }

@@ -96,3 +96,8 @@ pub fn quirk(shown: Quirk) -> Text {
 pub fn pair(herd: Herd, shed: Pair) -> Text {
   "{herd.members[shed.animal].name}, winter {shed.year}"
 }
+
+// Such as "Year 2, week 4: its left antler caught on a birch bough."
+pub fn memory(bump: Bump) -> Text {
+  "Year {bump.year}, week {bump.week + 1}: its {bump.side.name} antler {bump.cause.story}."
+}

@@ -57,6 +57,11 @@ pub fn Antler.weight(self) -> Int {
   @branches.sum(branch => branch.growth.sum())
 }
 
+// The bone that all the tips together gained in one week.
+pub fn Antler.gain_in(self, week: Int) -> Int {
+  @branches.sum(branch => branch.growth.get(week - branch.first_week) else 0)
+}
+
 // A bud that never got any minerals isn't counted.
 pub fn Antler.points(self) -> Int { @branches.count(branch => branch.weight() > 0) }
 

@@ -7,6 +7,7 @@ import ../words
 import ./care_panel { CarePanel }
 import ./minerals_panel { MineralsPanel }
 import ./range_view { RangeView }
+import ./story { Story }
 
 pub view HerdView() {
   task keep_time { await playback.run() }
@@ -18,6 +19,7 @@ pub view HerdView() {
     <CarePanel id={keeper.chosen} key={keeper.chosen}/>
     <MineralsPanel id={keeper.chosen}/>
   </div>
+  <Story id={keeper.chosen}/>
 }
 
 view Roster() {

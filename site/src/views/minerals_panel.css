@@ -13,6 +13,9 @@ dt, dd { margin: 0; color: inherit; font-size: inherit; font-variant-numeric: ta
 
 .short { color: var(--quirk) }
 
-.measures { display: grid; grid-template-columns: 1.5fr 1fr 1fr; padding-top: 8px; border-top: 1px solid var(--line) }
+.measures { display: grid; grid-template-columns: 1.5fr 1fr 1fr }
 .measures dt { color: var(--muted-foreground); font-size: 0.78rem }
 .measures dd { font: 1.5rem var(--font-heading) }
+
+.diary { display: flex; align-items: end; gap: 3px; height: 38px; margin: 0 0 8px; padding: 0; list-style: none }
+.diary li { flex: 1; height: 2px; margin: 0; border-radius: 2px; background: var(--stain, var(--line)) }

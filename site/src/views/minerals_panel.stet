@@ -1,5 +1,7 @@
 // Where an animal's minerals go this week, and what its antlers have come to.
+import ../bench
 import ../keeper
+import ../rules/grazing { summer_weeks }
 import ../rules/minerals { Budget }
 import ../rules/reindeer { Id, Reindeer }
 import ../words
@@ -31,9 +33,13 @@ pub view MineralsPanel(id: Id) {
         <h3>"The antlers have dropped"</h3>
         <p>"They hang on the wall now, just as they grew, beside those of earlier years."</p>
         <p class="hint">"What you choose now takes effect in spring."</p>
+        <p class="row"><button on.click={bench.show_life(id)}>"See them on the wall"</button></p>
       </div>
     }
-    <Measures animal={@member.animal}/>
+    <div>
+      <Diary animal={@member.animal}/>
+      <Measures animal={@member.animal}/>
+    </div>
   </section>
 }
 
@@ -64,6 +70,26 @@ view Sums(budget: Budget) {
       "The body comes first, so nothing will grow. Try a lick or richer grazing."
     </p>
   }
+}
+
+// A bar for each week so far, in the tint of the pasture that fed it.
+view Diary(animal: Reindeer) {
+  <ol class="diary" aria-label="Growth in each week">
+    for week in 0..summer_weeks {
+      if animal.left.diary.get(week) is some(diet) {
+        grams = animal.left.gain_in(week) + animal.right.gain_in(week)
+        entry = "Week {week + 1}, {diet.pasture.label}: {grams} g"
+        <li
+          class="stain-{diet.pasture.name}"
+          title={entry}
+          aria-label={entry}
+          style.height="{2 + grams / 10}px"
+        ></li>
+      } else {
+        <li aria-hidden="true"></li>
+      }
+    }
+  </ol>
 }
 
 view Measures(animal: Reindeer) {

@@ -1,0 +1,10 @@
+// Which of the page's screens is showing.
+
+pub table Screen | label: Str {
+  herd           | "The herd"
+  wall           | "The wall"
+}
+
+pub var current = Screen.herd
+
+pub fn open(screen: Screen) { @current = screen }
