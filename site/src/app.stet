@@ -1,9 +1,31 @@
+import widgets/dialog
 import widgets/tabs
 import widgets/toasts
+import ./bench
+import ./keeper
 import ./screens { Screen }
 import ./views/herd_view { HerdView }
 import ./views/season_bar { SeasonBar }
 import ./views/wall_view { WallView }
+
+// The two steps that can't be undone are only taken when the keeper has said yes.
+claim before keeper.start_over() { dialog.confirm returned true }
+claim before keeper.release(_) { dialog.confirm returned true }
+
+action ask_to_start_over() {
+  skip if running
+
+  detail = "This herd and every antler on its wall will be gone for good."
+  if await dialog.confirm(
+    "Start with a new herd?",
+    detail: detail,
+    accept: "Start over",
+    is_destructive: true,
+  ) {
+    keeper.start_over()
+    bench.reset()
+  }
+}
 
 view Page() {
   <div class="page dark">
@@ -20,7 +42,12 @@ view Page() {
       </tabs.Tabs>
       if screens.current == :herd { <SeasonBar/> }
     </header>
-    <main>
+    <main key={keeper.herd.seed}>
+      if keeper.is_unreadable {
+        <p class="alert warning" role="alert">
+          "The saved herd couldn’t be read, so this is a new one."
+        </p>
+      }
       <tabs.Panel id="screens">
         match screens.current {
           :herd => <HerdView/>
@@ -28,6 +55,13 @@ view Page() {
         }
       </tabs.Panel>
     </main>
+    <footer>
+      <p class="hint">
+        "These reindeer and their ways are invented. Your herd is saved in this browser."
+      </p>
+      <button class="ghost small" on.click={ask_to_start_over()}>"New herd…"</button>
+    </footer>
+    <dialog.ConfirmDialog/>
     <toasts.ToastList/>
   </div>
 }

@@ -15,6 +15,8 @@ pub fn toggle(pair: Pair) { @picked = gallery.toggled(@pairs, pair) }
 
 pub fn show(take chosen: List<Pair>) { @picked = chosen }
 
+pub fn reset() { @picked = none }
+
 // Goes to the wall, with an animal's latest sets on the bench.
 pub fn show_life(id: Id) {
   latest = gallery.life(keeper.herd, id).last() else return

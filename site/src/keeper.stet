@@ -1,5 +1,6 @@
 // The herd that's saved in this browser, and the only ways in which the page changes it.
 import storage
+import ./rules/care { Name }
 import ./rules/founding
 import ./rules/grazing { Lick, Pasture }
 import ./rules/reindeer { Id }
@@ -10,6 +11,7 @@ const first_seed = 36631
 live saved = storage.slot("herd", founding.founded(first_seed))
 
 pub live herd = @saved.value
+pub live is_unreadable = @saved.is_unreadable
 
 // The first look is at the bull with the finest antlers.
 var picked: Id = 3
@@ -30,3 +32,12 @@ pub fn move(id: Id, pasture: Pasture) { @saved.change(herd => herd.move(id, past
 pub fn set_lick(id: Id, lick: Lick) { @saved.change(herd => herd.set_lick(id, lick)) }
 
 pub fn set_companion(id: Id, other: Id?) { @saved.change(herd => herd.set_companion(id, other)) }
+
+pub fn rename(id: Id, name: Name) { @saved.change(herd => herd.rename(id, name)) }
+
+pub fn release(id: Id) { @saved.change(herd => herd.release(id)) }
+
+// This replaces the herd and its wall, for good.
+pub fn start_over() {
+  @saved.set(founding.founded(u32(Random.below(1_000_000_000))))
+}

@@ -16,7 +16,7 @@ pub view BenchView() {
   live zoom = plaque.zoom_to_fit(bench.pairs.filter_map(pair => plaque.rack_of(keeper.herd, pair)))
 
   // A canvas is painted as it appears, so it's replaced whenever this changes.
-  live look = "{keeper.herd.seed} {@zoom} {@weeks}"
+  live look = "{@zoom} {@weeks}"
 
   fn paint(canvas: HTMLCanvasElement, pair: Pair) {
     rack = plaque.rack_of(keeper.herd, pair, weeks: @weeks) else return

@@ -24,6 +24,18 @@
 .portrait { grid-area: portrait; position: relative; margin: 0; overflow: hidden; border-radius: var(--radius) }
 .portrait canvas { position: absolute; height: 100% }
 
-figcaption { position: absolute; inset: auto 0 0; padding: 10px 14px; color: #fff; text-shadow: 0 1px 6px #000a }
+figcaption {
+  position: absolute;
+  inset: auto 0 0;
+  display: flex;
+  align-items: center;
+  gap: 4px;
+  padding: 20px 14px 8px;
+  background: linear-gradient(#12151f00, #12151f8c);
+  color: #fff;
+}
+
+figcaption button { color: inherit }
+figcaption small { max-width: 9em; margin-left: auto; color: inherit; font-size: 0.75rem; line-height: 1.25; text-align: right }
 
 h2 { font-size: 1.7rem }

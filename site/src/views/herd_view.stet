@@ -1,12 +1,16 @@
 // The screen where the herd is tended.
 import browser
+import icons { Icon }
 import ../art/portrait
 import ../keeper
 import ../playback
+import ../rules/gallery
+import ../rules/reindeer { Id }
 import ../words
 import ./care_panel { CarePanel }
 import ./minerals_panel { MineralsPanel }
 import ./range_view { RangeView }
+import ./rename_dialog { RenameDialog }
 import ./story { Story }
 
 pub view HerdView() {
@@ -40,7 +44,11 @@ view Roster() {
 }
 
 view Portrait() {
+  var renaming: Id? = none
+
   live member = keeper.herd.members[keeper.chosen]
+  live has_trace =
+    keeper.herd.season != :winter and not gallery.life(keeper.herd, keeper.chosen).is_empty()
 
   <figure class="portrait">
     <canvas
@@ -48,8 +56,21 @@ view Portrait() {
       aria-label="A portrait of {@member.name}"
       on.mount={await keep_painting(element)}
     ></canvas>
-    <figcaption><h2>{@member.name}</h2></figcaption>
+    <figcaption>
+      <h2>{@member.name}</h2>
+      <button
+        class="ghost icon small"
+        aria-label="Rename {@member.name}"
+        on.click={@renaming = keeper.chosen}
+      >
+        <Icon name={icons.pencil}/>
+      </button>
+      if @has_trace { <small>"The faint lines are last year’s set."</small> }
+    </figcaption>
   </figure>
+  if @renaming is some(id) and keeper.herd.is_home(id) {
+    <RenameDialog id={id} on.close={@renaming = none}/>
+  }
 }
 
 fn keep_painting(canvas: HTMLCanvasElement) {

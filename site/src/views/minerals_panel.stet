@@ -1,4 +1,5 @@
 // Where an animal's minerals go this week, and what its antlers have come to.
+import widgets/dialog
 import ../bench
 import ../keeper
 import ../rules/grazing { summer_weeks }
@@ -33,7 +34,12 @@ pub view MineralsPanel(id: Id) {
         <h3>"The antlers have dropped"</h3>
         <p>"They hang on the wall now, just as they grew, beside those of earlier years."</p>
         <p class="hint">"What you choose now takes effect in spring."</p>
-        <p class="row"><button on.click={bench.show_life(id)}>"See them on the wall"</button></p>
+        <p class="row">
+          <button on.click={bench.show_life(id)}>"See them on the wall"</button>
+          if keeper.herd.can_release(id) {
+            <button on.click={ask_to_release(id)}>"Let {@member.name} go"</button>
+          }
+        </p>
       </div>
     }
     <div>
@@ -41,6 +47,14 @@ pub view MineralsPanel(id: Id) {
       <Measures animal={@member.animal}/>
     </div>
   </section>
+}
+
+action ask_to_release(id: Id) {
+  skip if running
+
+  question = "Let {keeper.herd.members[id].name} go back to the wild herd?"
+  detail = "That makes room for a calf, and can’t be undone. Its antlers stay on the wall."
+  if await dialog.confirm(question, detail: detail, accept: "Let go") { keeper.release(id) }
 }
 
 view Sums(budget: Budget) {

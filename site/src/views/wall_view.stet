@@ -59,12 +59,7 @@ pub view WallView() {
       <Icon name={icons.chevron_right}/>
     </button>
   </div>
-  <div
-    id="wall"
-    class="wall"
-    key="{keeper.herd.seed} {@zoom} {@order.name}"
-    on.mount={show_newest(element)}
-  >
+  <div id="wall" class="wall" key="{@zoom} {@order.name}" on.mount={show_newest(element)}>
     for bay in @bays {
       <section>
         <h3>{bay.title}</h3>
