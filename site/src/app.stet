@@ -5,6 +5,7 @@ import ./bench
 import ./keeper
 import ./screens { Screen }
 import ./views/herd_view { HerdView }
+import ./views/ledger_view { LedgerView }
 import ./views/season_bar { SeasonBar }
 import ./views/wall_view { WallView }
 
@@ -52,6 +53,7 @@ view Page() {
         match screens.current {
           :herd => <HerdView/>
           :wall => <WallView/>
+          :ledger => <LedgerView/>
         }
       </tabs.Panel>
     </main>
