@@ -12,13 +12,24 @@
   --quirk: #ff8f9c;
 }
 
+:root, .dark {
+  --background: var(--panel);
+  --card: var(--panel);
+  --popover: #242a3b;
+  --secondary: #2b3245;
+  --muted: #242a3b;
+  --accent: #2f3649;
+  --border: var(--line);
+}
+
 html, body { background: var(--night) }
 
 h1, h2, h3 { margin: 0; font-family: var(--font-heading); font-weight: 500; letter-spacing: 0 }
 
 canvas { display: block; width: 100% }
 
-.panel { padding: 12px 14px; border: 1px solid var(--line); border-radius: var(--radius); background: var(--panel) }
+.panel { min-width: 0; overflow-wrap: anywhere; padding: 12px 14px; border: 1px solid var(--line); border-radius: var(--radius); background: var(--panel) }
+.panel button { height: auto; white-space: normal }
 .panel h3 { margin: 0 0 6px; font-size: 1.1rem }
 
 .hint { margin: 0; color: var(--muted-foreground); font-size: 0.82rem; line-height: 1.4 }

@@ -6,3 +6,8 @@ h1 { font-size: 1.5rem; color: var(--gold) }
 h1 em { font-size: 1.15rem; color: var(--foreground) }
 
 footer { display: flex; align-items: center; justify-content: space-between; gap: 12px; margin-top: 16px }
+
+@media (max-width: 760px) {
+  .page { padding: 0 10px 76px }
+  header { gap: 0 20px }
+}

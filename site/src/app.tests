@@ -77,3 +77,16 @@ test "the page survives whatever is clicked" {
     tab.close()
   }
 }
+
+test "every screen fits a phone, even with the longest names" {
+  var herd = two_winters()
+  for id in herd.at_home() { herd.rename(id, "Wwwwwwwwwwwwwww{id}") }
+  tab = open_with(herd)
+  tab.resize(360, 740)
+  bar = tab.bounding_box("Wait for spring")
+  expect bar.x + bar.width <= 360.0 and bar.y + bar.height <= 740.0
+  for screen in Screen.all {
+    tab.click(screen.label)
+    expect not tab.overflows_horizontally(css("html"))
+  }
+}

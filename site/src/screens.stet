@@ -3,7 +3,7 @@
 pub table Screen | label: Str {
   herd           | "The herd"
   wall           | "The wall"
-  ledger | "The ledger"
+  ledger         | "The ledger"
 }
 
 pub var current = Screen.herd

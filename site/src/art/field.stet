@@ -24,7 +24,7 @@ pub fn places(herd: Herd) -> Map<Id, Walker> {
 
     for rank, id in in_order {
       across = 0.06 + 0.88 * (F64(rank) + 0.5) / F64(here.size)
-      at = Point { x: (F64(column) + across) / 4.0, y: if rank % 2 == 0 { 256.0 } else { 238.0 } }
+      at = Point { x: (F64(column) + across) / 4.0, y: if rank % 2 == 0 { 250.0 } else { 233.0 } }
       found[id] = Walker { at, facing: if rank % 2 == 0 { 1.0 } else { -1.0 } }
     }
   }

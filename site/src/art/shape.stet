@@ -119,12 +119,13 @@ fn thicken(edit joints: List<Joint>, marks: [Mark]) {
 
 fn Mark.strength(self) -> F64 { F64(@quirk.strength) / 100.0 }
 
-// How far a quirk turns the beam from its course, in degrees.
+// How far a quirk turns the beam from its course, in degrees. It turns inward first, which keeps
+// a quirk near the base from hiding behind the head.
 fn Mark.bend(self, along: F64) -> F64 {
   past = along - @along
   turn = match @quirk.bump.kind {
-    :kink => if past < 7.0 { 70.0 } else { -55.0 * (-(past - 7.0) / 9.0).exp() }
-    :wave => 65.0 * (past * 0.45).cos() * (-past / 26.0).exp()
+    :kink => if past < 7.0 { -70.0 } else { 55.0 * (-(past - 7.0) / 9.0).exp() }
+    :wave => -65.0 * (past * 0.45).cos() * (-past / 26.0).exp()
     :burl => 0.0
   }
 

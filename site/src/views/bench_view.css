@@ -23,7 +23,7 @@ li { margin: 0 }
 
 .quirks { color: var(--quirk) }
 
-.legend { display: grid; grid-template-columns: 1fr 1fr; margin-top: 4px }
+.legend { display: grid; grid-template-columns: repeat(auto-fit, minmax(8em, 1fr)); margin-top: 4px }
 .legend li::before { content: "● "; color: var(--stain) }
 
 .vacant { display: grid; place-items: center; min-height: 200px; padding: 20px; border: 1px dashed var(--line); border-radius: var(--radius); text-align: center }

@@ -10,6 +10,9 @@
 .roster button {
   display: grid;
   gap: 0;
+  min-width: 0;
+  white-space: normal;
+  overflow-wrap: anywhere;
   justify-items: center;
   padding: 6px 2px;
   border: 1px solid var(--line);
@@ -38,4 +41,13 @@ figcaption {
 figcaption button { color: inherit }
 figcaption small { max-width: 9em; margin-left: auto; color: inherit; font-size: 0.75rem; line-height: 1.25; text-align: right }
 
-h2 { font-size: 1.7rem }
+h2 { min-width: 0; overflow: hidden; font-size: 1.7rem; text-overflow: ellipsis; white-space: nowrap }
+
+@media (max-width: 1000px) {
+  .tending { grid-template: "roster roster" auto "portrait minerals" minmax(380px, auto) "care care" auto / 1.2fr 1fr }
+}
+
+@media (max-width: 760px) {
+  .tending { grid-template: "roster" auto "portrait" min(92vw, 420px) "care" auto "minerals" auto / minmax(0, 1fr) }
+  .roster { grid-auto-flow: row; grid-template-columns: repeat(3, minmax(0, 1fr)) }
+}

@@ -1,5 +1,5 @@
 .toolbar { display: flex; flex-wrap: wrap; align-items: center; gap: 8px; margin-bottom: 8px }
-.toolbar select { width: auto; margin: 0; background-color: var(--night) }
+.toolbar select { width: auto; max-width: 100%; margin: 0; background-color: var(--night) }
 .toolbar .hint { flex: 1 0 9em }
 
 .wall {
@@ -17,12 +17,15 @@
 
 .pairs { display: grid; gap: 2px 4px }
 
-h3 { font-size: 1.05rem; color: #f0d9b0 }
+h3 { position: sticky; left: 14px; width: fit-content; font-size: 1.05rem; color: #f0d9b0 }
 
 .plaque { width: 152px; display: grid; justify-items: center; padding: 0 0 4px; border-radius: 8px }
 .plaque:hover { background: #ffe2b014 }
 
 .plaque span {
+  max-width: 148px;
+  overflow: hidden;
+  text-overflow: ellipsis;
   padding: 0 8px;
   border-radius: 3px;
   background: #1a100cb3;
