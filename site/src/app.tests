@@ -90,3 +90,12 @@ test "every screen fits a phone, even with the longest names" {
     expect not tab.overflows_horizontally(css("html"))
   }
 }
+
+test "when the browser's storage is full, the page says so and keeps what was saved" {
+  herd = two_winters()
+  tab = open_with(herd)
+  quiet = tab.count(role(:alert))
+  tab.set_storage_full(true)
+  tab.click("Wait for spring")
+  expect tab.count(role(:alert)) == quiet + 1 and saved_herd(tab) == herd
+}

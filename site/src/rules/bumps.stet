@@ -44,6 +44,14 @@ pub proof fn fades_a_little(bump: Bump, year: Int) {
 
 // The quirks that one side's antler has in `year`.
 pub fn quirks_from(bumps: [Bump], side: Side, year: Int) -> List<Quirk> {
+  claim every quirk in result {
+    bumps.has(quirk.bump)
+      and quirk.bump.side == side
+      and quirk.strength == quirk.bump.strength_in(year)
+  }
+
+  claim every bump in bumps { bump.side != side or result.any(quirk => quirk.bump == bump) }
+
   bumps
     .filter(bump => bump.side == side)
     .map(bump => Quirk { bump, strength: bump.strength_in(year) })

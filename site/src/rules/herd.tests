@@ -44,3 +44,19 @@ test "the birch wood knocks most animals, but only once a summer, and the fell k
   // Twelve weeks at 10% give a chance of 72%, or 144 of the 200.
   expect 125 <= knocked <= 163
 }
+
+test "a playful companion knocks its partner, and not itself" {
+  var knocked = 0
+  for seed in 0..50 {
+    var herd = trio(seed: u32(seed))
+    herd.set_companion(1, 2)
+    pass_summer(edit herd)
+    knocks = herd.members[1].animal.bumps
+    expect knocks.all(bump => bump.cause == :sparring) and herd.members[2].animal.bumps.is_empty()
+    expect herd.knock_risk(1) == (if knocks.is_empty() { 8 } else { 0 })
+    knocked += knocks.size
+  }
+
+  // Twelve weeks at 8% give a chance of 63%, or 32 of the 50.
+  expect 22 <= knocked <= 42
+}

@@ -36,6 +36,9 @@ pub type Reindeer {
   claim @left.quirks == quirks_from(@bumps, :left, @year)
   claim @right.quirks == quirks_from(@bumps, :right, @year)
 
+  // Every set grows by the habits that the animal was born with.
+  claim @left.habits == @nature.habits and @right.habits == @nature.habits
+
   // Nothing in an animal's life changes what it passes on, and it never forgets a bump.
   claim every method { @nature == old @nature and @bumps.starts_with(old @bumps) }
 

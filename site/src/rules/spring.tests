@@ -1,5 +1,8 @@
 import json
 import ./grazing { Lick, Pasture }
+import ./founding
+import ./gallery
+import ./habits { Habit }
 import ./herd { Herd }
 import ./samples { member, pass_summer, trio }
 
@@ -100,4 +103,17 @@ test "names aren't repeated, even in a century" {
   for _ in 0..100 { pass_year(edit herd) }
   expect herd.members.size > names.size + 3
   expect Set.of(herd.members.map(it => it.name)).size == herd.members.size
+}
+
+test "a calf takes its habits from its own two parents, and none of their quirks" (seed: u32) {
+  herd = founding.founded(seed)
+  for (calf, mother, father) in [(4, 0, 1), (5, 2, 3)] {
+    first_set = gallery.life(herd, Size(calf))[0]
+    antler = first_set.antler(herd, :left) else panic("every calf sheds a set")
+    expect antler.quirks.all(quirk => quirk.bump.year == first_set.year)
+    for habit in Habit.all {
+      levels = [mother, father].map(id => herd.members[id].animal.nature.habits.level(habit))
+      expect levels.any(level => (level - antler.habits.level(habit)).abs() <= 1)
+    }
+  }
 }
