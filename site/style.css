@@ -12,7 +12,8 @@
   --quirk: #ff8f9c;
 }
 
-:root, .dark {
+/* The page is always dark, and its controls share the blue of the night. */
+.dark {
   --background: var(--panel);
   --card: var(--panel);
   --popover: #242a3b;

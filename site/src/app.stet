@@ -1,3 +1,4 @@
+import site
 import widgets/dialog
 import widgets/tabs
 import widgets/toasts
@@ -8,6 +9,9 @@ import ./views/herd_view { HerdView }
 import ./views/ledger_view { LedgerView }
 import ./views/season_bar { SeasonBar }
 import ./views/wall_view { WallView }
+
+// The built site works in any folder.
+const config = site.Config { base: "./" }
 
 // The two steps that can't be undone are only taken when the keeper has said yes.
 claim before keeper.start_over() { dialog.confirm returned true }
