@@ -1,5 +1,5 @@
-import test_tabs { BrowserTab, css }
-import ../art/antlers { stain }
+import test_tabs { BrowserTab, TestColor, css }
+import ../art/antlers { Rack, stain }
 import ../pages { open_with, two_winters }
 import ../rules/grazing { Pasture }
 import ../rules/herd { Herd }
@@ -60,14 +60,23 @@ test "a quirk is listed in each later set, fainter, and not in the calf's" {
   expect tab.texts(css(".quirks li")) == ["{line} 100%", "{line} 90%", "{line} 80%"]
 }
 
-// The color of a card's picture at a joint of the left beam.
-fn color_on_beam(tab: BrowserTab, herd: Herd, pair: Pair, joint: Size) -> test_tabs.TestColor {
-  racks = [pair].filter_map(it => plaque.rack_of(herd, it))
-  at = racks[0].left.limbs[0].joints[joint].at
-  zoom = plaque.zoom_to_fit(racks)
-  picture = css("article canvas")
-  scale = tab.bounding_box(picture).width / 190.0
-  tab.color_at(picture, (95.0 + (5.0 + at.x) * zoom) * scale, (123.0 + at.y * zoom) * scale)
+// The color of a picture on the bench, at a joint of a pair's left beam. `shown` is all that's
+// there.
+fn color_on_beam(
+  tab: BrowserTab,
+  picture: Str,
+  shown: [Rack],
+  index: Size,
+  joint: Size,
+) -> TestColor {
+  at = shown[index].left.limbs[0].joints[joint].at
+  zoom = plaque.zoom_to_fit(shown)
+  scale = tab.bounding_box(css(picture)).width / 190.0
+  tab.color_at(css(picture), (95.0 + (5.0 + at.x) * zoom) * scale, (123.0 + at.y * zoom) * scale)
+}
+
+fn first_sets(herd: Herd, animals: [Size]) -> List<Rack> {
+  animals.filter_map(animal => plaque.rack_of(herd, Pair { animal, year: 1 }))
 }
 
 test "a card draws its own pair in its pasture's tint, and the replay winds it back" {
@@ -75,11 +84,36 @@ test "a card draws its own pair in its pasture's tint, and the replay winds it b
   tab = open_wall(herd)
   tab.click("Put back Aila, winter 1")
   tab.click("Put back Kid, winter 2")
-  biera = Pair { animal: 1, year: 1 }
-  found = color_on_beam(tab, herd, biera, 22)
+  biera = first_sets(herd, [1])
+  found = color_on_beam(tab, "article canvas", biera, 0, 22)
   expect found.a == 255 and (F64(found.g) - stain(Pasture.mire).green).abs() < 25.0
 
   tab.type("Replay their summers", "1")
-  expect color_on_beam(tab, herd, biera, 22).a == 0
-  expect color_on_beam(tab, herd, biera, 4).a == 255
+  expect color_on_beam(tab, "article canvas", biera, 0, 22).a == 0
+  expect color_on_beam(tab, "article canvas", biera, 0, 4).a == 255
+}
+
+test "the overlay has each pair in its card's color" {
+  herd = two_winters()
+  tab = open_wall(herd)
+  tab.click("Put back Kid, winter 2")
+  shown = first_sets(herd, [0, 1])
+
+  // Biera's beam is the longer, so near its tip there's only his gold. At the base, Aila's blue
+  // lightens it.
+  tip = color_on_beam(tab, ".overlay canvas", shown, 1, shown[1].left.limbs[0].joints.size - 4)
+  expect (tip.r, tip.g, tip.b) == (0xf0, 0xb8, 0x40)
+  base = color_on_beam(tab, ".overlay canvas", shown, 1, 4)
+  expect (base.r, base.g, base.b) == (0xf0, 0xb8, 0xe6)
+}
+
+test "a card counts the points of both antlers, and gives the longer beam" {
+  herd = two_winters()
+  left = Pair { animal: 1, year: 1 }.antler(herd, :left) else panic("Biera shed a pair")
+  right = Pair { animal: 1, year: 1 }.antler(herd, :right) else panic("Biera shed a pair")
+
+  // With no lick, a beam of G grams is 0.9 * G^0.76 cm long.
+  beam = 0.9 * F64(max(left.branches[0].weight(), right.branches[0].weight())).pow(0.76)
+  expect open_wall(herd).texts(css(".figures"))[2]
+    == "1,572 g · {left.points() + right.points()} points · {beam.to_fixed(0)} cm beam"
 }

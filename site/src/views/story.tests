@@ -47,8 +47,9 @@ test "a bump is remembered by the animal that had it, and fades" {
   expect tab.texts(css(".memories li")) == [
     "Year 1, week {bump.week + 1}: its {bump.side.name} antler caught on a birch bough. {bump.kind.label}, now at 90%.",
   ]
+  expect tab.texts(css(".measures dd"))[2] == "1"
   tab.click("Biera")
-  expect tab.is_visible("None so far.")
+  expect tab.is_visible("None so far.") and tab.texts(css(".measures dd"))[2] == "0"
 }
 
 test "the diary has a bar for each week's growth" {
