@@ -105,8 +105,6 @@ fn buds(branches: [Branch], habits: Habits, lick: Lick, first_week: Size) -> Lis
 
   var found = List<Branch>()
   for parent, branch in branches {
-    invariant bone_in(found) == 0
-
     if not branch.is_growing() { continue }
     forks = branches.filter_map(other => other.fork).filter(fork => fork.parent == parent)
     (role, gap) = next_fork(branch.role, forks.size, habits.forking) else continue

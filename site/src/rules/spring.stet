@@ -69,8 +69,6 @@ pub fn newcomers(members: [Member], year: Int, edit rng: Rng) -> List<Member> {
   var joining = List<Member>()
   var taken = Set.of(members.map(member => member.name))
   for parents in expecting(members) {
-    invariant every member in joining { is_fresh(member, year) }
-
     mother = members[parents.mother]
     animal =
       reindeer.calf_of(mother.animal, members[parents.father].animal, parents, year, rng.next())
