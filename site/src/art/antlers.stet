@@ -71,14 +71,17 @@ pub fn fill_outline(pen: Pen, shape: Shape, padding: F64, style: Str) {
   }
 }
 
-// Rings each quirk, less boldly as it fades.
+// Rings each quirk, less boldly as it fades. A dark edge keeps the ring clear against a pink sky.
 pub fn paint_marks(pen: Pen, shape: Shape, line_width: F64) {
-  pen.line_width = line_width
   for mark in shape.marks {
-    pen.stroke_style = quirk_color.css(alpha: 0.3 + 0.7 * F64(mark.quirk.strength) / 100.0)
+    boldness = 0.3 + 0.7 * F64(mark.quirk.strength) / 100.0
     pen.begin_path()
     pen.arc(mark.at.x, mark.at.y, 8, 0, tau)
-    pen.stroke()
+    for (color, width) in [(quirk_color.darker(0.65), 2.2), (quirk_color, 1.0)] {
+      pen.stroke_style = color.css(alpha: boldness)
+      pen.line_width = width * line_width
+      pen.stroke()
+    }
   }
 }
 
