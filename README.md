@@ -63,6 +63,8 @@ says is only tested, by page tests that read back its figures and lists, and sam
 - The herd is kept in the browser's local storage, and grows by about 15 KB a year. That leaves room
   for some 300 years, and the page tells you if a save fails. If two tabs save within the same few
   milliseconds, one of the changes may be lost.
+- A saved herd that can't be read is left as it is. The page says so, and offers only **New herd**,
+  which asks for a yes.
 
 ## The code
 

@@ -17,6 +17,9 @@ const config = site.Config { base: "./" }
 claim before keeper.start_over() { dialog.confirm returned true }
 claim before keeper.release(_) { dialog.confirm returned true }
 
+// Nothing else writes to the browser's storage.
+claim never uses Storage.set except [keeper.change, keeper.start_over]
+
 action ask_to_start_over() {
   skip if running
 
@@ -36,30 +39,36 @@ view Page() {
   <div class="page dark">
     <header>
       <h1>"Antlers " <em>"Under the Midnight Sun"</em></h1>
-      <tabs.Tabs
-        id="screens"
-        aria-label="Screens"
-        items={Screen.all}
-        selected={screens.current}
-        on.select={screens.open(value)}
-      >
-        view label(tab) { {tab.label} }
-      </tabs.Tabs>
-      if screens.current == :herd { <SeasonBar/> }
+      if not keeper.is_unreadable {
+        <tabs.Tabs
+          id="screens"
+          aria-label="Screens"
+          items={Screen.all}
+          selected={screens.current}
+          on.select={screens.open(value)}
+        >
+          view label(tab) { {tab.label} }
+        </tabs.Tabs>
+        if screens.current == :herd { <SeasonBar/> }
+      }
     </header>
     <main key={keeper.herd.seed}>
       if keeper.is_unreadable {
-        <p class="alert warning" role="alert">
-          "The saved herd couldn’t be read, so this is a new one."
-        </p>
+        <div class="alert warning" role="alert">
+          <strong>"The saved herd couldn’t be read."</strong>
+          <p>
+            "It may be damaged, or from a later version of this page. It stays in this browser as it is, unless you start a new herd."
+          </p>
+        </div>
+      } else {
+        <tabs.Panel id="screens">
+          match screens.current {
+            :herd => <HerdView/>
+            :wall => <WallView/>
+            :ledger => <LedgerView/>
+          }
+        </tabs.Panel>
       }
-      <tabs.Panel id="screens">
-        match screens.current {
-          :herd => <HerdView/>
-          :wall => <WallView/>
-          :ledger => <LedgerView/>
-        }
-      </tabs.Panel>
     </main>
     <footer>
       <p class="hint">

@@ -1,8 +1,11 @@
+import json
 import test_tabs { css, open_tab, role, wait }
-import ./pages { open_with, saved_herd, two_winters }
+import ./pages { open_with, open_with_text, saved_herd, two_winters }
 import ./rules/samples { trio }
 
 with test_tabs
+
+const unreadable = "The saved herd couldn’t be read."
 
 test "a first visit finds a herd in midsummer, with four winters on its wall" {
   tab = open_tab("/")
@@ -65,7 +68,43 @@ test "a saved herd that breaks the rules isn't loaded" {
   saved = tab.stored(:local, "herd") else ""
   tab.store(:local, "herd", saved.replace(`"side":"right"`, `"side":"left"`))
   tab.reload()
-  expect tab.is_visible("The saved herd couldn’t be read, so this is a new one.")
+  expect tab.is_visible(unreadable)
+}
+
+test "a saved herd that can't be read is written over only after a yes" {
+  damaged = json.encode(two_winters()).replace("winter", "wintr")
+  tab = open_with_text(damaged)
+  expect tab.is_visible(unreadable) and not tab.is_visible("One week")
+  tab.click("New herd…")
+  tab.click("Cancel")
+  tab.reload()
+  expect tab.stored(:local, "herd") == damaged
+
+  tab.click("New herd…")
+  tab.click("Start over")
+  expect not tab.is_visible(unreadable) and tab.is_visible("One week")
+  expect saved_herd(tab).year == 5
+}
+
+test "a tab that hasn't yet heard of an unreadable save doesn't write over it" {
+  tab = open_with(trio())
+  tab.store(:local, "herd", "from a later version", is_heard: false)
+  tab.click("One week")
+  expect tab.stored(:local, "herd") == "from a later version" and tab.is_visible(unreadable)
+}
+
+test "a summer that's running doesn't write over a save that has become unreadable" {
+  tab = open_with(trio())
+  tab.click("Let them grow")
+  wait(1s)
+  tab.store(:local, "herd", "")
+  wait(5s)
+  expect tab.stored(:local, "herd") == "" and tab.is_visible(unreadable)
+
+  // Once it's mended, the page goes on from there.
+  tab.store(:local, "herd", json.encode(two_winters()))
+  wait(400ms)
+  expect tab.is_visible("Year 2") and not tab.is_visible(unreadable)
 }
 
 test "the page survives whatever is clicked" {

@@ -4,9 +4,11 @@ import test_tabs { BrowserTab, open_tab }
 import ./rules/herd { Herd }
 import ./rules/samples { pass_summer, trio }
 
-pub fn open_with(herd: Herd) -> BrowserTab {
+pub fn open_with(herd: Herd) -> BrowserTab { open_with_text(json.encode(herd)) }
+
+pub fn open_with_text(saved: Str) -> BrowserTab {
   tab = open_tab("/")
-  tab.store(:local, "herd", json.encode(herd))
+  tab.store(:local, "herd", saved)
   tab.reload()
 
   // Every frame has to be drawn, so a low rate keeps the tests quick.
