@@ -15,7 +15,10 @@ const config = site.Config { base: "./" }
 
 // The two steps that can't be undone are only taken when the keeper has said yes.
 claim before keeper.start_over() { dialog.confirm returned true }
-claim before keeper.release(_) { dialog.confirm returned true }
+
+claim before keeper.change(step) {
+  if step is :release(_) { dialog.confirm returned true }
+}
 
 // Nothing else writes to the browser's storage.
 claim never uses Storage.set except [keeper.change, keeper.start_over]

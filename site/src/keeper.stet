@@ -3,8 +3,8 @@ import storage
 import ./rules/care { Name }
 import ./rules/founding
 import ./rules/grazing { Lick, Pasture }
-import ./rules/herd { Herd }
 import ./rules/reindeer { Id }
+import ./rules/steps { Step }
 
 // This seed was picked for its two families, which are easy to tell apart.
 const first_seed = 36631
@@ -22,27 +22,27 @@ pub live chosen: Id = if @herd.is_home(@picked) { @picked } else { @herd.at_home
 
 pub fn choose(id: Id) { @picked = id }
 
-pub fn pass_week() { change(herd => herd.pass_week()) }
+pub fn pass_week() { change(:pass_week) }
 
-pub fn shed() { change(herd => herd.shed()) }
+pub fn shed() { change(:shed) }
 
-pub fn begin_spring() { change(herd => herd.begin_spring()) }
+pub fn begin_spring() { change(:begin_spring) }
 
-pub fn move(id: Id, pasture: Pasture) { change(herd => herd.move(id, pasture)) }
+pub fn move(id: Id, pasture: Pasture) { change(:move(id, pasture)) }
 
-pub fn set_lick(id: Id, lick: Lick) { change(herd => herd.set_lick(id, lick)) }
+pub fn set_lick(id: Id, lick: Lick) { change(:set_lick(id, lick)) }
 
-pub fn set_companion(id: Id, other: Id?) { change(herd => herd.set_companion(id, other)) }
+pub fn set_companion(id: Id, other: Id?) { change(:set_companion(id, other)) }
 
-pub fn rename(id: Id, name: Name) { change(herd => herd.rename(id, name)) }
+pub fn rename(id: Id, name: Name) { change(:rename(id, name)) }
 
-pub fn release(id: Id) { change(herd => herd.release(id)) }
+pub fn release(id: Id) { change(:release(id)) }
 
 // While the save can't be read, the slot holds a stand-in, which mustn't be saved in its place.
-fn change(make_change: pure fn(edit Herd)) {
+fn change(step: Step) {
   // Another tab may have saved something that this one hasn't heard of.
   @saved.read_again()
-  if not @saved.is_unreadable { @saved.change(make_change) }
+  if not @saved.is_unreadable { @saved.change(herd => steps.apply(edit herd, step)) }
 }
 
 // This replaces the herd and its wall, for good.

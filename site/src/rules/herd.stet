@@ -32,16 +32,7 @@ pub type Herd {
   claim every member in @members { not member.is_home or member.animal.year == @year }
 
   // An animal keeps its nature and its bumps, and one that's born or arrives has no bumps.
-  claim every method {
-    @members.size >= old @members.size and every id, member in @members {
-      if id < old @members.size {
-        before = (old @members)[id].animal
-        member.animal.nature == before.nature and member.animal.bumps.starts_with(before.bumps)
-      } else {
-        member.animal.bumps.is_empty()
-      }
-    }
-  }
+  claim every method { @remembers(old self) }
 
   // Only the passing of time does anything to an animal or its antlers.
   claim every method except [pass_week, begin_spring] {
@@ -53,6 +44,17 @@ pub type Herd {
 
 Season is Json
 pub Herd is Json
+
+pub spec fn Herd.remembers(self, earlier: Herd) -> Bool {
+  @members.size >= earlier.members.size and every id, member in @members {
+    if id < earlier.members.size {
+      before = earlier.members[id].animal
+      member.animal.nature == before.nature and member.animal.bumps.starts_with(before.bumps)
+    } else {
+      member.animal.bumps.is_empty()
+    }
+  }
+}
 
 pub fn Herd.new(seed: u32, take members: List<Member>) -> Herd {
   require care.are_in_pairs(members) and members.all(member => member.animal.year == 1)

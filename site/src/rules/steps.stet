@@ -1,0 +1,37 @@
+// All that the page can do to a saved herd, short of replacing it.
+import ./care { Name }
+import ./grazing { Lick, Pasture }
+import ./herd { Herd }
+import ./reindeer { Id }
+
+pub type Step =
+  | pass_week
+  | shed
+  | begin_spring
+  | move(Id, Pasture)
+  | set_lick(Id, Lick)
+  | set_companion(Id, Id?)
+  | rename(Id, Name)
+  | release(Id)
+
+pub fn apply(edit herd: Herd, step: Step) {
+  // The herd's own claims cover its methods. These stop a step from swapping in another herd.
+  claim herd.wall.sheds.starts_with(old herd.wall.sheds)
+  claim herd.remembers(old herd)
+
+  // An animal only goes in spring, or when it's let go.
+  claim every id, before in old herd.members {
+    herd.members[id].is_home == before.is_home or step == :begin_spring or step == :release(id)
+  }
+
+  match step {
+    :pass_week => herd.pass_week()
+    :shed => herd.shed()
+    :begin_spring => herd.begin_spring()
+    :move(id, pasture) => herd.move(id, pasture)
+    :set_lick(id, lick) => herd.set_lick(id, lick)
+    :set_companion(id, other) => herd.set_companion(id, other)
+    :rename(id, name) => herd.rename(id, name)
+    :release(id) => herd.release(id)
+  }
+}
