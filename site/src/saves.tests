@@ -13,3 +13,28 @@ test "a herd that the first version saved is read, with nothing lost" {
   expect herd.members[3].animal.nature.parents == Parents { mother: 0, father: 2 }
   expect json.encode(herd) == first_version.trim()
 }
+
+// Whether `saved` is read once the first `from` in it has been changed to `to`.
+fn is_read_with(from: Str, to: Str, saved: Str = first_version) -> Bool {
+  (before, some(after)) = saved.cut_text(from) else panic("the save has no such text")
+  json.try_decode<Herd>("{before}{to}{after}") is not none
+}
+
+test "an antler that couldn't have grown is refused" {
+  brow = `{"role":"brow","fork":{"parent":0,"at":10}`
+  expect is_read_with(brow, `{"role":"brow","fork":{"parent":0,"at":11}`)
+  expect not is_read_with(brow, `{"role":"brow","fork":{"parent":40,"at":10}`)
+  expect not is_read_with(brow, `{"role":"brow","fork":{"parent":1,"at":10}`)
+  expect not is_read_with(brow, `{"role":"brow","fork":{"parent":0,"at":9000}`)
+  expect not is_read_with(brow, `{"role":"brow"`)
+  expect not is_read_with(`"role":"beam"`, `"role":"crown"`)
+  expect not is_read_with(`"first_week":1`, `"first_week":40`)
+  expect not is_read_with(`"growth":[`, `"growth":[0,`)
+  expect not is_read_with(`"growth":[27,`, `"growth":[27000000000000,`)
+}
+
+test "a date that doesn't match the antlers is refused" {
+  for season in [`{"summer":1}`, `{"summer":3}`, `"autumn"`, `"winter"`] {
+    expect not is_read_with(`{"summer":2}`, season)
+  }
+}

@@ -4,7 +4,7 @@ import json { Json }
 import ./bumps { Quirk }
 import ./grazing { Lick, Pasture, summer_weeks }
 import ./habits { Habits }
-import ./minerals { Grams, share }
+import ./minerals { Grams, most_in_a_week, share }
 
 // The beam sprouts a brow tine, a bez tine and a back tine, and then the tines of its crown. Those
 // fork into points. Each tip pulls on the minerals for some weeks, and then hardens.
@@ -32,6 +32,29 @@ pub type Antler {
   pub readonly quirks: List<Quirk>,
   pub readonly diary: List<Diet> = [],
   pub readonly branches: List<Branch> = [Branch { role: :beam }],
+}
+  // Growing and drawing rely on these, so a saved antler that breaks one isn't read.
+  claim @diary.size <= summer_weeks and @branches.size > 0
+  claim every branch in @branches { is_on_time(branch, @diary.size) }
+  claim every branch in @branches {
+    every grams in branch.growth { grams <= most_in_a_week }
+  }
+  claim every index in 0..@branches.size { is_attached(@branches, index) }
+
+// A branch has a figure for each week from its sprouting until it hardened.
+spec fn is_on_time(branch: Branch, weeks: Size) -> Bool {
+  branch.first_week <= weeks
+    and branch.growth.size == min(weeks - branch.first_week, branch.role.growing_weeks)
+}
+
+// The beam comes first. The rest are listed as they sprouted, each from bone that had grown.
+spec fn is_attached(branches: [Branch], index: Size) -> Bool {
+  branch = branches[index]
+  fork = branch.fork else return index == 0 and branch.role == :beam and branch.first_week == 0
+  branch.role != :beam
+    and fork.parent < index
+    and fork.at < branches[fork.parent].growth.sum()
+    and branches[index - 1].first_week <= branch.first_week
 }
 
 Role is Json
@@ -69,6 +92,8 @@ pub fn Antler.set_quirks(edit self, take quirks: List<Quirk>) { @quirks = quirks
 
 // Passes a week, in which the growing tips share `minerals`.
 pub fn Antler.grow(edit self, minerals: Grams, diet: Diet) {
+  proved require @diary.size < summer_weeks and minerals <= most_in_a_week
+  claim @diary == old @diary + [diet]
   claim bone_in(@branches) == old bone_in(@branches) + minerals
   claim @quirks == old @quirks and @habits == old @habits
 
@@ -86,12 +111,25 @@ fn feed(edit branches: List<Branch>, minerals: Grams, habits: Habits) {
     if before.is_growing() { gain >= 0 } else { gain == 0 }
   }
 
+  // Each growing tip gets one more figure, and nothing else changes.
+  claim branches.size == old branches.size
+    and every index, before in old branches { is_fed(before, branches[index], minerals) }
+
   shares = share(minerals, branches.map(branch => pull_of(branch, habits)))
   for index, grams in shares {
     invariant bone_in(branches) == old bone_in(branches) + shares[..index].sum()
+    invariant every at in 0..index { is_fed((old branches)[at], branches[at], minerals) }
 
     if branches[index].is_growing() { branches[index].growth.push(grams) }
   }
+}
+
+spec fn is_fed(before: Branch, after: Branch, most: Grams) -> Bool {
+  if not before.is_growing() { return after == before }
+  (after.role, after.fork, after.first_week) == (before.role, before.fork, before.first_week)
+    and after.growth.size == before.growth.size + 1
+    and after.growth.starts_with(before.growth)
+    and after.growth[before.growth.size] <= most
 }
 
 fn pull_of(branch: Branch, habits: Habits) -> Size {
@@ -102,6 +140,14 @@ fn pull_of(branch: Branch, habits: Habits) -> Size {
 // Each growing tip forks once it has gone far enough past its last fork.
 fn buds(branches: [Branch], habits: Habits, lick: Lick, first_week: Size) -> List<Branch> {
   claim bone_in(result) == 0
+  claim every bud in result {
+    bud.role != :beam
+      and bud.first_week == first_week
+      and bud.growth.is_empty()
+      and bud.fork is some(fork)
+      and fork.parent < branches.size
+      and fork.at < branches[fork.parent].growth.sum()
+  }
 
   var found = List<Branch>()
   for parent, branch in branches {

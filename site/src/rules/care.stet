@@ -4,7 +4,7 @@ import random { Rng }
 import ./antler { Diet }
 import ./bumps { Cause, Kind, Side }
 import ./grazing { Lick, Pasture, Week }
-import ./minerals { Budget }
+import ./minerals { Budget, most_in_a_week }
 import ./reindeer { Id, Reindeer }
 
 pub const longest_name = 16
@@ -61,7 +61,8 @@ pub fn send_off(edit members: List<Member>, id: Id) {
 }
 
 pub fn Member.live_through(edit self, week: Week, budget: Budget, risk: Int, edit rng: Rng) {
-  claim @animal.bone() == old @animal.bone() + budget.spare()
+  proved require @animal.weeks_grown() == week and budget.spare() <= most_in_a_week
+  claim @animal.bone() == old @animal.bone() + budget.spare() and @animal.weeks_grown() == week + 1
 
   roll = rng.below(100)
   if roll < risk {

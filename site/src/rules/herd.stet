@@ -13,6 +13,10 @@ import ./wall { Label, Shed, Wall }
 // In summer, the number is the week that comes next.
 pub type Season = summer(Week) | autumn | winter
 
+fn weeks_before(season: Season) -> Int {
+  if season is :summer(week) { week } else { summer_weeks }
+}
+
 pub type Herd {
   pub readonly seed: u32,
   pub readonly members: List<Member>,
@@ -28,8 +32,11 @@ pub type Herd {
 
   claim care.are_in_pairs(@members)
 
-  // Quirks fade by the herd's calendar.
-  claim every member in @members { not member.is_home or member.animal.year == @year }
+  // Antlers grow, and quirks fade, by the herd's calendar.
+  claim every member in @members {
+    not member.is_home
+      or (member.animal.year == @year and member.animal.weeks_grown() == weeks_before(@season))
+  }
 
   // An animal keeps its nature and its bumps, and one that's born or arrives has no bumps.
   claim every method { @remembers(old self) }
@@ -57,7 +64,8 @@ pub spec fn Herd.remembers(self, earlier: Herd) -> Bool {
 }
 
 pub fn Herd.new(seed: u32, take members: List<Member>) -> Herd {
-  require care.are_in_pairs(members) and members.all(member => member.animal.year == 1)
+  require care.are_in_pairs(members)
+  require members.all(member => member.animal.year == 1 and member.animal.weeks_grown() == 0)
 
   Herd { seed, members }
 }
@@ -174,7 +182,10 @@ pub fn Herd.begin_spring(edit self) {
   joining = spring.newcomers(@members, @year + 1, edit rng)
   for id in 0..@members.size {
     invariant every member in @members[..id] {
-      not member.is_home or (member.animal.year == @year + 1 and member.animal.bone() == 0)
+      not member.is_home
+        or (member.animal.year == @year + 1
+          and member.animal.bone() == 0
+          and member.animal.weeks_grown() == 0)
     }
 
     if spring.is_staying(@members[id]) {

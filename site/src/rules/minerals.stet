@@ -2,6 +2,9 @@
 
 pub type Grams = Int where it >= 0
 
+// No animal eats this much in a week, so a saved antler that grew faster has been damaged.
+pub const most_in_a_week = 1000
+
 // What one animal takes in during one week, and what its body claims first.
 pub data Budget {
   grazing: Grams,
@@ -31,6 +34,7 @@ pub fn share(minerals: Grams, pulls: [Size]) -> List<Grams> {
   require pulls.sum() > 0
   claim result.size == pulls.size and result.sum() == minerals
   claim every tip in 0..pulls.size { pulls[tip] > 0 or result[tip] == 0 }
+  claim every grams in result { grams <= minerals }
 
   whole: Int = pulls.sum(pull => Int(pull))
   var shares = List<Grams>()

@@ -3,9 +3,9 @@ import json { Json }
 import random { Rng }
 import ./antler { Antler, Diet, bone_in }
 import ./bumps { Bump, Cause, Kind, Side, quirks_from }
-import ./grazing { Sex, Temper, Week }
+import ./grazing { Sex, Temper, Week, summer_weeks }
 import ./habits { Habits }
-import ./minerals { Budget }
+import ./minerals { Budget, most_in_a_week }
 
 // An animal's place in the herd's list, which it keeps for good.
 pub type Id = Size
@@ -39,6 +39,9 @@ pub type Reindeer {
   // Every set grows by the habits that the animal was born with.
   claim @left.habits == @nature.habits and @right.habits == @nature.habits
 
+  // The two antlers grow through the same weeks, on the same diet.
+  claim @left.diary == @right.diary
+
   // Nothing in an animal's life changes what it passes on, and it never forgets a bump.
   claim every method { @nature == old @nature and @bumps.starts_with(old @bumps) }
 
@@ -49,7 +52,7 @@ pub Reindeer is Json
 
 pub fn Reindeer.new(nature: Nature, year: Int, edit rng: Rng) -> Reindeer {
   claim result.nature == nature and result.year == year
-  claim result.bumps.is_empty() and result.bone() == 0
+  claim result.bumps.is_empty() and result.bone() == 0 and result.weeks_grown() == 0
 
   Reindeer {
     nature,
@@ -62,6 +65,8 @@ pub fn Reindeer.new(nature: Nature, year: Int, edit rng: Rng) -> Reindeer {
 
 pub fn Reindeer.age(self) -> Int { @year - @nature.born }
 
+pub fn Reindeer.weeks_grown(self) -> Size { @left.diary.size }
+
 pub fn Reindeer.antler(self, side: Side) -> read Antler {
   if side == :left { @left } else { @right }
 }
@@ -69,7 +74,8 @@ pub fn Reindeer.antler(self, side: Side) -> read Antler {
 pub spec fn Reindeer.bone(self) -> Int { bone_in(@left.branches) + bone_in(@right.branches) }
 
 pub fn Reindeer.graze(edit self, budget: Budget, diet: Diet) {
-  claim @bone() == old @bone() + budget.spare()
+  proved require @weeks_grown() < summer_weeks and budget.spare() <= most_in_a_week
+  claim @bone() == old @bone() + budget.spare() and @weeks_grown() == old @weeks_grown() + 1
 
   half = budget.spare() / 2
   @left.grow(half, diet)
@@ -87,7 +93,7 @@ pub fn Reindeer.is_wary(self) -> Bool { @bumps.any(bump => bump.year == @year) }
 
 // Starts the set for `year`, from bare stumps.
 pub fn Reindeer.regrow(edit self, year: Int, edit rng: Rng) {
-  claim @year == year and @bone() == 0 and @bumps == old @bumps
+  claim @year == year and @bone() == 0 and @weeks_grown() == 0 and @bumps == old @bumps
 
   @year = year
   @left = Antler(@nature.habits, u16.wrap(rng.next()), quirks_from(@bumps, :left, year))

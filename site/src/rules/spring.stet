@@ -58,6 +58,7 @@ fn expecting(members: [Member]) -> List<Parents> {
 pub spec fn is_fresh(member: Member, year: Int) -> Bool {
   member.animal.bumps.is_empty()
     and member.animal.bone() == 0
+    and member.animal.weeks_grown() == 0
     and member.animal.year == year
     and member.care.companion is none
 }
