@@ -41,6 +41,20 @@ pub type Antler {
   }
   claim every index in 0..@branches.size { is_attached(@branches, index) }
 
+  claim every method { @continues(old self) }
+
+// No tip has lost any bone since `earlier`, and one whose weeks were up has gained none.
+pub spec fn Antler.continues(self, earlier: Antler) -> Bool {
+  @branches.size >= earlier.branches.size and every index, before in earlier.branches {
+    after = @branches[index]
+    if before.first_week + before.role.growing_weeks <= earlier.diary.size {
+      after == before
+    } else {
+      after.growth.starts_with(before.growth) and after.growth.sum() >= before.growth.sum()
+    }
+  }
+}
+
 // A branch has a figure for each week from its sprouting until it hardened.
 spec fn is_on_time(branch: Branch, weeks: Size) -> Bool {
   branch.first_week <= weeks
@@ -104,12 +118,6 @@ pub fn Antler.grow(edit self, minerals: Grams, diet: Diet) {
 
 fn feed(edit branches: List<Branch>, minerals: Grams, habits: Habits) {
   claim bone_in(branches) == old bone_in(branches) + minerals
-
-  // No tip loses bone, and one that has hardened gains none.
-  claim every index, before in old branches {
-    gain = branches[index].growth.sum() - before.growth.sum()
-    if before.is_growing() { gain >= 0 } else { gain == 0 }
-  }
 
   // Each growing tip gets one more figure, and nothing else changes.
   claim branches.size == old branches.size

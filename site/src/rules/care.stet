@@ -63,6 +63,7 @@ pub fn send_off(edit members: List<Member>, id: Id) {
 pub fn Member.live_through(edit self, week: Week, budget: Budget, risk: Int, edit rng: Rng) {
   proved require @animal.weeks_grown() == week and budget.spare() <= most_in_a_week
   claim @animal.bone() == old @animal.bone() + budget.spare() and @animal.weeks_grown() == week + 1
+  claim @animal.continues(old @animal)
 
   roll = rng.below(100)
   if roll < risk {

@@ -46,6 +46,11 @@ pub type Herd {
     every id, before in old @members { @members[id].animal == before.animal }
   }
 
+  // Until spring starts a new set, no tip loses bone, and one that has hardened gains none.
+  claim every method except [begin_spring] {
+    every id, before in old @members { @members[id].animal.continues(before.animal) }
+  }
+
   // Nothing that the keeper does changes an antler that's on the wall.
   claim every method { @wall.sheds.starts_with(old @wall.sheds) }
 
@@ -117,7 +122,7 @@ pub fn Herd.pass_week(edit self) {
     gain = @members[id].animal.bone() - before.animal.bone()
     match old @season {
       :summer(week) if before.is_home => gain == old @budget(id, week).spare()
-      else => gain == 0
+      else => @members[id] == before
     }
   }
 

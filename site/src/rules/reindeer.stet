@@ -73,9 +73,14 @@ pub fn Reindeer.antler(self, side: Side) -> read Antler {
 
 pub spec fn Reindeer.bone(self) -> Int { bone_in(@left.branches) + bone_in(@right.branches) }
 
+pub spec fn Reindeer.continues(self, earlier: Reindeer) -> Bool {
+  @left.continues(earlier.left) and @right.continues(earlier.right)
+}
+
 pub fn Reindeer.graze(edit self, budget: Budget, diet: Diet) {
   proved require @weeks_grown() < summer_weeks and budget.spare() <= most_in_a_week
   claim @bone() == old @bone() + budget.spare() and @weeks_grown() == old @weeks_grown() + 1
+  claim @continues(old self)
 
   half = budget.spare() / 2
   @left.grow(half, diet)
