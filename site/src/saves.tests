@@ -38,3 +38,20 @@ test "a date that doesn't match the antlers is refused" {
     expect not is_read_with(`{"summer":2}`, season)
   }
 }
+
+// Whether the save is read once Aila's second bump, and its quirk, have been moved to `year`.
+fn is_read_with_bump_in(year: Int, strength: Int) -> Bool {
+  rest = `"week":1,"side":"left","kind":"wave","cause":"bough"}`
+  saved = first_version
+    .replace(
+      `"year":2,` + rest + `,"strength":100`,
+      "\"year\":{year},{rest},\"strength\":{strength}",
+    )
+    .replace(`"year":2,` + rest, "\"year\":{year},{rest}")
+  json.try_decode<Herd>(saved) is not none
+}
+
+test "a bump that's the second of its summer, or from the future, is refused" {
+  expect is_read_with_bump_in(2, 100)
+  expect not is_read_with_bump_in(1, 90) and not is_read_with_bump_in(3, 0)
+}

@@ -40,6 +40,9 @@ pub proof fn fades_a_little(bump: Bump, year: Int) {
   claim if bump.year < year < bump.year + 10 {
     bump.strength_in(year) > 0 and bump.strength_in(year) == bump.strength_in(year - 1) - 10
   }
+
+  // It doesn't show before it happened, and once it has gone it stays gone.
+  claim if year < bump.year or year >= bump.year + 10 { bump.strength_in(year) == 0 }
 }
 
 // The quirks that one side's antler has in `year`.

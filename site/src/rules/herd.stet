@@ -46,6 +46,11 @@ pub type Herd {
     every id, before in old @members { @members[id].animal == before.animal }
   }
 
+  // A bump only comes in a week of growth, so spring can't hand one on.
+  claim every method except [pass_week] {
+    every id, before in old @members { @members[id].animal.bumps == before.animal.bumps }
+  }
+
   // Until spring starts a new set, no tip loses bone, and one that has hardened gains none.
   claim every method except [begin_spring] {
     every id, before in old @members { @members[id].animal.continues(before.animal) }
@@ -126,6 +131,14 @@ pub fn Herd.pass_week(edit self) {
     }
   }
 
+  // A new bump bears this week's date, and never comes to an animal that ran no risk.
+  claim every id, before in old @members {
+    @members[id].animal.bumps == before.animal.bumps
+      or (old @season is :summer(week)
+        and old @knock_risk(id) > 0
+        and @members[id].animal.was_knocked(before.animal, week))
+  }
+
   :summer(week) = @season else return
   plans = List.filled_by(@members.size, id => (@budget(id, week), @knock_risk(id)))
   var rng = @luck(week)
@@ -191,6 +204,11 @@ pub fn Herd.begin_spring(edit self) {
         or (member.animal.year == @year + 1
           and member.animal.bone() == 0
           and member.animal.weeks_grown() == 0)
+    }
+
+    invariant every at in id..@members.size {
+      @members[at].animal == (old @members)[at].animal
+        and @members[at].is_home == (old @members)[at].is_home
     }
 
     if spring.is_staying(@members[id]) {

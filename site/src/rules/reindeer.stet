@@ -36,6 +36,10 @@ pub type Reindeer {
   claim @left.quirks == quirks_from(@bumps, :left, @year)
   claim @right.quirks == quirks_from(@bumps, :right, @year)
 
+  // It has had at most one bump in each summer of its life so far.
+  claim every at in 1..@bumps.size { @bumps[at - 1].year < @bumps[at].year }
+  claim every bump in @bumps { bump.year <= @year }
+
   // Every set grows by the habits that the animal was born with.
   claim @left.habits == @nature.habits and @right.habits == @nature.habits
 
@@ -88,9 +92,18 @@ pub fn Reindeer.graze(edit self, budget: Budget, diet: Diet) {
 }
 
 pub fn Reindeer.knock(edit self, week: Week, side: Side, kind: Kind, cause: Cause) {
+  proved require not @is_wary()
+
   @bumps.push(Bump { year: @year, week, side, kind, cause })
   @left.set_quirks(quirks_from(@bumps, :left, @year))
   @right.set_quirks(quirks_from(@bumps, :right, @year))
+}
+
+// It has one more bump than it had `earlier`, which is from this summer's `week`.
+pub spec fn Reindeer.was_knocked(self, earlier: Reindeer, week: Week) -> Bool {
+  @bumps.size == earlier.bumps.size + 1
+    and @bumps[earlier.bumps.size].year == earlier.year
+    and @bumps[earlier.bumps.size].week == week
 }
 
 // An animal that has had a knock is careful for the rest of that summer.
@@ -98,6 +111,7 @@ pub fn Reindeer.is_wary(self) -> Bool { @bumps.any(bump => bump.year == @year) }
 
 // Starts the set for `year`, from bare stumps.
 pub fn Reindeer.regrow(edit self, year: Int, edit rng: Rng) {
+  proved require year > @year
   claim @year == year and @bone() == 0 and @weeks_grown() == 0 and @bumps == old @bumps
 
   @year = year
