@@ -2,6 +2,7 @@
 import json
 import ./rules/herd { Herd }
 import ./rules/reindeer { Parents }
+import ./rules/samples { pass_summer, trio }
 
 // The page's first version saved this in week 3 of year 2. Aila has two bumps, Biera has left,
 // Kuura is the calf of Aila and Cuoika, and Loimu has wandered in.
@@ -54,4 +55,18 @@ fn is_read_with_bump_in(year: Int, strength: Int) -> Bool {
 test "a bump that's the second of its summer, or from the future, is refused" {
   expect is_read_with_bump_in(2, 100)
   expect not is_read_with_bump_in(1, 90) and not is_read_with_bump_in(3, 0)
+}
+
+test "a herd is refused if a set has dropped, and isn't on the wall as it grew" {
+  var herd = trio()
+  pass_summer(edit herd)
+  autumn = json.encode(herd)
+  expect is_read_with(`"mire"`, `"mire"`, saved: autumn)
+  expect not is_read_with(`"autumn"`, `"winter"`, saved: autumn)
+  expect not is_read_with(`"is_home":true`, `"is_home":false`, saved: autumn)
+
+  herd.shed()
+  winter = json.encode(herd)
+  expect is_read_with(`"is_home":true`, `"is_home":false`, saved: winter)
+  expect not is_read_with(`"growth":[60,`, `"growth":[61,`, saved: winter)
 }

@@ -6,7 +6,7 @@ import ./bumps { Side }
 import ./grazing { Conditions, Lick, Pasture, Temper, Week, summer_weeks }
 import ./care { Member, Name }
 import ./minerals { Budget }
-import ./reindeer { Id }
+import ./reindeer { Id, Reindeer }
 import ./spring
 import ./wall { Label, Shed, Wall }
 
@@ -28,6 +28,21 @@ pub type Herd {
   claim every shed in @wall.sheds {
     shed.label.animal < @members.size
       and (shed.label.year < @year or (shed.label.year == @year and @season == :winter))
+  }
+
+  // An animal that has left has its last set on the wall, and in winter so does every other.
+  // allow(slow-guard): the browser's storage holds a few hundred animals at most.
+  claim every id, member in @members {
+    (member.is_home and @season != :winter) or is_hung(@wall, id, member.animal)
+  }
+
+  // No set is ever lost. It goes on growing, or else it's on the wall just as it was.
+  claim every method {
+    every id, before in old @members {
+      is_hung(@wall, id, before.animal)
+        or (@members[id].animal.year == before.animal.year
+          and @members[id].animal.continues(before.animal))
+    }
   }
 
   claim care.are_in_pairs(@members)
@@ -75,7 +90,9 @@ pub spec fn Herd.remembers(self, earlier: Herd) -> Bool {
 
 pub fn Herd.new(seed: u32, take members: List<Member>) -> Herd {
   require care.are_in_pairs(members)
-  require members.all(member => member.animal.year == 1 and member.animal.weeks_grown() == 0)
+  require every member in members {
+    member.is_home and member.animal.year == 1 and member.animal.weeks_grown() == 0
+  }
 
   Herd { seed, members }
 }
@@ -152,12 +169,7 @@ pub fn Herd.pass_week(edit self) {
 // Autumn turns to winter, and every antler drops and is hung on the wall.
 pub fn Herd.shed(edit self) {
   claim if old @season == :autumn {
-    every id, member in old @members {
-      if member.is_home {
-        @wall.sheds.has(shed_by(member, id, :left, @year))
-          and @wall.sheds.has(shed_by(member, id, :right, @year))
-      }
-    }
+    @season == :winter and every id, member in old @members { is_hung(@wall, id, member.animal) }
   }
 
   // Nothing else goes up, so none is hung a second time under another label.
@@ -179,11 +191,10 @@ pub fn Herd.shed(edit self) {
   @season = :winter
 }
 
-spec fn shed_by(member: Member, id: Id, side: Side, year: Int) -> Shed {
-  Shed {
-    label: Label { animal: id, side, year },
-    antler: if side == :left { member.animal.left } else { member.animal.right },
-  }
+// Both of an animal's antlers are on the wall as they are, under it, their sides and their year.
+spec fn is_hung(wall: Wall, id: Id, animal: Reindeer) -> Bool {
+  wall.holds(Label { animal: id, side: :left, year: animal.year }, animal.left)
+    and wall.holds(Label { animal: id, side: :right, year: animal.year }, animal.right)
 }
 
 // Winter turns to spring. The old leave, the young arrive, and everyone starts a new set.

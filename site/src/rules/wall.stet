@@ -34,6 +34,10 @@ pub proof fn labels_differ(wall: Wall, earlier: Size, later: Size) {
   if earlier + 1 < later { labels_differ(wall, earlier, later - 1) }
 }
 
+pub spec fn Wall.holds(self, label: Label, antler: Antler) -> Bool {
+  any shed in @sheds { shed.label == label and shed.antler == antler }
+}
+
 pub fn Wall.hang(edit self, label: Label, antler: Antler) {
   proved require every shed in @sheds { shed.label.is_before(label) }
   claim @sheds == old @sheds + [Shed { label, antler }]
@@ -42,10 +46,7 @@ pub fn Wall.hang(edit self, label: Label, antler: Antler) {
 }
 
 pub fn Wall.find(self, label: Label) -> read Antler? {
-  claim if result is some(antler) {
-    @sheds.any(shed => shed.label == label and shed.antler == antler)
-  }
-
+  claim if result is some(antler) { @holds(label, antler) }
   claim (result is none) == every shed in @sheds { shed.label != label }
 
   index = try @sheds.find_where(shed => shed.label == label)
