@@ -70,3 +70,10 @@ test "a herd is refused if a set has dropped, and isn't on the wall as it grew" 
   expect is_read_with(`"is_home":true`, `"is_home":false`, saved: winter)
   expect not is_read_with(`"growth":[60,`, `"growth":[61,`, saved: winter)
 }
+
+test "an animal that's unborn, or too old for the herd, is refused" {
+  expect is_read_with(`"born":-3`, `"born":-7`)
+  for born in ["-8", "3", "-9223372036854775808"] {
+    expect not is_read_with(`"born":-3`, "\"born\":{born}")
+  }
+}

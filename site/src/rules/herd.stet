@@ -10,6 +10,8 @@ import ./reindeer { Id, Reindeer }
 import ./spring
 import ./wall { Label, Shed, Wall }
 
+part inheritance
+
 // In summer, the number is the week that comes next.
 pub type Season = summer(Week) | autumn | winter
 
@@ -55,6 +57,9 @@ pub type Herd {
 
   // An animal keeps its nature and its bumps, and one that's born or arrives has no bumps.
   claim every method { @remembers(old self) }
+
+  // Nothing that happens changes the herd's luck.
+  claim every method { @seed == old @seed }
 
   // Only the passing of time does anything to an animal or its antlers.
   claim every method except [pass_week, begin_spring] {
@@ -206,9 +211,11 @@ pub fn Herd.begin_spring(edit self) {
     self == old self
   }
 
+  claim if old @season == :winter { @members[old @members.size..] == (old @arrivals()).0 }
+
   if @season != :winter { return }
-  var rng = @luck(summer_weeks)
-  joining = spring.newcomers(@members, @year + 1, edit rng)
+  (joining, luck_left) = @arrivals()
+  var rng = copy luck_left
   for id in 0..@members.size {
     invariant every member in @members[..id] {
       not member.is_home
@@ -222,7 +229,7 @@ pub fn Herd.begin_spring(edit self) {
         and @members[at].is_home == (old @members)[at].is_home
     }
 
-    if spring.is_staying(@members[id]) {
+    if spring.profile_of(@members[id]).is_staying() {
       @members[id].animal.regrow(@year + 1, edit rng)
     } else {
       care.send_off(edit @members, id)
@@ -232,6 +239,13 @@ pub fn Herd.begin_spring(edit self) {
   @members.append(joining)
   @year += 1
   @season = :summer(0)
+}
+
+// Who would join the herd if spring came now, and the luck that would be left for the rest of it.
+fn Herd.arrivals(self) -> (List<Member>, Rng) {
+  var rng = @luck(summer_weeks)
+  joining = spring.newcomers(spring.profiles(@members), @year + 1, edit rng)
+  (joining, rng)
 }
 
 pub fn Herd.move(edit self, id: Id, pasture: Pasture) {

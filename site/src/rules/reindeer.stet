@@ -10,6 +10,9 @@ import ./minerals { Budget, most_in_a_week }
 // An animal's place in the herd's list, which it keeps for good.
 pub type Id = Size
 
+// An animal grows its last set at this age, and then goes back to the wild herd.
+pub const last_age = 9
+
 pub type Coat = umber | slate | fawn | snow
 
 pub data Parents { mother: Id, father: Id }
@@ -32,13 +35,15 @@ pub type Reindeer {
   pub readonly left: Antler,
   pub readonly right: Antler,
 }
+  claim 0 <= @year - @nature.born <= last_age
+
   // An antler has a quirk for each of this animal's own bumps on that side, and no others.
   claim @left.quirks == quirks_from(@bumps, :left, @year)
   claim @right.quirks == quirks_from(@bumps, :right, @year)
 
   // It has had at most one bump in each summer of its life so far.
   claim every at in 1..@bumps.size { @bumps[at - 1].year < @bumps[at].year }
-  claim every bump in @bumps { bump.year <= @year }
+  claim every bump in @bumps { @nature.born <= bump.year <= @year }
 
   // Every set grows by the habits that the animal was born with.
   claim @left.habits == @nature.habits and @right.habits == @nature.habits
@@ -55,6 +60,7 @@ Nature is Json
 pub Reindeer is Json
 
 pub fn Reindeer.new(nature: Nature, year: Int, edit rng: Rng) -> Reindeer {
+  proved require 0 <= year - nature.born <= last_age
   claim result.nature == nature and result.year == year
   claim result.bumps.is_empty() and result.bone() == 0 and result.weeks_grown() == 0
 
@@ -111,7 +117,7 @@ pub fn Reindeer.is_wary(self) -> Bool { @bumps.any(bump => bump.year == @year) }
 
 // Starts the set for `year`, from bare stumps.
 pub fn Reindeer.regrow(edit self, year: Int, edit rng: Rng) {
-  proved require year > @year
+  proved require @year < year <= @nature.born + last_age
   claim @year == year and @bone() == 0 and @weeks_grown() == 0 and @bumps == old @bumps
 
   @year = year
@@ -119,19 +125,13 @@ pub fn Reindeer.regrow(edit self, year: Int, edit rng: Rng) {
   @right = Antler(@nature.habits, u16.wrap(rng.next()), quirks_from(@bumps, :right, year))
 }
 
-pub fn calf_of(
-  mother: Reindeer,
-  father: Reindeer,
-  parents: Parents,
-  year: Int,
-  seed: u64,
-) -> Reindeer {
+pub fn calf_of(mother: Nature, father: Nature, parents: Parents, year: Int, seed: u64) -> Reindeer {
   var rng = random.new(seed)
   nature = Nature {
     sex: if rng.chance(0.5) { :cow } else { :bull },
     temper: Temper.all[rng.below(Temper.all.size)],
-    coat: if rng.chance(0.5) { mother.nature.coat } else { father.nature.coat },
-    habits: habits.inherit(mother.nature.habits, father.nature.habits, edit rng),
+    coat: if rng.chance(0.5) { mother.coat } else { father.coat },
+    habits: habits.inherit(mother.habits, father.habits, edit rng),
     born: year,
     parents,
   }
@@ -139,23 +139,10 @@ pub fn calf_of(
   Reindeer(nature, year, edit rng)
 }
 
-// Parents who were born alike have the very same calf, whatever has happened to them since.
-pub proof fn bumps_are_not_inherited(
-  mother: Reindeer,
-  father: Reindeer,
-  bumped_mother: Reindeer,
-  bumped_father: Reindeer,
-  parents: Parents,
-  year: Int,
-  seed: u64,
-) {
-  require bumped_mother.nature == mother.nature and bumped_father.nature == father.nature
-  claim calf_of(mother, father, parents, year, seed)
-    == calf_of(bumped_mother, bumped_father, parents, year, seed)
-}
-
 // An animal from the wild herd.
 pub fn wanderer(sex: Sex, age: Int, year: Int, edit rng: Rng) -> Reindeer {
+  require 0 <= age <= last_age
+
   nature = Nature {
     sex,
     temper: Temper.all[rng.below(Temper.all.size)],

@@ -26,7 +26,7 @@ test "the calf of two knocked parents has no quirks" (seed: u32) {
   var mother = wanderer(:cow, 3, 1, edit rng), father = wanderer(:bull, 3, 1, edit rng)
   mother.knock(2, :left, :wave, :sparring)
   father.knock(7, :right, :burl, :bough)
-  calf = calf_of(mother, father, Parents { mother: 0, father: 1 }, 2, seed)
+  calf = calf_of(mother.nature, father.nature, Parents { mother: 0, father: 1 }, 2, seed)
   expect calf.age() == 0 and calf.left.quirks.is_empty() and calf.right.quirks.is_empty()
 }
 

@@ -2,15 +2,12 @@
 import random { Rng }
 import ./care { Care, Member, Name }
 import ./grazing { Sex }
-import ./reindeer { Id, Parents }
+import ./reindeer { Id, Nature, Parents, last_age }
 
 pub const most_at_home = 6
 
 // A herd that's smaller than this is joined by a wanderer.
 const fewest_at_home = 4
-
-// An animal grows its last set at this age, and then goes back to the wild herd.
-pub const last_age = 9
 
 const breeding_age = 2
 
@@ -23,32 +20,44 @@ const names: List<Name> = [
 // Whether an animal and its companion will have a calf next spring, and if not, why.
 pub type Outlook = alone | same_sex | close_kin | too_young | leaving | no_room | calf
 
-pub fn is_staying(member: Member) -> Bool { member.is_home and member.animal.age() < last_age }
+// All that spring is told about an animal. Its bumps and its antlers are left out, so that no calf
+// can get anything from them.
+pub data Profile { name: Name, nature: Nature, age: Int, care: Care, is_home: Bool }
+
+pub fn profile_of(member: Member) -> Profile {
+  Member { name, animal, care, is_home } = member
+  Profile { name, nature: animal.nature, age: animal.age(), care, is_home }
+}
+
+pub fn profiles(members: [Member]) -> List<Profile> { members.map(profile_of) }
+
+pub fn Profile.is_staying(self) -> Bool { @is_home and @age < last_age }
 
 pub fn outlook(members: [Member], id: Id) -> Outlook {
-  found = outlook_given_room(members, id)
-  is_expecting = expecting(members).any(parents => parents.mother == id or parents.father == id)
+  herd = profiles(members)
+  found = outlook_given_room(herd, id)
+  is_expecting = expecting(herd).any(parents => parents.mother == id or parents.father == id)
   if found == :calf and not is_expecting { :no_room } else { found }
 }
 
-fn outlook_given_room(members: [Member], id: Id) -> Outlook {
-  other = members[id].care.companion else return :alone
-  one = members[id].animal
-  two = members[other].animal
+fn outlook_given_room(herd: [Profile], id: Id) -> Outlook {
+  other = herd[id].care.companion else return :alone
+  one = herd[id]
+  two = herd[other]
   if one.nature.sex == two.nature.sex { return :same_sex }
   if reindeer.are_close_kin(id, one.nature.parents, other, two.nature.parents) { return :close_kin }
-  if min(one.age(), two.age()) < breeding_age { return :too_young }
-  if max(one.age(), two.age()) >= last_age { return :leaving }
+  if min(one.age, two.age) < breeding_age { return :too_young }
+  if max(one.age, two.age) >= last_age { return :leaving }
   :calf
 }
 
 // If there isn't room for every pair's calf, the cows who have been here longest go first.
-fn expecting(members: [Member]) -> List<Parents> {
-  room = most_at_home - members.count(is_staying)
+fn expecting(herd: [Profile]) -> List<Parents> {
+  room = most_at_home - herd.count(one => one.is_staying())
   var found = List<Parents>()
-  for mother, member in members {
-    father = member.care.companion else continue
-    is_ready = member.animal.nature.sex == :cow and outlook_given_room(members, mother) == :calf
+  for mother, one in herd {
+    father = one.care.companion else continue
+    is_ready = one.nature.sex == :cow and outlook_given_room(herd, mother) == :calf
     if is_ready and found.size < room { found.push(Parents { mother, father }) }
   }
 
@@ -64,20 +73,19 @@ pub spec fn is_fresh(member: Member, year: Int) -> Bool {
 }
 
 // The calves of `year`, and a wanderer if the herd needs one.
-pub fn newcomers(members: [Member], year: Int, edit rng: Rng) -> List<Member> {
+pub fn newcomers(herd: [Profile], year: Int, edit rng: Rng) -> List<Member> {
   claim every member in result { is_fresh(member, year) }
 
   var joining = List<Member>()
-  var taken = Set.of(members.map(member => member.name))
-  for parents in expecting(members) {
-    mother = members[parents.mother]
-    animal =
-      reindeer.calf_of(mother.animal, members[parents.father].animal, parents, year, rng.next())
+  var taken = Set.of(herd.map(one => one.name))
+  for parents in expecting(herd) {
+    mother = herd[parents.mother]
+    animal = reindeer.calf_of(mother.nature, herd[parents.father].nature, parents, year, rng.next())
     name = fresh_name(edit taken, edit rng)
     joining.push(Member { name, animal, care: Care { pasture: mother.care.pasture } })
   }
 
-  if wanted(members.filter(is_staying) + joining) is some(sex) {
+  if wanted(herd.filter(one => one.is_staying()) + profiles(joining)) is some(sex) {
     animal = reindeer.wanderer(sex, rng.between(2, 3), year, edit rng)
     name = fresh_name(edit taken, edit rng)
     joining.push(Member { name, animal, care: Care { pasture: :fell } })
@@ -87,8 +95,8 @@ pub fn newcomers(members: [Member], year: Int, edit rng: Rng) -> List<Member> {
 }
 
 // A wanderer joins a herd that's small or all of one sex, and is of the sex that's scarcer.
-fn wanted(herd: [Member]) -> Sex? {
-  cows = herd.count(member => member.animal.nature.sex == :cow)
+fn wanted(herd: [Profile]) -> Sex? {
+  cows = herd.count(one => one.nature.sex == :cow)
   bulls = herd.size - cows
   is_lacking = herd.size < fewest_at_home or min(cows, bulls) == 0
   if not is_lacking or herd.size >= most_at_home { return none }

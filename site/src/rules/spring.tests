@@ -4,6 +4,7 @@ import ./founding
 import ./gallery
 import ./habits { Habit }
 import ./herd { Herd }
+import ./reindeer { Reindeer }
 import ./samples { member, pass_summer, trio }
 
 fn pass_year(edit herd: Herd) {
@@ -73,25 +74,28 @@ type Step =
   | winter
   | year
 
+fn take_step(edit herd: Herd, step: Step) {
+  match step {
+    :move(id, pasture) => herd.move(id, pasture)
+    :lick(id, lick) => herd.set_lick(id, lick)
+    :pair(id, other) => herd.set_companion(id, other)
+    :release(id) => herd.release(id)
+    :week => herd.pass_week()
+    :winter => {
+      pass_summer(edit herd)
+      herd.shed()
+    }
+    :year => pass_year(edit herd)
+  }
+}
+
 test "whatever the keeper does, the herd lives on and reads back as it was saved" (
   seed: u32,
   steps: List<Step>,
 ) {
   var herd = trio(seed: seed)
   for step in steps {
-    match step {
-      :move(id, pasture) => herd.move(id, pasture)
-      :lick(id, lick) => herd.set_lick(id, lick)
-      :pair(id, other) => herd.set_companion(id, other)
-      :release(id) => herd.release(id)
-      :week => herd.pass_week()
-      :winter => {
-        pass_summer(edit herd)
-        herd.shed()
-      }
-      :year => pass_year(edit herd)
-    }
-
+    take_step(edit herd, step)
     expect 1 <= herd.at_home().size <= most_at_home
   }
 
@@ -116,4 +120,38 @@ test "a calf takes its habits from its own two parents, and none of their quirks
       expect levels.any(level => (level - antler.habits.level(habit)).abs() <= 1)
     }
   }
+}
+
+// An animal that was knocked in each of the `summers` before year 1.
+fn knocked(name: Name, sex: Sex, summers: Int) -> Member {
+  var rng = random.new(1)
+  plain = member(name, sex, :birch)
+  var animal = Reindeer(plain.animal.nature, 1 - summers, edit rng)
+  for year in 1 - summers..1 {
+    animal.knock(3, if year % 2 == 0 { :left } else { :right }, :kink, :bough)
+    animal.regrow(year + 1, edit rng)
+  }
+
+  Member { ..plain, animal }
+}
+
+test "the calves of knocked parents live the very same lives as those of unhurt ones" (
+  seed: u32,
+  steps: List<Step>,
+) {
+  herds = [0, 3].map(summers => {
+    var herd = Herd(seed, [knocked("Aila", :cow, summers), knocked("Biera", :bull, summers)])
+    herd.set_companion(0, 1)
+    pass_year(edit herd)
+    for step in steps { take_step(edit herd, step) }
+    take_step(edit herd, :winter)
+    herd
+  })
+
+  (unhurt, hurt) = (herds[0], herds[1])
+  expect hurt.members[0].animal.bumps.size == unhurt.members[0].animal.bumps.size + 3
+  expect hurt.members[2].animal.nature.parents == Parents { mother: 0, father: 1 }
+  expect hurt.members[2..] == unhurt.members[2..]
+  expect hurt.wall.sheds.filter(shed => shed.label.animal >= 2)
+    == unhurt.wall.sheds.filter(shed => shed.label.animal >= 2)
 }

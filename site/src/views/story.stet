@@ -3,8 +3,7 @@ import ../bench
 import ../keeper
 import ../rules/gallery
 import ../rules/habits { Habit }
-import ../rules/reindeer { Id }
-import ../rules/spring
+import ../rules/reindeer { Id, last_age }
 import ../words
 
 pub view Story(id: Id) {
@@ -86,9 +85,7 @@ view Life(id: Id) {
     if not @calves.is_empty() {
       <p>"Calves: {@calves.map(calf => calf.name).join(", ")}."</p>
     }
-    <p>
-      "Will leave for the wild herd after winter {@member.animal.nature.born + spring.last_age}."
-    </p>
+    <p>"Will leave for the wild herd after winter {@member.animal.nature.born + last_age}."</p>
     if @sets > 0 {
       <button on.click={bench.show_life(id)}>
         "{@sets.with_noun("pair", "pairs")} on the wall"
