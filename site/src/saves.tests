@@ -77,3 +77,11 @@ test "an animal that's unborn, or too old for the herd, is refused" {
     expect not is_read_with(`"born":-3`, "\"born\":{born}")
   }
 }
+
+test "a calf is refused unless its parents are an earlier cow and bull" {
+  for (mother, father) in [(40, 2), (0, 40), (3, 2), (2, 0), (0, 0)] {
+    expect not is_read_with(`"mother":0,"father":2`, "\"mother\":{mother},\"father\":{father}")
+  }
+
+  expect is_read_with(`"father":2`, `"father":1`)
+}

@@ -36,12 +36,17 @@ pub fn wild(edit rng: Rng) -> Habits {
   }
 }
 
+// Each habit is within a step of one parent's.
+pub spec fn Habits.are_from(self, mother: Habits, father: Habits) -> Bool {
+  every habit: Habit {
+    (@level(habit) - mother.level(habit)).abs() <= 1
+      or (@level(habit) - father.level(habit)).abs() <= 1
+  }
+}
+
 // This is given the parents' habits and nothing else about them, so nothing else can be inherited.
 pub fn inherit(mother: Habits, father: Habits, edit rng: Rng) -> Habits {
-  claim every habit: Habit {
-    (result.level(habit) - mother.level(habit)).abs() <= 1
-      or (result.level(habit) - father.level(habit)).abs() <= 1
-  }
+  claim result.are_from(mother, father)
 
   Habits {
     spread: take_after(mother.spread, father.spread, edit rng),

@@ -49,6 +49,16 @@ pub type Herd {
 
   claim care.are_in_pairs(@members)
 
+  // A calf's parents are a cow and a bull who were in the herd before it.
+  claim every id, member in @members {
+    if member.animal.nature.parents is some(parents) {
+      parents.mother < id
+        and parents.father < id
+        and @members[parents.mother].animal.nature.sex == :cow
+        and @members[parents.father].animal.nature.sex == :bull
+    }
+  }
+
   // Antlers grow, and quirks fade, by the herd's calendar.
   claim every member in @members {
     not member.is_home
@@ -96,7 +106,10 @@ pub spec fn Herd.remembers(self, earlier: Herd) -> Bool {
 pub fn Herd.new(seed: u32, take members: List<Member>) -> Herd {
   require care.are_in_pairs(members)
   require every member in members {
-    member.is_home and member.animal.year == 1 and member.animal.weeks_grown() == 0
+    member.is_home
+      and member.animal.year == 1
+      and member.animal.weeks_grown() == 0
+      and member.animal.nature.parents is none
   }
 
   Herd { seed, members }
@@ -212,6 +225,9 @@ pub fn Herd.begin_spring(edit self) {
   }
 
   claim if old @season == :winter { @members[old @members.size..] == (old @arrivals()).0 }
+  claim every member in @members[old @members.size..] {
+    spring.takes_after_its_parents(member.animal.nature, spring.profiles(old @members))
+  }
 
   if @season != :winter { return }
   (joining, luck_left) = @arrivals()

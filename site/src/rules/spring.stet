@@ -53,6 +53,8 @@ fn outlook_given_room(herd: [Profile], id: Id) -> Outlook {
 
 // If there isn't room for every pair's calf, the cows who have been here longest go first.
 fn expecting(herd: [Profile]) -> List<Parents> {
+  claim every parents in result { may_breed(parents, herd) }
+
   room = most_at_home - herd.count(one => one.is_staying())
   var found = List<Parents>()
   for mother, one in herd {
@@ -62,6 +64,28 @@ fn expecting(herd: [Profile]) -> List<Parents> {
   }
 
   found
+}
+
+// A cow and a bull who are companions, are both aged 2 to 8 and aren't close kin.
+spec fn may_breed(parents: Parents, herd: [Profile]) -> Bool {
+  Parents { mother, father } = parents
+  if mother >= herd.size or father >= herd.size { return false }
+  (cow, bull) = (herd[mother], herd[father])
+  (cow.nature.sex == :cow and 2 <= cow.age <= 8)
+    and (bull.nature.sex == :bull and 2 <= bull.age <= 8)
+    and cow.care.companion == father
+    and not reindeer.are_close_kin(mother, cow.nature.parents, father, bull.nature.parents)
+}
+
+// A calf is from a pair that may breed, and has its habits from those two. A wanderer has no
+// parents.
+pub spec fn takes_after_its_parents(nature: Nature, herd: [Profile]) -> Bool {
+  parents = nature.parents else return true
+  may_breed(parents, herd)
+    and nature.habits.are_from(
+      herd[parents.mother].nature.habits,
+      herd[parents.father].nature.habits,
+    )
 }
 
 pub spec fn is_fresh(member: Member, year: Int) -> Bool {
@@ -75,6 +99,7 @@ pub spec fn is_fresh(member: Member, year: Int) -> Bool {
 // The calves of `year`, and a wanderer if the herd needs one.
 pub fn newcomers(herd: [Profile], year: Int, edit rng: Rng) -> List<Member> {
   claim every member in result { is_fresh(member, year) }
+  claim every member in result { takes_after_its_parents(member.animal.nature, herd) }
 
   var joining = List<Member>()
   var taken = Set.of(herd.map(one => one.name))
