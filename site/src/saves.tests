@@ -85,3 +85,21 @@ test "a calf is refused unless its parents are an earlier cow and bull" {
 
   expect is_read_with(`"father":2`, `"father":1`)
 }
+
+test "a shed antler is refused under an animal that couldn't have grown it" {
+  shed = `"animal":0,"side":"left","year":1},"antler":{"habits":{"spread":5`
+  expect not is_read_with(shed, shed.replace(`"spread":5`, `"spread":6`))
+  expect not is_read_with(shed, shed.replace(`"year":1`, `"year":0`))
+
+  // Only on the wall is Aila's first quirk at full strength.
+  quirk = `"week":0,"side":"left","kind":"wave","cause":"bough"},"strength":100`
+  expect not is_read_with(quirk, quirk.replace("100", "90"))
+  expect not is_read_with(quirk, quirk.replace("wave", "kink"))
+}
+
+test "a herd is refused if it has lost an antler from its wall, or has nobody at home" {
+  herd = json.decode<Herd>(first_version)
+  expect not is_read_with(json.encode(herd.wall.sheds[0]) + ",", "")
+  expect not is_read_with(json.encode(herd.wall), `{"sheds":[]}`)
+  expect json.try_decode<Herd>(`{"seed":1,"members":[]}`) is none
+}

@@ -2,7 +2,7 @@
 // changed by the methods here.
 import json { Json }
 import random { Rng }
-import ./bumps { Side }
+import ./bumps { quirks_from }
 import ./grazing { Conditions, Lick, Pasture, Temper, Week, summer_weeks }
 import ./care { Member, Name }
 import ./minerals { Budget }
@@ -32,6 +32,13 @@ pub type Herd {
       and (shed.label.year < @year or (shed.label.year == @year and @season == :winter))
   }
 
+  // It's a whole summer's growth, with that animal's habits and a quirk for each of its own bumps.
+  claim every shed in @wall.sheds { was_grown_by(shed, @members[shed.label.animal].animal) }
+
+  // The antlers hang in pairs, and there's a pair for every winter that has come.
+  claim every at in 0..@wall.sheds.size { is_beside_its_fellow(@wall, at) }
+  claim 1 <= @year <= @wall.sheds.size / 2 + (if @season == :winter { 0 } else { 1 })
+
   // An animal that has left has its last set on the wall, and in winter so does every other.
   // allow(slow-guard): the browser's storage holds a few hundred animals at most.
   claim every id, member in @members {
@@ -47,6 +54,7 @@ pub type Herd {
     }
   }
 
+  claim any member in @members { member.is_home }
   claim care.are_in_pairs(@members)
 
   // A calf's parents are a cow and a bull who were in the herd before it.
@@ -104,7 +112,7 @@ pub spec fn Herd.remembers(self, earlier: Herd) -> Bool {
 }
 
 pub fn Herd.new(seed: u32, take members: List<Member>) -> Herd {
-  require care.are_in_pairs(members)
+  require members.size > 0 and care.are_in_pairs(members)
   require every member in members {
     member.is_home
       and member.animal.year == 1
@@ -215,6 +223,24 @@ spec fn is_hung(wall: Wall, id: Id, animal: Reindeer) -> Bool {
     and wall.holds(Label { animal: id, side: :right, year: animal.year }, animal.right)
 }
 
+spec fn was_grown_by(shed: Shed, animal: Reindeer) -> Bool {
+  Shed { label, antler } = shed
+  bumps_by_then = animal.bumps.filter(bump => bump.year <= label.year)
+  max(1, animal.nature.born) <= label.year <= animal.year
+    and antler.diary.size == summer_weeks
+    and antler.habits == animal.nature.habits
+    and antler.quirks == quirks_from(bumps_by_then, label.side, label.year)
+}
+
+spec fn is_beside_its_fellow(wall: Wall, at: Size) -> Bool {
+  label = wall.sheds[at].label
+  if label.side == :left {
+    at + 1 < wall.sheds.size and wall.sheds[at + 1].label == Label { ..label, side: :right }
+  } else {
+    at > 0 and wall.sheds[at - 1].label == Label { ..label, side: :left }
+  }
+}
+
 // Winter turns to spring. The old leave, the young arrive, and everyone starts a new set.
 pub fn Herd.begin_spring(edit self) {
   claim if old @season == :winter {
@@ -232,26 +258,7 @@ pub fn Herd.begin_spring(edit self) {
   if @season != :winter { return }
   (joining, luck_left) = @arrivals()
   var rng = copy luck_left
-  for id in 0..@members.size {
-    invariant every member in @members[..id] {
-      not member.is_home
-        or (member.animal.year == @year + 1
-          and member.animal.bone() == 0
-          and member.animal.weeks_grown() == 0)
-    }
-
-    invariant every at in id..@members.size {
-      @members[at].animal == (old @members)[at].animal
-        and @members[at].is_home == (old @members)[at].is_home
-    }
-
-    if spring.profile_of(@members[id]).is_staying() {
-      @members[id].animal.regrow(@year + 1, edit rng)
-    } else {
-      care.send_off(edit @members, id)
-    }
-  }
-
+  spring.renew(edit @members, @year + 1, edit rng)
   @members.append(joining)
   @year += 1
   @season = :summer(0)

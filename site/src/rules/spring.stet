@@ -89,16 +89,52 @@ pub spec fn takes_after_its_parents(nature: Nature, herd: [Profile]) -> Bool {
 }
 
 pub spec fn is_fresh(member: Member, year: Int) -> Bool {
-  member.animal.bumps.is_empty()
+  member.is_home
+    and member.animal.bumps.is_empty()
     and member.animal.bone() == 0
     and member.animal.weeks_grown() == 0
     and member.animal.year == year
     and member.care.companion is none
 }
 
+// The old leave, and the rest start their sets for `year`.
+pub fn renew(edit members: List<Member>, year: Int, edit rng: Rng) {
+  proved require care.are_in_pairs(members)
+  proved require every member in members { not member.is_home or member.animal.year + 1 == year }
+  claim care.are_in_pairs(members) and members.size == old members.size
+  claim every id, before in old members { is_renewed(before, members[id], year) }
+
+  for id in 0..members.size {
+    invariant care.are_in_pairs(members)
+    invariant every at in 0..id { is_renewed((old members)[at], members[at], year) }
+    invariant every at in id..members.size {
+      members[at].animal == (old members)[at].animal
+        and members[at].is_home == (old members)[at].is_home
+    }
+
+    if profile_of(members[id]).is_staying() {
+      members[id].animal.regrow(year, edit rng)
+    } else {
+      care.send_off(edit members, id)
+    }
+  }
+}
+
+spec fn is_renewed(before: Member, after: Member, year: Int) -> Bool {
+  (was, now) = (before.animal, after.animal)
+  if before.is_home and was.year - was.nature.born < last_age {
+    after.is_home
+      and (now.nature == was.nature and now.bumps == was.bumps)
+      and (now.year == year and now.weeks_grown() == 0 and now.bone() == 0)
+  } else {
+    not after.is_home and now == was
+  }
+}
+
 // The calves of `year`, and a wanderer if the herd needs one.
 pub fn newcomers(herd: [Profile], year: Int, edit rng: Rng) -> List<Member> {
   claim every member in result { is_fresh(member, year) }
+  claim result.size > 0 or any one in herd { one.is_staying() }
   claim every member in result { takes_after_its_parents(member.animal.nature, herd) }
 
   var joining = List<Member>()
