@@ -1,7 +1,8 @@
 import json
 import test_tabs { css, open_tab, role, wait }
 import ./pages { open_with, open_with_text, saved_herd, two_winters }
-import ./rules/samples { trio }
+import ./rules/samples { pass_summer, trio }
+import ./saves { first_version }
 
 with test_tabs
 
@@ -69,6 +70,23 @@ test "a saved herd that breaks the rules isn't loaded" {
   tab.store(:local, "herd", saved.replace(`"side":"right"`, `"side":"left"`))
   tab.reload()
   expect tab.is_visible(unreadable)
+}
+
+test "the page opens the first version's save, but not one that would lose a set or panic" {
+  tab = open_with_text(first_version)
+  expect tab.is_visible("Week 3 of 12") and not tab.is_visible(unreadable)
+
+  var herd = trio()
+  pass_summer(edit herd)
+  for damaged in [
+    json.encode(herd).replace("autumn", "winter"),
+    first_version.replace(`"mother":0`, `"mother":40`),
+    first_version.replace(`"parent":0`, `"parent":40`),
+  ] {
+    tab.store(:local, "herd", damaged)
+    tab.reload()
+    expect tab.is_visible(unreadable) and tab.count(role(:alert)) == 1
+  }
 }
 
 test "a saved herd that can't be read is written over only after a yes" {

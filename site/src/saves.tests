@@ -6,7 +6,7 @@ import ./rules/samples { pass_summer, trio }
 
 // The page's first version saved this in week 3 of year 2. Aila has two bumps, Biera has left,
 // Kuura is the calf of Aila and Cuoika, and Loimu has wandered in.
-const first_version: Str = embed "golden/first_version.json"
+pub const first_version: Str = embed "golden/first_version.json"
 
 test "a herd that the first version saved is read, with nothing lost" {
   herd = json.decode<Herd>(first_version)
