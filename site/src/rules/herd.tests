@@ -1,4 +1,6 @@
-import ./samples { member, pass_summer, trio }
+import ./antler { Diet }
+import ./founding
+import ./samples { Turn, member, pass_summer, take_turn, trio }
 
 fn weights(herd: Herd) -> List<Int> {
   herd.members.map(it => it.animal.left.weight() + it.animal.right.weight())
@@ -59,4 +61,101 @@ test "a playful companion knocks its partner, and not itself" {
 
   // Twelve weeks at 8% give a chance of 63%, or 32 of the 50.
   expect 22 <= knocked <= 42
+}
+
+test "the shore knocks with driftwood, on either side and in every way" {
+  var seen = Set<Text>()
+  for seed in 0..200 {
+    var herd = Herd(u32(seed), [member("Aila", :cow, :shore)])
+    pass_summer(edit herd)
+    for bump in herd.members[0].animal.bumps {
+      expect bump.cause == :driftwood
+      seen.add("{bump.side.name} {bump.kind.name}")
+    }
+  }
+
+  expect seen.size == 6
+}
+
+// A plain model of what an animal's antlers gain in a week. It has its own figures, and calls none
+// of the rules.
+fn modeled_gain(herd: Herd, id: Size, week: Int) -> Int {
+  Member { animal, care: own, .. } = herd.members[id]
+  here = herd.members.filter(other => other.is_home)
+  age = herd.year - animal.nature.born
+  is_cow = animal.nature.sex == :cow
+  (by_part, mosquitoes) = match own.pasture {
+    :shore => ([190, 170, 240], 0)
+    :mire => ([240, 220, 150], 70)
+    :birch => ([230, 270, 210], 30)
+    :fell => ([140, 220, 180], 0)
+  }
+
+  var found = by_part[week / 4]
+  found -= 15 * max(0, here.count(other => other.care.pasture == own.pasture) - 2)
+  if own.companion is some(other) {
+    temper = herd.members[other].animal.nature.temper
+    if temper == :playful { found += 30 }
+    if temper == :pushy { found -= 15 }
+  }
+
+  cow_percents = [45, 70, 90, 100, 100, 100, 100, 100, 85, 85]
+  bull_percents = [45, 70, 105, 130, 130, 130, 130, 130, 110, 110]
+  var left = found * (if is_cow { cow_percents[age] } else { bull_percents[age] }) / 100
+  if own.lick != :bare {
+    left += 60 / here.count(other => other.care.lick == own.lick)
+  }
+
+  left -= if age < 2 { 90 } else if is_cow { 100 } else { 110 }
+  if week / 4 == 1 { left -= mosquitoes }
+  if own.companion is none { left -= 20 }
+  for calf in herd.members {
+    if calf.animal.nature.born == herd.year and calf.animal.nature.parents?.mother == id {
+      left -= 60
+    }
+  }
+
+  max(0, left)
+}
+
+// Passes what's left of a summer, and compares each animal's weeks with the model's.
+fn follow_summer(edit herd: Herd) {
+  while herd.season is :summer(week) {
+    before = copy herd
+    herd.pass_week()
+    for id in before.at_home() {
+      Member { animal, care: own, .. } = herd.members[id]
+      expect weights(herd)[id] - weights(before)[id] == modeled_gain(before, id, week)
+      expect animal.left.diary[week] == Diet { pasture: own.pasture, lick: own.lick }
+    }
+  }
+}
+
+test "whatever the keeper does, antlers gain what a plain model leaves them" (
+  seed: u32,
+  turns: List<Turn>,
+) {
+  // This herd has a bull who has left, and who mustn't count toward a pasture or a lick.
+  var herd = founding.founded(seed)
+  for turn in turns {
+    if turn is :winter | :year { follow_summer(edit herd) }
+    take_turn(edit herd, turn)
+  }
+
+  follow_summer(edit herd)
+}
+
+test "antlers gain what the model leaves them at every age, on every pasture" {
+  for pasture in Pasture.all {
+    var herd =
+      Herd(1, [member("Aila", :cow, pasture, age: 0), member("Biera", :bull, pasture, age: 0)])
+    herd.set_lick(0, :salt)
+    herd.set_lick(1, :ash)
+    herd.set_companion(0, 1)
+    for _ in 0..=10 {
+      follow_summer(edit herd)
+      herd.shed()
+      herd.begin_spring()
+    }
+  }
 }

@@ -1,6 +1,6 @@
 // Small herds that the tests of several files start from.
 import random
-import ./grazing { Pasture, Sex, Temper, summer_weeks }
+import ./grazing { Lick, Pasture, Sex, Temper, summer_weeks }
 import ./habits { Habits }
 import ./care { Care, Member, Name }
 import ./herd { Herd }
@@ -30,4 +30,37 @@ pub fn trio(seed: u32 = 1) -> Herd {
 
 pub fn pass_summer(edit herd: Herd) {
   for _ in 0..summer_weeks { herd.pass_week() }
+}
+
+pub fn pass_year(edit herd: Herd) {
+  pass_summer(edit herd)
+  herd.shed()
+  herd.begin_spring()
+}
+
+pub type Slot = Size where it < 9
+
+// What a generated keeper does next.
+pub type Turn =
+  | move(Slot, Pasture)
+  | lick(Slot, Lick)
+  | pair(Slot, Slot)
+  | release(Slot)
+  | week
+  | winter
+  | year
+
+pub fn take_turn(edit herd: Herd, turn: Turn) {
+  match turn {
+    :move(id, pasture) => herd.move(id, pasture)
+    :lick(id, lick) => herd.set_lick(id, lick)
+    :pair(id, other) => herd.set_companion(id, other)
+    :release(id) => herd.release(id)
+    :week => herd.pass_week()
+    :winter => {
+      pass_summer(edit herd)
+      herd.shed()
+    }
+    :year => pass_year(edit herd)
+  }
 }

@@ -1,17 +1,10 @@
 import json
-import ./grazing { Lick, Pasture }
 import ./founding
 import ./gallery
-import ./habits { Habit }
+import ./habits { Habit, Habits }
 import ./herd { Herd }
 import ./reindeer { Reindeer }
-import ./samples { member, pass_summer, trio }
-
-fn pass_year(edit herd: Herd) {
-  pass_summer(edit herd)
-  herd.shed()
-  herd.begin_spring()
-}
+import ./samples { Turn, member, pass_year, take_turn, trio }
 
 fn outlook_of(first: Member, second: Member) -> Outlook {
   var herd = Herd(1, [first, second])
@@ -63,39 +56,40 @@ test "an old animal leaves after its last set, and a wanderer takes its place" {
   expect herd.members[2].animal.nature.parents is none
 }
 
-type Slot = Size where it < 9
+test "an animal that leaves makes room for a calf that same spring" {
+  sexes: List<Sex> = [:cow, :bull, :cow, :bull, :cow]
+  var herd =
+    Herd(1, sexes.map(sex => member("Same", sex, :fell)) + [member("Old", :bull, :fell, age: 9)])
+  herd.set_companion(0, 1)
+  pass_year(edit herd)
+  expect herd.at_home() == [0, 1, 2, 3, 4, 6] and herd.is_nursing(0)
+}
 
-type Step =
-  | move(Slot, Pasture)
-  | lick(Slot, Lick)
-  | pair(Slot, Slot)
-  | release(Slot)
-  | week
-  | winter
-  | year
+// The sexes of those who wander in to a herd of so many cows and bulls.
+fn wanderers_to(cows: Size, bulls: Size) -> List<Sex> {
+  sexes = List.filled(cows, Sex.cow) + List.filled(bulls, Sex.bull)
+  var herd = Herd(1, sexes.map(sex => member("Same", sex, :fell)))
+  pass_year(edit herd)
+  herd.members[sexes.size..].map(it => it.animal.nature.sex)
+}
 
-fn take_step(edit herd: Herd, step: Step) {
-  match step {
-    :move(id, pasture) => herd.move(id, pasture)
-    :lick(id, lick) => herd.set_lick(id, lick)
-    :pair(id, other) => herd.set_companion(id, other)
-    :release(id) => herd.release(id)
-    :week => herd.pass_week()
-    :winter => {
-      pass_summer(edit herd)
-      herd.shed()
-    }
-    :year => pass_year(edit herd)
-  }
+// A wanderer joins a herd that's small or all of one sex, unless it's full.
+test wanderers_to {
+  2, 1 => [:bull]
+  1, 2 => [:cow]
+  3, 1 => []
+  5, 0 => [:bull]
+  0, 4 => [:cow]
+  6, 0 => []
 }
 
 test "whatever the keeper does, the herd lives on and reads back as it was saved" (
   seed: u32,
-  steps: List<Step>,
+  turns: List<Turn>,
 ) {
   var herd = trio(seed: seed)
-  for step in steps {
-    take_step(edit herd, step)
+  for turn in turns {
+    take_turn(edit herd, turn)
     expect 1 <= herd.at_home().size <= most_at_home
   }
 
@@ -122,6 +116,32 @@ test "a calf takes its habits from its own two parents, and none of their quirks
   }
 }
 
+test "calves take after their father as often as their mother" {
+  var rng = random.new(1)
+  parents = [(Sex.cow, 2), (Sex.bull, 8)].map(((sex, spread)) => {
+    plain = member("Same", sex, :fell)
+    nature = plain.animal.nature
+    Member {
+      ..plain,
+      animal: Reindeer(
+        Nature { ..nature, habits: Habits { ..nature.habits, spread } },
+        1,
+        edit rng,
+      ),
+    }
+  })
+
+  var like_father = 0
+  for seed in 0..100 {
+    var herd = Herd(u32(seed), parents)
+    herd.set_companion(0, 1)
+    pass_year(edit herd)
+    if herd.members[2].animal.nature.habits.spread > 5 { like_father += 1 }
+  }
+
+  expect 35 <= like_father <= 65
+}
+
 // An animal that was knocked in each of the `summers` before year 1.
 fn knocked(name: Name, sex: Sex, summers: Int) -> Member {
   var rng = random.new(1)
@@ -137,14 +157,14 @@ fn knocked(name: Name, sex: Sex, summers: Int) -> Member {
 
 test "the calves of knocked parents live the very same lives as those of unhurt ones" (
   seed: u32,
-  steps: List<Step>,
+  turns: List<Turn>,
 ) {
   herds = [0, 3].map(summers => {
     var herd = Herd(seed, [knocked("Aila", :cow, summers), knocked("Biera", :bull, summers)])
     herd.set_companion(0, 1)
     pass_year(edit herd)
-    for step in steps { take_step(edit herd, step) }
-    take_step(edit herd, :winter)
+    for turn in turns { take_turn(edit herd, turn) }
+    take_turn(edit herd, :winter)
     herd
   })
 
