@@ -35,7 +35,7 @@ pub type Herd {
   // It's a whole summer's growth, with that animal's habits and a quirk for each of its own bumps.
   claim every shed in @wall.sheds { was_grown_by(shed, @members[shed.label.animal].animal) }
 
-  // The antlers hang in pairs, and there's a pair for every winter that has come.
+  // The antlers hang in pairs, and there are at least as many pairs as there have been winters.
   claim every at in 0..@wall.sheds.size { is_beside_its_fellow(@wall, at) }
   claim 1 <= @year <= @wall.sheds.size / 2 + (if @season == :winter { 0 } else { 1 })
 
@@ -43,15 +43,6 @@ pub type Herd {
   // allow(slow-guard): the browser's storage holds a few hundred animals at most.
   claim every id, member in @members {
     (member.is_home and @season != :winter) or is_hung(@wall, id, member.animal)
-  }
-
-  // No set is ever lost. It goes on growing, or else it's on the wall just as it was.
-  claim every method {
-    every id, before in old @members {
-      is_hung(@wall, id, before.animal)
-        or (@members[id].animal.year == before.animal.year
-          and @members[id].animal.continues(before.animal))
-    }
   }
 
   claim any member in @members { member.is_home }
@@ -92,6 +83,15 @@ pub type Herd {
   // Until spring starts a new set, no tip loses bone, and one that has hardened gains none.
   claim every method except [begin_spring] {
     every id, before in old @members { @members[id].animal.continues(before.animal) }
+  }
+
+  // No set is ever lost. It goes on growing, or else it's on the wall just as it was.
+  claim every method {
+    every id, before in old @members {
+      is_hung(@wall, id, before.animal)
+        or (@members[id].animal.year == before.animal.year
+          and @members[id].animal.continues(before.animal))
+    }
   }
 
   // Nothing that the keeper does changes an antler that's on the wall.

@@ -19,6 +19,10 @@ pub fn apply(edit herd: Herd, step: Step) {
   claim herd.wall.sheds.starts_with(old herd.wall.sheds)
   claim herd.remembers(old herd)
 
+  // The keeper's choices don't touch an animal or its antlers.
+  claim step is :pass_week | :begin_spring
+    or every id, before in old herd.members { herd.members[id].animal == before.animal }
+
   // An animal only goes in spring, or when it's let go.
   claim every id, before in old herd.members {
     herd.members[id].is_home == before.is_home or step == :begin_spring or step == :release(id)
