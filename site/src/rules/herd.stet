@@ -186,6 +186,16 @@ pub fn Herd.pass_week(edit self) {
   plans = List.filled_by(@members.size, id => (@budget(id, week), @knock_risk(id)))
   var rng = @luck(week)
   for id, (budget, risk) in plans {
+    // Those before `id` have had their week, and the rest are as they were.
+    invariant every at in 0..id {
+      (before, after) = ((old @members)[at], @members[at])
+      if before.is_home {
+        after.animal.bone() == before.animal.bone() + plans[at].0.spare()
+      } else {
+        after == before
+      }
+    }
+
     if @members[id].is_home { @members[id].live_through(week, budget, risk, edit rng) }
   }
 
