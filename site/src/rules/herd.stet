@@ -215,6 +215,7 @@ pub fn Herd.shed(edit self) {
 
   if @season != :autumn { return }
   for id, member in @members {
+    // All that's up so far comes before this animal's pair, which keeps the wall in order.
     invariant every shed in @wall.sheds {
       shed.label.animal < @members.size and (shed.label.year, shed.label.animal) < (@year, id)
     }

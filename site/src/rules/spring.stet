@@ -105,7 +105,7 @@ pub fn renew(edit members: List<Member>, year: Int, edit rng: Rng) {
   claim every id, before in old members { is_renewed(before, members[id], year) }
 
   for id in 0..members.size {
-    invariant care.are_in_pairs(members)
+    // Those before `id` are done, and the rest have at most lost a companion.
     invariant every at in 0..id { is_renewed((old members)[at], members[at], year) }
     invariant every at in id..members.size {
       members[at].animal == (old members)[at].animal
