@@ -22,31 +22,58 @@ The page is written in Stet, whose pages are experimental. It has only been trie
 ## The rules that it keeps
 
 **Growing tips share only the minerals left after the animal's own needs are met.**
-- Proved: each set starts from nothing. In a week of summer, an animal's two antlers together gain
-  exactly what it ate less what it needed, or nothing if it needed more. No tip loses bone, and a
-  hardened tip gains none. The keeper's choices don't touch an antler until a week passes.
-- Only tested: how much an animal eats and needs, given its pasture, lick, company and age, and how
-  the gain is divided among the tips.
+- Proved: each set starts from nothing, and grows for twelve weeks. In each of them, an animal's two
+  antlers together gain exactly what it ate less what it needed, or nothing if it needed more. Its
+  body always needs something. Until spring starts the next set, no tip loses bone, and a tip whose
+  weeks are up gains none. The keeper's choices don't touch an antler until a week passes.
+- Only tested: how much an animal eats and needs, given its pasture, lick, company and age, which is
+  compared with a plain model, and how the gain is divided between the antlers and among the tips.
 
 **A bump can affect that animal's later antlers, but is never inherited.**
-- Proved: an antler has a quirk for each of its own animal's bumps on that side, and no others. A
-  quirk starts at 100%, and loses 10 points in each of the next nine years. An animal never loses a
-  bump, and its habits never change. Every calf starts with no bumps, and is the very same calf
-  whatever bumps its parents have had.
-- Only tested: how often knocks happen, that a calf is made from the right two parents, and that a
-  quirk shows in the drawing.
+- Proved: an antler, worn or shed, has a quirk for each bump that its own animal had by then on that
+  side, and no others. A bump comes only in a week of summer, at most once a year, and bears that
+  date. Its quirk starts at 100%, loses 10 points in each of the next nine years, and is then at 0.
+  An animal never loses a bump, and its habits never change.
+- Proved: every calf starts with no bumps. Two herds that differ only in their bumps and antlers get
+  the very same calves and wanderers in spring. No other animal's bumps change what one eats or
+  needs, or its chance of a knock.
+- Proved: a calf's parents are a cow and a bull who were companions, aged 2 to 8, and not found to
+  be close kin. Each of its habits is within a step of one of theirs.
+- Only tested: that over whole lives, the calves of parents with old bumps grow just the same
+  antlers as those of unhurt ones. Also how often knocks happen, who counts as close kin, that a
+  pair who may have a calf gets one, that calves take after both parents, and that a quirk shows in
+  the drawing.
 
 **Each shed antler is saved unchanged under exactly one animal, side and year.**
 - Proved: when winter comes, both antlers of every animal at home go on the wall as they are, under
-  that animal, side and year, and nothing else goes up with them. No two antlers share a label.
-  Nothing that's done to a herd changes, moves or removes an antler on its wall.
-- **New herd** discards the herd together with its wall. It's proved that the page calls for that,
-  or for letting an animal go, only after a yes.
-- Only tested: that a herd reads back from the browser's storage as it was saved, and that a saved
-  herd with a repeated label is refused.
+  that animal, side and year, and nothing else goes up with them. A set is on the wall before spring
+  replaces it or its animal leaves. No two antlers share a label. No step that the page can take
+  changes, moves or removes an antler on the wall.
+- Proved: the page writes to the browser's storage only to take such a step, or for **New herd**,
+  which discards the herd together with its wall. It calls for that, or for letting an animal go,
+  only after a yes.
+- Checked before every save, and tested: a saved herd that can't be read isn't written over, except
+  by **New herd**.
+- Only tested: that a herd reads back from the browser's storage as it was saved, and that one from
+  the page's first version still does.
 
-It's also proved that companions have each other and share a pasture. All that the page draws and
-says is only tested, by page tests that read back its figures and lists, and sample its canvases.
+It's also proved that the herd is never empty, and that companions have each other and share a
+pasture.
+
+### Where the proofs stop
+
+- **A saved herd is checked as it's read,** against all that's proved of a herd at rest. So one is
+  refused if a dropped set isn't on its wall, if its antlers don't match its date, or if it names a
+  parent or a branch that isn't there. An edit that leaves a possible herd, such as another name or
+  a few more grams on a growing tip, isn't noticed.
+- **Nothing is proved about panics.** A step that panics saves nothing. A test damages a save in
+  some 6,000 ways, and each has to be refused, or else be a herd whose figures and shapes can be
+  worked out and whose year can be played.
+- **The proofs are about the rules, and about which calls the page makes.** They trust Stet's
+  storage and its experimental model of a page. The few lines of keeper.stet that hand a step to the
+  rules are only tested, and so is which button takes which step.
+- **All that the page draws and says is only tested,** by page tests that read back its figures and
+  lists, and sample its canvases. So are the limit of six animals, and when a wanderer comes.
 
 ## What was decided where the brief is silent
 
@@ -70,10 +97,11 @@ says is only tested, by page tests that read back its figures and lists, and sam
 
 | In site/src | What it has |
 |-|-|
-| rules/ | The herd's rules and their claims, with no vars or views. Start at herd.stet. |
+| rules/ | The herd's rules and their claims, with no vars or views. Start at herd.stet. steps.stet has all that the page can do to a herd. |
 | art/ | The drawing. shape.stet turns an antler's grams into lines. |
 | views/ | The screens and their panels, each with its styles. |
 | keeper.stet, playback.stet, bench.stet, screens.stet | The page's state: the saved herd, the passing of time, what's being compared and which screen is showing. |
+| saves.tests, damage.tests, golden/ | Which saves are read and which are refused, and one from the first version. |
 | words.stet | How the herd's facts are worded. |
 
 The page uses Stet's look, icons, tabs, dialog, toasts and data_table. It leaves out extra/zoomable,
