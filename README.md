@@ -71,7 +71,7 @@ pasture.
   worked out and whose year can be played.
 - **The proofs are about the rules, and about which calls the page makes.** They trust Stet's
   storage and its experimental model of a page. The few lines of keeper.stet that hand a step to the
-  rules are only tested, and so is which button takes which step.
+  rules are only tested, and so is that each button takes the step that it names.
 - **All that the page draws and says is only tested,** by page tests that read back its figures and
   lists, and sample its canvases. So are the limit of six animals, and when a wanderer comes.
 

@@ -102,9 +102,6 @@ pub data Conditions {
 pub fn Conditions.budget(self) -> Budget {
   claim result.grazing + result.lick < most_in_a_week
 
-  // The body always needs something, so antlers never get all that's eaten.
-  claim result.body > 0
-
   crowding = crowding_grams * max(0, @on_pasture - 2)
   found = max(0, forage(@pasture, @week) - crowding + (@companion?.finds else 0))
   Budget {

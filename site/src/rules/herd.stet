@@ -144,6 +144,9 @@ pub fn Herd.is_nursing(self, id: Id) -> Bool {
 
 // What an animal would eat and need in `week`, with everyone where they are now.
 pub fn Herd.budget(self, id: Id, week: Week) -> Budget {
+  // The body always needs something, so antlers never get all that's eaten.
+  claim result.body > 0
+
   Member { animal, care, .. } = @members[id]
   Conditions {
     sex: animal.nature.sex,
