@@ -1,6 +1,6 @@
 // What happens to the saved herd when another tab has changed it.
 import json
-import test_tabs { wait }
+import test_tabs { BrowserTab, wait }
 import ./pages { open_with, open_with_text, saved_herd, two_winters }
 import ./rules/herd { Herd }
 import ./rules/samples { pass_summer, pass_year, trio }
@@ -42,4 +42,66 @@ test "spring doesn't look for an old herd's animals in a new one" {
   tab.store(:local, "herd", json.encode(founding.founded(5)), is_heard: false)
   tab.click("Wait for spring")
   expect tab.is_visible("Year 5")
+}
+
+// Each way in which the keeper can change the herd.
+type Control =
+  | week
+  | run
+  | winter
+  | spring
+  | pasture
+  | lick
+  | companion
+  | rename
+  | release
+  | new_herd
+
+// Brings a herd to the first date at which `control` can be used.
+fn ready_for(control: Control, take herd: Herd) -> Herd {
+  if control is :winter | :spring | :release { pass_summer(edit herd) }
+  if control is :spring | :release { herd.shed() }
+  herd
+}
+
+// Does all but the last press, and returns what's left to be pressed.
+fn begin(tab: BrowserTab, control: Control) -> Text {
+  match control {
+    :week => "One week"
+    :run => "Let them grow"
+    :winter => "Wait for winter"
+    :spring => "Wait for spring"
+    :pasture => "Kelp shore"
+    :lick => "Ash"
+    :companion => "Companion"
+    :rename => {
+      tab.click("Rename Aila")
+      tab.type("Name", "Elle")
+      "Save"
+    }
+    :release => {
+      tab.click("Let Aila go")
+      "Let go"
+    }
+    :new_herd => {
+      tab.click("New herd…")
+      "Start over"
+    }
+  }
+}
+
+test "a control changes the herd that was on the screen, and no other" {
+  set_time_limit(120s)
+  control = each(Control.all)
+  shown = ready_for(control, trio(seed: 1))
+  for saved in [shown, ready_for(control, trio(seed: 2))] {
+    tab = open_with(shown)
+    last = begin(tab, control)
+    tab.store(:local, "herd", json.encode(saved), is_heard: false)
+    if control == :companion { tab.type(last, "Biera (calm bull)") } else { tab.click(last) }
+    if control == :run { wait(400ms) }
+    is_changed = saved_herd(tab) != saved
+    expect is_changed == (saved == shown)
+    tab.close()
+  }
 }
