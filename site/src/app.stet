@@ -14,9 +14,9 @@ import ./views/wall_view { WallView }
 const config = site.Config { base: "./" }
 
 // The two steps that can't be undone are only taken when the keeper has said yes.
-claim before keeper.start_over() { dialog.confirm returned true }
+claim before keeper.start_over(_) { dialog.confirm returned true }
 
-claim before keeper.change(step) {
+claim before keeper.change(step, _) {
   if step is :release(_) { dialog.confirm returned true }
 }
 
@@ -26,6 +26,7 @@ claim never uses Storage.set except [keeper.change, keeper.start_over]
 action ask_to_start_over() {
   skip if running
 
+  seen = keeper.scene
   detail = "This herd and every antler on its wall will be gone for good."
   if await dialog.confirm(
     "Start with a new herd?",
@@ -33,7 +34,7 @@ action ask_to_start_over() {
     accept: "Start over",
     is_destructive: true,
   ) {
-    keeper.start_over()
+    keeper.start_over(seen)
     bench.reset()
   }
 }

@@ -1,18 +1,24 @@
 // The herd that's saved in this browser, and the only ways in which the page changes it.
 import storage
+import widgets/toasts
 import ./rules/care { Name }
 import ./rules/founding
 import ./rules/grazing { Lick, Pasture }
 import ./rules/reindeer { Id }
-import ./rules/steps { Step }
+import ./rules/steps { Scene, Step }
 
 // This seed was picked for its two families, which are easy to tell apart.
 const first_seed = 36631
+
+const out_of_date = "The herd has changed in another tab, so that wasn’t done."
 
 live saved = storage.slot("herd", founding.founded(first_seed))
 
 pub live herd = @saved.value
 pub live is_unreadable = @saved.is_unreadable
+
+// While the save can't be read, `herd` is only a stand-in, and there's no scene.
+pub live scene: Scene? = if @is_unreadable { none } else { Scene.of(@herd) }
 
 // The first look is at the bull with the finest antlers.
 var picked: Id = 3
@@ -22,30 +28,46 @@ pub live chosen: Id = if @herd.is_home(@picked) { @picked } else { @herd.at_home
 
 pub fn choose(id: Id) { @picked = id }
 
-pub fn pass_week() { change(:pass_week) }
+// Returns whether the week passed.
+pub fn pass_week() -> Bool { change(:pass_week, @scene) }
 
-pub fn shed() { change(:shed) }
+pub fn shed() { _ = change(:shed, @scene) }
 
-pub fn begin_spring() { change(:begin_spring) }
+// Returns whether spring came.
+pub fn begin_spring() -> Bool { change(:begin_spring, @scene) }
 
-pub fn move(id: Id, pasture: Pasture) { change(:move(id, pasture)) }
+pub fn move(id: Id, pasture: Pasture) { _ = change(:move(id, pasture), @scene) }
 
-pub fn set_lick(id: Id, lick: Lick) { change(:set_lick(id, lick)) }
+pub fn set_lick(id: Id, lick: Lick) { _ = change(:set_lick(id, lick), @scene) }
 
-pub fn set_companion(id: Id, other: Id?) { change(:set_companion(id, other)) }
+pub fn set_companion(id: Id, other: Id?) { _ = change(:set_companion(id, other), @scene) }
 
-pub fn rename(id: Id, name: Name) { change(:rename(id, name)) }
+pub fn rename(id: Id, name: Name) { _ = change(:rename(id, name), @scene) }
 
-pub fn release(id: Id) { change(:release(id)) }
+// `seen` is the scene in which the keeper was asked, which may be long before their yes.
+pub fn release(id: Id, seen: Scene?) { _ = change(:release(id), seen) }
 
-// While the save can't be read, the slot holds a stand-in, which mustn't be saved in its place.
-fn change(step: Step) {
+// Takes a step, unless the saved herd is no longer the one that it was chosen for.
+fn change(step: Step, take seen: Scene?) -> Bool {
   // Another tab may have saved something that this one hasn't heard of.
   @saved.read_again()
-  if not @saved.is_unreadable { @saved.change(herd => steps.apply(edit herd, step)) }
+  if @is_unreadable or @scene != seen {
+    toasts.show(out_of_date, kind: :warning)
+    return false
+  }
+
+  @saved.change(herd => steps.apply(edit herd, step))
+  true
 }
 
-// This replaces the herd and its wall, for good.
-pub fn start_over() {
+// This replaces the herd that the keeper was asked about, and its wall, for good. Its summer may
+// have gone on behind the question, so the date isn't compared.
+pub fn start_over(seen: Scene?) {
+  @saved.read_again()
+  if @scene?.seed != seen?.seed {
+    toasts.show(out_of_date, kind: :warning)
+    return
+  }
+
   @saved.set(founding.founded(u32(Random.below(1_000_000_000))))
 }

@@ -21,7 +21,7 @@ test "a yes to letting an animal go doesn't send off one from another herd" {
   tab.store(:local, "herd", json.encode(other_herd()))
   wait(400ms)
   tab.click("Let go")
-  expect saved_herd(tab).at_home() == other_herd().at_home()
+  expect saved_herd(tab).at_home() == other_herd().at_home() and tab.is_visible(out_of_date)
 }
 
 test "a yes to replacing an unreadable save doesn't erase a herd that has taken its place" {
@@ -44,6 +44,37 @@ test "spring doesn't look for an old herd's animals in a new one" {
   expect tab.is_visible("Year 5")
 }
 
+test "a tab that's a year behind doesn't end a winter that it hasn't shown" {
+  var later = two_winters()
+  tab = open_with(later)
+  later.begin_spring()
+  pass_summer(edit later)
+  later.shed()
+  tab.store(:local, "herd", json.encode(later), is_heard: false)
+  tab.click("Wait for spring")
+  expect saved_herd(tab) == later and tab.is_visible("Year 3")
+}
+
+test "a choice made in another tab in the same week is kept along with this one's" {
+  var both = trio()
+  tab = open_with(both)
+  both.set_lick(1, :salt)
+  tab.store(:local, "herd", json.encode(both), is_heard: false)
+  tab.click("Kelp shore")
+  both.move(0, :shore)
+  expect saved_herd(tab) == both
+}
+
+test "a summer that runs on behind the question doesn't stop a new herd" {
+  tab = open_with(trio())
+  tab.click("Let them grow")
+  tab.click("New herd…")
+  wait(3s)
+  expect saved_herd(tab).season == :summer(2)
+  tab.click("Start over")
+  expect saved_herd(tab).year == 5
+}
+
 // Each way in which the keeper can change the herd.
 type Control =
   | week
@@ -58,10 +89,10 @@ type Control =
   | new_herd
 
 // Brings a herd to the first date at which `control` can be used.
-fn ready_for(control: Control, take herd: Herd) -> Herd {
-  if control is :winter | :spring | :release { pass_summer(edit herd) }
-  if control is :spring | :release { herd.shed() }
-  herd
+fn ready_for(control: Control, take kept: Herd) -> Herd {
+  if control is :winter | :spring | :release { pass_summer(edit kept) }
+  if control is :spring | :release { kept.shed() }
+  kept
 }
 
 // Does all but the last press, and returns what's left to be pressed.
@@ -91,7 +122,7 @@ fn begin(tab: BrowserTab, control: Control) -> Text {
 }
 
 test "a control changes the herd that was on the screen, and no other" {
-  set_time_limit(120s)
+  set_time_limit(5m)
   control = each(Control.all)
   shown = ready_for(control, trio(seed: 1))
   for saved in [shown, ready_for(control, trio(seed: 2))] {

@@ -35,8 +35,7 @@ pub fn run() {
 }
 
 pub fn pass_week() {
-  if keeper.herd.season is :summer(week) {
-    keeper.pass_week()
+  if keeper.herd.season is :summer(week) and keeper.pass_week() {
     for news in words.knocks(keeper.herd, week) { toasts.show(news, kind: :warning, duration: 7s) }
   }
 
@@ -55,6 +54,6 @@ pub fn go_on() {
 
 fn begin_spring() {
   earlier = keeper.herd.at_home()
-  keeper.begin_spring()
+  if not keeper.begin_spring() { return }
   for news in words.comings_and_goings(keeper.herd, earlier) { toasts.show(news, duration: 7s) }
 }

@@ -1,7 +1,7 @@
 // All that the page can do to a saved herd, short of replacing it.
 import ./care { Name }
 import ./grazing { Lick, Pasture }
-import ./herd { Herd }
+import ./herd { Herd, Season }
 import ./reindeer { Id }
 
 pub type Step =
@@ -13,6 +13,13 @@ pub type Step =
   | set_companion(Id, Id?)
   | rename(Id, Name)
   | release(Id)
+
+// What the keeper had before them when they chose a step. The seed tells one herd from another.
+pub data Scene { seed: u32, year: Int, season: Season, at_home: List<Id> }
+
+pub fn Scene.of(herd: Herd) -> Scene {
+  Scene { seed: herd.seed, year: herd.year, season: herd.season, at_home: herd.at_home() }
+}
 
 pub fn apply(edit herd: Herd, step: Step) {
   // The herd's own claims cover its methods. These stop a step from swapping in another herd.

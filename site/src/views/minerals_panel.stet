@@ -52,9 +52,10 @@ pub view MineralsPanel(id: Id) {
 action ask_to_release(id: Id) {
   skip if running
 
+  seen = keeper.scene
   question = "Let {keeper.herd.members[id].name} go back to the wild herd?"
   detail = "That makes room for a calf, and can’t be undone. Its antlers stay on the wall."
-  if await dialog.confirm(question, detail: detail, accept: "Let go") { keeper.release(id) }
+  if await dialog.confirm(question, detail: detail, accept: "Let go") { keeper.release(id, seen) }
 }
 
 view Sums(budget: Budget) {
