@@ -156,3 +156,11 @@ test "when the browser's storage is full, the page says so and keeps what was sa
   tab.click("Wait for spring")
   expect tab.count(role(:alert)) == quiet + 1 and saved_herd(tab) == herd
 }
+
+test "a new herd can replace an unreadable save of two hundred years" {
+  tab = open_with_text("x".repeat(3_200_000))
+  tab.click("New herd…")
+  tab.click("Start over")
+  expect not tab.is_visible(unreadable)
+  expect saved_herd(tab).year == 5
+}
