@@ -164,3 +164,12 @@ test "a new herd can replace an unreadable save of two hundred years" {
   expect not tab.is_visible(unreadable)
   expect saved_herd(tab).year == 5
 }
+
+test "whatever was saved, a new herd is all that's left in the browser's storage" {
+  set_time_limit(120s)
+  saved = each(first_version.trim(), "", first_version[..1000], first_version.repeat(100))
+  tab = open_with_text(saved)
+  tab.click("New herd…")
+  tab.click("Start over")
+  expect tab.stored_keys(:local) == ["herd"] and saved_herd(tab).year == 5
+}
