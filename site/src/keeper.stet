@@ -10,9 +10,10 @@ import ./rules/steps { Scene, Step }
 // This seed was picked for its two families, which are easy to tell apart.
 const first_seed = 36631
 
+const save_key = "herd"
 const out_of_date = "The herd has changed in another tab, so that wasn’t done."
 
-live saved = storage.slot("herd", founding.founded(first_seed))
+live saved = storage.slot(save_key, founding.founded(first_seed))
 
 pub live herd = @saved.value
 pub live is_unreadable = @saved.is_unreadable
@@ -69,5 +70,7 @@ pub fn start_over(seen: Scene?) {
     return
   }
 
+  // A slot won't write over text that it can't read unless it can keep a copy, which may not fit.
+  if @is_unreadable and Storage.set(:local, save_key, none) { @saved.read_again() }
   @saved.set(founding.founded(u32(Random.below(1_000_000_000))))
 }
