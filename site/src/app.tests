@@ -173,3 +173,10 @@ test "whatever was saved, a new herd is all that's left in the browser's storage
   tab.click("Start over")
   expect tab.stored_keys(:local) == ["herd"] and saved_herd(tab).year == 5
 }
+
+test "a save with something that this version doesn't know isn't stripped of it" {
+  later = json.encode(two_winters()).replace(`"antler":{`, `"antler":{"note":"Found by the tarn",`)
+  tab = open_with_text(later)
+  if tab.is_visible("Wait for spring") { tab.click("Wait for spring") }
+  expect (tab.stored(:local, "herd") else "").contains("Found by the tarn")
+}
