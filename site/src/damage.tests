@@ -8,7 +8,7 @@ import ./rules/gallery
 import ./rules/herd { Herd }
 import ./rules/samples { pass_summer }
 import ./rules/spring
-import ./saves { first_version }
+import ./saves { first_version, read_herd }
 import ./words
 
 const number_bytes = ascii_set("-0123456789")
@@ -28,6 +28,8 @@ const word_groups: List<List<Text>> = [
 
 // The bytes in `from..to` are replaced by `text`.
 data Damage { from: Size, to: Size, text: Text }
+
+fn Damage.done_to(self, saved: Str) -> Text { "{saved[..@from]}{@text}{saved[@to..]}" }
 
 fn damages(saved: Str) -> List<Damage> {
   var found = List<Damage>()
@@ -98,9 +100,8 @@ fn look_at(herd: Herd) {
 
 test "a damaged save is refused, or else can be shown and played on" {
   var refused = 0, played = 0
-  for Damage { from, to, text } in damages(first_version) {
-    saved = "{first_version[..from]}{text}{first_version[to..]}"
-    var herd = json.try_decode<Herd>(saved) else {
+  for damage in damages(first_version) {
+    var herd = read_herd(damage.done_to(first_version)) else {
       refused += 1
       continue
     }
@@ -110,9 +111,32 @@ test "a damaged save is refused, or else can be shown and played on" {
     pass_summer(edit herd)
     herd.shed()
     herd.begin_spring()
-    expect herd.wall.sheds.size == due and json.try_decode<Herd>(json.encode(herd)) == herd
+    expect herd.wall.sheds.size == due and read_herd(json.encode(herd)) == herd
     played += 1
   }
 
   expect refused > 1000 and played > 1000
+}
+
+// A stray letter is put in each field's name, and a new field is put in each record.
+fn unknown_names(saved: Str) -> List<Damage> {
+  var found = List<Damage>()
+  for at in 0..saved.size {
+    if saved[at..].starts_with(`":`) { found.push(Damage { from: at, to: at, text: "zz" }) }
+    if saved[at] == '{' {
+      found.push(Damage { from: at + 1, to: at + 1, text: `"zz":1,` })
+    }
+  }
+
+  found
+}
+
+test "a save with a name that this version doesn't know is refused, or else keeps it" {
+  tried = unknown_names(first_version)
+  expect tried.size > 1000
+  for damage in tried {
+    if read_herd(damage.done_to(first_version)) is some(herd) {
+      expect json.encode(herd).contains("zz")
+    }
+  }
 }

@@ -6,6 +6,7 @@ import ./rules/founding
 import ./rules/grazing { Lick, Pasture }
 import ./rules/reindeer { Id }
 import ./rules/steps { Scene, Step }
+import ./saves
 
 // This seed was picked for its two families, which are easy to tell apart.
 const first_seed = 36631
@@ -13,7 +14,7 @@ const first_seed = 36631
 const save_key = "herd"
 const out_of_date = "The herd has changed in another tab, so that wasn’t done."
 
-live saved = storage.slot(save_key, founding.founded(first_seed))
+live saved = storage.slot(save_key, founding.founded(first_seed), from_text: saves.read_herd)
 
 pub live herd = @saved.value
 pub live is_unreadable = @saved.is_unreadable

@@ -1,6 +1,4 @@
 // Which saved herds are read, and which are refused.
-import json
-import ./rules/herd { Herd }
 import ./rules/reindeer { Parents }
 import ./rules/samples { pass_summer, trio }
 
@@ -9,7 +7,7 @@ import ./rules/samples { pass_summer, trio }
 pub const first_version: Str = embed "golden/first_version.json"
 
 test "a herd that the first version saved is read, with nothing lost" {
-  herd = json.decode<Herd>(first_version)
+  herd = read_herd(first_version) else panic("it's refused")
   expect herd.year == 2 and herd.season == :summer(2) and herd.at_home() == [0, 2, 3, 4]
   expect herd.members[3].animal.nature.parents == Parents { mother: 0, father: 2 }
   expect json.encode(herd) == first_version.trim()
@@ -18,7 +16,7 @@ test "a herd that the first version saved is read, with nothing lost" {
 // Whether `saved` is read once the first `from` in it has been changed to `to`.
 fn is_read_with(from: Str, to: Str, saved: Str = first_version) -> Bool {
   (before, some(after)) = saved.cut_text(from) else panic("the save has no such text")
-  json.try_decode<Herd>("{before}{to}{after}") is not none
+  read_herd("{before}{to}{after}") is not none
 }
 
 test "an antler that couldn't have grown is refused" {
@@ -49,7 +47,7 @@ fn is_read_with_bump_in(year: Int, strength: Int) -> Bool {
       "\"year\":{year},{rest},\"strength\":{strength}",
     )
     .replace(`"year":2,` + rest, "\"year\":{year},{rest}")
-  json.try_decode<Herd>(saved) is not none
+  read_herd(saved) is not none
 }
 
 test "a bump that's the second of its summer, or from the future, is refused" {
@@ -101,5 +99,5 @@ test "a herd is refused if it has lost an antler from its wall, or has nobody at
   herd = json.decode<Herd>(first_version)
   expect not is_read_with(json.encode(herd.wall.sheds[0]) + ",", "")
   expect not is_read_with(json.encode(herd.wall), `{"sheds":[]}`)
-  expect json.try_decode<Herd>(`{"seed":1,"members":[]}`) is none
+  expect read_herd(`{"seed":1,"members":[]}`) is none
 }
