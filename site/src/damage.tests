@@ -131,12 +131,8 @@ fn unknown_names(saved: Str) -> List<Damage> {
   found
 }
 
-test "a save with a name that this version doesn't know is refused, or else keeps it" {
+test "a save with a name that this version doesn't know is refused" {
   tried = unknown_names(first_version)
   expect tried.size > 1000
-  for damage in tried {
-    if read_herd(damage.done_to(first_version)) is some(herd) {
-      expect json.encode(herd).contains("zz")
-    }
-  }
+  for damage in tried { expect read_herd(damage.done_to(first_version)) is none }
 }

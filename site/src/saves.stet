@@ -2,4 +2,8 @@
 import json
 import ./rules/herd { Herd }
 
-pub fn read_herd(saved: Str) -> Herd? { json.try_decode<Herd>(saved) }
+// A name that this version doesn't know makes the save unreadable, since the next step would save
+// the herd without it.
+pub fn read_herd(saved: Str) -> Herd? {
+  some(json.decode_strict<Herd>(saved)) catch _ { none }
+}
