@@ -1,3 +1,4 @@
+import browser
 import site
 import widgets/dialog
 import widgets/tabs
@@ -39,6 +40,10 @@ action ask_to_start_over() {
   }
 }
 
+fn download_save() {
+  if keeper.saved_text() is some(text) { Files.download(File([text], "herd.json")) }
+}
+
 view Page() {
   <div class="page dark">
     <header>
@@ -63,6 +68,7 @@ view Page() {
           <p>
             "It may be damaged, or from a later version of this page. It stays in this browser as it is, unless you start a new herd."
           </p>
+          <p><button on.click={download_save()}>"Download a copy"</button></p>
         </div>
       } else {
         <tabs.Panel id="screens">

@@ -104,6 +104,14 @@ test "a saved herd that can't be read is written over only after a yes" {
   expect saved_herd(tab).year == 5
 }
 
+test "a saved herd that can't be read can be downloaded just as it is" {
+  damaged = json.encode(two_winters()).replace("Kid", "Čáppa").replace("winter", "wintr")
+  tab = open_with_text(damaged)
+  tab.click("Download a copy")
+  expect tab.downloads().map(file => (file.name, file.text())) == [("herd.json", damaged)]
+  expect tab.stored(:local, "herd") == damaged
+}
+
 test "a tab that hasn't yet heard of an unreadable save doesn't write over it" {
   tab = open_with(trio())
   tab.store(:local, "herd", "from a later version", is_heard: false)

@@ -62,6 +62,9 @@ fn change(step: Step, take seen: Scene?) -> Bool {
   true
 }
 
+// The save just as the browser has it, whether or not it can be read.
+pub fn saved_text() -> Text? { Storage.get(:local, save_key) }
+
 // This replaces the herd that the keeper was asked about, and its wall, for good. Its summer may
 // have gone on behind the question, so the date isn't compared.
 pub fn start_over(seen: Scene?) {
