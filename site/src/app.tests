@@ -165,6 +165,17 @@ test "when the browser's storage is full, the page says so and keeps what was sa
   expect tab.count(role(:alert)) == quiet + 1 and saved_herd(tab) == herd
 }
 
+test "the page doesn't say that the herd is saved while its weeks are being lost" {
+  promise = "Your herd is saved in this browser."
+  tab = open_with(trio())
+  expect tab.has_text(css("footer"), promise)
+  tab.set_storage_full(true)
+  tab.click("One week")
+  if tab.is_visible("Dismiss") { tab.click("Dismiss") }
+  tab.click("One week")
+  expect tab.count(role(:alert)) == 1 and not tab.has_text(css("footer"), promise)
+}
+
 test "a new herd can replace an unreadable save of two hundred years" {
   tab = open_with_text("x".repeat(3_200_000))
   tab.click("New herd…")
