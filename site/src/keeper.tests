@@ -1,6 +1,6 @@
-// What happens to the saved herd when another tab has changed it.
+// What happens to the saved herd when another tab has changed it, or when it can't be saved.
 import json
-import test_tabs { BrowserTab, wait }
+import test_tabs { BrowserTab, role, wait }
 import ./pages { open_with, open_with_text, saved_herd, two_winters }
 import ./rules/herd { Herd }
 import ./rules/samples { pass_summer, pass_year, trio }
@@ -121,6 +121,11 @@ fn begin(tab: BrowserTab, control: Control) -> Text {
   }
 }
 
+fn finish(tab: BrowserTab, control: Control, last: Str) {
+  if control == :companion { tab.type(last, "Biera (calm bull)") } else { tab.click(last) }
+  if control == :run { wait(400ms) }
+}
+
 test "a control changes the herd that was on the screen, and no other" {
   set_time_limit(5m)
   control = each(Control.all)
@@ -129,10 +134,26 @@ test "a control changes the herd that was on the screen, and no other" {
     tab = open_with(shown)
     last = begin(tab, control)
     tab.store(:local, "herd", json.encode(saved), is_heard: false)
-    if control == :companion { tab.type(last, "Biera (calm bull)") } else { tab.click(last) }
-    if control == :run { wait(400ms) }
+    finish(tab, control, last)
     is_changed = saved_herd(tab) != saved
     expect is_changed == (saved == shown)
     tab.close()
   }
+}
+
+test "whichever control's change isn't saved, there's a warning until it is" {
+  set_time_limit(5m)
+  control = each(Control.all)
+  shown = ready_for(control, trio())
+  tab = open_with(shown)
+  tab.set_storage_full(true)
+  tab.click("Chalk")
+  if tab.is_visible("Dismiss") { tab.click("Dismiss") }
+  finish(tab, control, begin(tab, control))
+  expect saved_herd(tab) == shown and tab.count(role(:alert)) == 1
+
+  tab.set_storage_full(false)
+  tab.click("Sedge mire")
+  tab.click("High fell")
+  expect saved_herd(tab) != shown and tab.count(role(:alert)) == 0
 }
