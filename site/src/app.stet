@@ -61,6 +61,13 @@ view Page() {
         if screens.current == :herd { <SeasonBar/> }
       }
     </header>
+    // This can't be dismissed, since all that's done while it shows may be lost.
+    if keeper.is_unsaved {
+      <div class="alert warning unsaved" role="alert">
+        <strong>"Your latest changes aren’t saved."</strong>
+        <p>"This browser’s storage is full or turned off, so they’ll be lost when you leave."</p>
+      </div>
+    }
     <main key={keeper.herd.seed}>
       if keeper.is_unreadable {
         <div class="alert warning" role="alert">
@@ -82,7 +89,8 @@ view Page() {
     </main>
     <footer>
       <p class="hint">
-        "These reindeer and their ways are invented. Your herd is saved in this browser."
+        "These reindeer and their ways are invented."
+        if not keeper.is_unsaved { " Your herd is saved in this browser." }
       </p>
       <button class="ghost small" on.click={ask_to_start_over()}>"New herd…"</button>
     </footer>

@@ -171,7 +171,6 @@ test "the page doesn't say that the herd is saved while its weeks are being lost
   expect tab.has_text(css("footer"), promise)
   tab.set_storage_full(true)
   tab.click("One week")
-  if tab.is_visible("Dismiss") { tab.click("Dismiss") }
   tab.click("One week")
   expect tab.count(role(:alert)) == 1 and not tab.has_text(css("footer"), promise)
 }
@@ -196,6 +195,5 @@ test "whatever was saved, a new herd is all that's left in the browser's storage
 test "a save with something that this version doesn't know isn't stripped of it" {
   later = json.encode(two_winters()).replace(`"antler":{`, `"antler":{"note":"Found by the tarn",`)
   tab = open_with_text(later)
-  if tab.is_visible("Wait for spring") { tab.click("Wait for spring") }
-  expect (tab.stored(:local, "herd") else "").contains("Found by the tarn")
+  expect tab.is_visible(unreadable) and tab.stored(:local, "herd") == later
 }

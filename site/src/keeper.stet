@@ -14,10 +14,16 @@ const first_seed = 36631
 const save_key = "herd"
 const out_of_date = "The herd has changed in another tab, so that wasn’t done."
 
-live saved = storage.slot(save_key, founding.founded(first_seed), from_text: saves.read_herd)
+live saved = storage.slot(
+  save_key,
+  founding.founded(first_seed),
+  from_text: saves.read_herd,
+  shows_notice: false,
+)
 
 pub live herd = @saved.value
 pub live is_unreadable = @saved.is_unreadable
+pub live is_unsaved = @saved.has_failed
 
 // While the save can't be read, `herd` is only a stand-in, and there's no scene.
 pub live scene: Scene? = if @is_unreadable { none } else { Scene.of(@herd) }

@@ -1,6 +1,6 @@
 // What happens to the saved herd when another tab has changed it, or when it can't be saved.
 import json
-import test_tabs { BrowserTab, role, wait }
+import test_tabs { BrowserTab, css, role, wait }
 import ./pages { open_with, open_with_text, saved_herd, two_winters }
 import ./rules/herd { Herd }
 import ./rules/samples { pass_summer, pass_year, trio }
@@ -148,9 +148,10 @@ test "whichever control's change isn't saved, there's a warning until it is" {
   tab = open_with(shown)
   tab.set_storage_full(true)
   tab.click("Chalk")
-  if tab.is_visible("Dismiss") { tab.click("Dismiss") }
   finish(tab, control, begin(tab, control))
-  expect saved_herd(tab) == shown and tab.count(role(:alert)) == 1
+  expect saved_herd(tab) == shown
+  expect tab.texts(css("[role=alert] strong")) == ["Your latest changes aren’t saved."]
+  expect tab.count(css("[role=alert] button")) == 0
 
   tab.set_storage_full(false)
   tab.click("Sedge mire")
