@@ -65,6 +65,17 @@ test "a choice made in another tab in the same week is kept along with this one'
   expect saved_herd(tab) == both
 }
 
+test "two tabs can't give one name to two animals" {
+  var renamed = trio()
+  tab = open_with(renamed)
+  tab.click("Rename Aila")
+  tab.type("Name", "Elle")
+  renamed.rename(1, "Elle")
+  tab.store(:local, "herd", json.encode(renamed), is_heard: false)
+  tab.click("Save")
+  expect saved_herd(tab).members.map(it => it.name) == ["Aila", "Elle", "Cuoika"]
+}
+
 test "a summer that runs on behind the question doesn't stop a new herd" {
   tab = open_with(trio())
   tab.click("Let them grow")

@@ -103,6 +103,13 @@ test "names aren't repeated, even in a century" {
   expect Set.of(herd.members.map(it => it.name)).size == herd.members.size
 }
 
+test "a newcomer isn't given a name that the keeper has used in small letters" {
+  var herd = trio()
+  herd.rename(0, "lumi")
+  for _ in 0..100 { pass_year(edit herd) }
+  expect not herd.members.any(it => it.name == "Lumi")
+}
+
 test "a calf takes its habits from its own two parents, and none of their quirks" (seed: u32) {
   herd = founding.founded(seed)
   for (calf, mother, father) in [(4, 0, 1), (5, 2, 3)] {
