@@ -2,6 +2,7 @@
 // changed by the methods here.
 import json { Json }
 import random { Rng }
+import unicode
 import ./bumps { quirks_from }
 import ./grazing { Conditions, Lick, Pasture, Temper, Week, summer_weeks }
 import ./care { Member, Name }
@@ -73,6 +74,11 @@ pub type Herd {
   // Only the passing of time does anything to an animal or its antlers.
   claim every method except [pass_week, begin_spring] {
     every id, before in old @members { @members[id].animal == before.animal }
+  }
+
+  // The wall is labeled by name, so nothing but a renaming may change one.
+  claim every method except [rename] {
+    every id, before in old @members { @members[id].name == before.name }
   }
 
   // A bump only comes in a week of growth, so spring can't hand one on.
@@ -302,6 +308,15 @@ pub fn Herd.set_companion(edit self, id: Id, companion: Id?) {
 }
 
 pub fn Herd.rename(edit self, id: Id, name: Name) {
+  // It touches no other animal's name, and never gives this one a name that's like another's.
+  claim every other, before in old @members {
+    other == id or @members[other].name == before.name
+  }
+
+  claim @members == old @members or every other, member in @members {
+    other == id or unicode.name_key(member.name) != unicode.name_key(@members[id].name)
+  }
+
   if @is_home(id) { @members[id].name = name }
 }
 

@@ -1,10 +1,11 @@
 import json
+import unicode
 import ./founding
 import ./gallery
 import ./habits { Habit, Habits }
 import ./herd { Herd }
 import ./reindeer { Reindeer }
-import ./samples { Turn, member, pass_year, take_turn, trio }
+import ./samples { Slot, Turn, member, pass_year, take_turn, trio }
 
 fn outlook_of(first: Member, second: Member) -> Outlook {
   var herd = Herd(1, [first, second])
@@ -101,6 +102,27 @@ test "names aren't repeated, even in a century" {
   for _ in 0..100 { pass_year(edit herd) }
   expect herd.members.size > names.size + 3
   expect Set.of(herd.members.map(it => it.name)).size == herd.members.size
+}
+
+type Spelling = as_listed | small | capitals
+
+test "whatever the keeper calls them, no two animals' names can be mistaken" (
+  seed: u32,
+  namings: List<(Slot, u8, Spelling)>,
+) {
+  var herd = founding.founded(seed)
+  for (slot, pick, spelling) in namings {
+    listed = names[pick % names.size]
+    at_home = herd.at_home()
+    herd.rename(at_home[slot % at_home.size], match spelling {
+      :as_listed => listed
+      :small => unicode.lower(listed)
+      :capitals => unicode.upper(listed)
+    })
+
+    pass_year(edit herd)
+    expect Set.of(herd.members.map(it => unicode.name_key(it.name))).size == herd.members.size
+  }
 }
 
 test "a newcomer isn't given a name that the keeper has used in small letters" {
