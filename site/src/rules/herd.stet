@@ -307,17 +307,21 @@ pub fn Herd.set_companion(edit self, id: Id, companion: Id?) {
   }
 }
 
+// Whether an animal other than `id` has this name, or one that could be mistaken for it.
+pub fn Herd.is_name_taken(self, id: Id, name: Str) -> Bool {
+  wanted = unicode.name_key(name)
+  any other, member in @members { other != id and unicode.name_key(member.name) == wanted }
+}
+
 pub fn Herd.rename(edit self, id: Id, name: Name) {
   // It touches no other animal's name, and never gives this one a name that's like another's.
-  claim every other, before in old @members {
-    other == id or @members[other].name == before.name
-  }
+  claim every other, before in old @members { other == id or @members[other].name == before.name }
 
   claim @members == old @members or every other, member in @members {
     other == id or unicode.name_key(member.name) != unicode.name_key(@members[id].name)
   }
 
-  if @is_home(id) { @members[id].name = name }
+  if @is_home(id) and not @is_name_taken(id, name) { @members[id].name = name }
 }
 
 // An animal can only go in winter, once its antlers are on the wall. The last one has to stay.

@@ -1,5 +1,6 @@
 // Who leaves the herd in spring, and who joins it.
 import random { Rng }
+import unicode
 import ./care { Care, Member, Name }
 import ./grazing { Sex }
 import ./reindeer { Id, Nature, Parents, last_age }
@@ -166,10 +167,11 @@ fn wanted(herd: [Profile]) -> Sex? {
 
 // Once every name has been used, they come round again with a number.
 pub fn fresh_name(edit taken: Set<Name>, edit rng: Rng) -> Name {
+  keys = Set.of(taken.keys().map(name => unicode.name_key(name)))
   var round = 1
   loop {
     offered = names.map(name => if round == 1 { "{name}" } else { "{name} {round}" })
-    unused = offered.filter(name => not taken.has(name))
+    unused = offered.filter(name => not keys.has(unicode.name_key(name)))
     if rng.choice(unused) is some(name) {
       taken.add(name)
       return name

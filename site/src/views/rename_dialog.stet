@@ -8,11 +8,7 @@ pub view RenameDialog(id: Id, on.close) {
   var typed: Text = keeper.herd.members[id].name
 
   live name = Name.of(Text(unicode.trim(@typed)))
-
-  // The wall is labeled by name, so two animals with one name would be hard to tell apart there.
-  live is_taken = keeper.herd.members.find_where(
-    member => unicode.name_key(member.name) == unicode.name_key(@typed)
-  ) is some(other) and other != id
+  live is_taken = keeper.herd.is_name_taken(id, @typed)
 
   fn save() {
     chosen = @name else return
