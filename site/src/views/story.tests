@@ -1,4 +1,4 @@
-import test_tabs { BrowserTab, css }
+import test_tabs { BrowserTab, css, role, wait }
 import ../pages { open_with, two_winters }
 import ../rules/founding
 import ../rules/herd { Herd }
@@ -60,4 +60,14 @@ test "the diary has a bar for each week's growth" {
   expect tab.attribute(css(".diary .stain-mire"), "title") == "Week 1, Sedge mire: 120 g"
   expect tab.attribute(css(".diary .stain-shore"), "title") == "Week 2, Kelp shore: 70 g"
   expect tab.bounding_boxes(css(".diary li"))[..3].map(bar => bar.height) == [14.0, 9.0, 2.0]
+}
+
+test "a week's figures in the diary can be read with only a keyboard" {
+  var herd = trio()
+  herd.pass_week()
+  tab = open_with(herd)
+  tab.focus("Companion")
+  tab.press("tab")
+  wait(1s)
+  expect tab.texts(role(:tooltip)) == ["Week 1, Sedge mire: 120 g"]
 }
