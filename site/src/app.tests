@@ -143,6 +143,14 @@ test "the page survives whatever is clicked" {
   }
 }
 
+test "no screen has anything to say that only a mouse can bring up" {
+  tab = open_with(two_winters())
+  for screen in Screen.all {
+    tab.click(screen.label)
+    expect tab.count(css("body [title], [data-tip]:not(button, [tabindex='0'])")) == 0
+  }
+}
+
 test "every screen fits a phone, even with the longest names" {
   var herd = two_winters()
   for id in herd.at_home() { herd.rename(id, "Wwwwwwwwwwwwwww{id}") }
