@@ -3,6 +3,7 @@ import site
 import widgets/dialog
 import widgets/tabs
 import widgets/toasts
+import widgets/tooltips
 import ./bench
 import ./keeper
 import ./screens { Screen }
@@ -96,5 +97,6 @@ view Page() {
     </footer>
     <dialog.ConfirmDialog/>
     <toasts.ToastList/>
+    <tooltips.Tooltips/>
   </div>
 }

@@ -96,7 +96,8 @@ view Diary(animal: Reindeer) {
         entry = "Week {week + 1}, {diet.pasture.label}: {grams} g"
         <li
           class="stain-{diet.pasture.name}"
-          title={entry}
+          tabindex="0"
+          data-tip={entry}
           aria-label={entry}
           style.height="{2 + grams / 10}px"
         ></li>

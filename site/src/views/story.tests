@@ -57,8 +57,8 @@ test "the diary has a bar for each week's growth" {
   tab.click("One week")
   tab.click("Kelp shore")
   tab.click("One week")
-  expect tab.attribute(css(".diary .stain-mire"), "title") == "Week 1, Sedge mire: 120 g"
-  expect tab.attribute(css(".diary .stain-shore"), "title") == "Week 2, Kelp shore: 70 g"
+  expect tab.attribute(css(".diary .stain-mire"), "data-tip") == "Week 1, Sedge mire: 120 g"
+  expect tab.attribute(css(".diary .stain-shore"), "data-tip") == "Week 2, Kelp shore: 70 g"
   expect tab.bounding_boxes(css(".diary li"))[..3].map(bar => bar.height) == [14.0, 9.0, 2.0]
 }
 
