@@ -2,10 +2,11 @@ import json
 import unicode
 import ./founding
 import ./gallery
+import ./grazing { Pasture }
 import ./habits { Habit, Habits }
 import ./herd { Herd }
 import ./reindeer { Reindeer }
-import ./samples { Slot, Turn, member, pass_year, take_turn, trio }
+import ./samples { Slot, Turn, member, pass_summer, pass_year, take_turn, trio }
 
 fn outlook_of(first: Member, second: Member) -> Outlook {
   var herd = Herd(1, [first, second])
@@ -203,4 +204,22 @@ test "the calves of knocked parents live the very same lives as those of unhurt 
   expect hurt.members[2..] == unhurt.members[2..]
   expect hurt.wall.sheds.filter(shed => shed.label.animal >= 2)
     == unhurt.wall.sheds.filter(shed => shed.label.animal >= 2)
+}
+
+test "a mother's knock in the birch wood does nothing to her calf's antlers that summer" {
+  for seed in 0..50 {
+    calves = [Pasture.birch, Pasture.mire].map(mothers => {
+      var herd = Herd(u32(seed), [member("Aila", :cow, :fell), member("Biera", :bull, :fell)])
+      herd.set_companion(0, 1)
+      pass_year(edit herd)
+      herd.set_companion(0, none)
+      herd.move(0, mothers)
+      herd.move(2, :birch)
+      pass_summer(edit herd)
+      copy herd.members[2].animal
+    })
+
+    expect calves[0].bumps == calves[1].bumps
+    expect calves[0] == calves[1]
+  }
 }
