@@ -34,3 +34,18 @@ pub proof fn only_its_own_bumps_matter(herd: Herd, bumped: Herd, id: Id, week: W
   claim herd.knock_risk(id) == bumped.knock_risk(id)
   claim herd.budget(id, week) == bumped.budget(id, week)
 }
+
+// A week does the very same to an animal, whatever bumps the others have had or get in that week.
+pub fn its_week_is_its_own(take herd: Herd, take bumped: Herd, id: Id) -> Bool {
+  proved require are_alike_but_for_bumps(herd, bumped) and id < herd.members.size
+  proved require herd.members[id].animal == bumped.members[id].animal
+  claim result
+
+  if herd.season is :summer(week) {
+    proof only_its_own_bumps_matter(herd, bumped, id, week)
+  }
+
+  herd.pass_week()
+  bumped.pass_week()
+  herd.members[id].animal == bumped.members[id].animal
+}
