@@ -60,13 +60,14 @@ pub fn send_off(edit members: List<Member>, id: Id) {
   members[id].is_home = false
 }
 
-pub fn Member.live_through(edit self, week: Week, budget: Budget, risk: Int, edit rng: Rng) {
+pub fn Member.live_through(edit self, week: Week, budget: Budget, risk: Int, luck: Rng) {
   proved require @animal.weeks_grown() == week and budget.spare() <= most_in_a_week
   proved require risk == 0 or not @animal.is_wary()
   claim @animal.bone() == old @animal.bone() + budget.spare() and @animal.weeks_grown() == week + 1
   claim @animal.continues(old @animal)
   claim @animal.bumps == old @animal.bumps or (risk > 0 and @animal.was_knocked(old @animal, week))
 
+  var rng = copy luck
   roll = rng.below(100)
   if roll < risk {
     side: Side = if rng.chance(0.5) { :left } else { :right }
@@ -75,6 +76,12 @@ pub fn Member.live_through(edit self, week: Week, budget: Budget, risk: Int, edi
   }
 
   @animal.graze(budget, Diet { pasture: @care.pasture, lick: @care.lick })
+}
+
+pub spec fn Member.after_week(self, week: Week, budget: Budget, risk: Int, luck: Rng) -> Member {
+  var after = self
+  after.live_through(week, budget, risk, luck)
+  after
 }
 
 // The lowest rolls are the pasture's share of the risk, and the rest are the companion's.

@@ -136,7 +136,11 @@ pub fn Herd.at_home(self) -> List<Id> {
 }
 
 // Chance depends only on the seed and the date, so reloading the page can't change what happens.
-fn Herd.luck(self, week: Int) -> Rng { random.stream(@seed, @year * (summer_weeks + 1) + week) }
+// Each animal has luck of its own, so that what one draws can't change what another gets.
+fn Herd.luck(self, week: Int, id: Id = 0) -> Rng {
+  date = @year * (summer_weeks + 1) + week
+  random.stream(@seed, (Int(id) << 32) + date)
+}
 
 pub fn Herd.companion_temper(self, id: Id) -> Temper? {
   @members[try @members[id].care.companion].animal.nature.temper
@@ -191,10 +195,22 @@ pub fn Herd.pass_week(edit self) {
         and @members[id].animal.was_knocked(before.animal, week))
   }
 
+  // All that an animal gets from the rest of the herd is its budget and its risk.
+  claim every id, before in old @members {
+    if old @season is :summer(week) and before.is_home {
+      @members[id] == before.after_week(
+        week,
+        old @budget(id, week),
+        old @knock_risk(id),
+        old @luck(week, id: id),
+      )
+    }
+  }
+
   :summer(week) = @season else return
-  plans = List.filled_by(@members.size, id => (@budget(id, week), @knock_risk(id)))
-  var rng = @luck(week)
-  for id, (budget, risk) in plans {
+  plans =
+    List.filled_by(@members.size, id => (@budget(id, week), @knock_risk(id), @luck(week, id: id)))
+  for id, (budget, risk, luck) in plans {
     // Those before `id` have had their week, and the rest are as they were.
     invariant every at in 0..id {
       (before, after) = ((old @members)[at], @members[at])
@@ -205,7 +221,14 @@ pub fn Herd.pass_week(edit self) {
       }
     }
 
-    if @members[id].is_home { @members[id].live_through(week, budget, risk, edit rng) }
+    invariant every at in id..@members.size { @members[at] == (old @members)[at] }
+    invariant every at in 0..id {
+      before = (old @members)[at]
+      not before.is_home
+        or @members[at] == before.after_week(week, plans[at].0, plans[at].1, plans[at].2)
+    }
+
+    if @members[id].is_home { @members[id].live_through(week, budget, risk, luck) }
   }
 
   @season = if week + 1 < summer_weeks { :summer(week + 1) } else { :autumn }

@@ -47,6 +47,19 @@ test "the birch wood knocks most animals, but only once a summer, and the fell k
   expect 125 <= knocked <= 163
 }
 
+test "two animals in the birch wood are knocked in the same week no more often than by chance" {
+  var together = 0
+  for seed in 0..200 {
+    var herd = Herd(u32(seed), [member("Aila", :cow, :birch), member("Biera", :bull, :birch)])
+    pass_summer(edit herd)
+    weeks = herd.members.map(it => it.animal.bumps.first()?.week)
+    if weeks[0] is not none and weeks[0] == weeks[1] { together += 1 }
+  }
+
+  // The chance is 1% in the first week, and 81% of that in each next one, or 10 of the 200 in all.
+  expect 3 <= together <= 19
+}
+
 test "a playful companion knocks its partner, and not itself" {
   var knocked = 0
   for seed in 0..50 {
