@@ -5,6 +5,7 @@ header { display: flex; flex-wrap: wrap; align-items: center; gap: 6px 28px; pad
 h1 { font-size: 1.5rem; color: var(--gold) }
 h1 em { font-size: 1.15rem; color: var(--foreground) }
 
+.alert { flex-direction: column; gap: 6px }
 .unsaved { position: sticky; top: 0; z-index: 1; margin-bottom: 12px }
 
 footer { display: flex; align-items: center; justify-content: space-between; gap: 12px; margin-top: 16px }
