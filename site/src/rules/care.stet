@@ -64,7 +64,7 @@ pub fn Member.live_through(edit self, week: Week, budget: Budget, risk: Int, luc
   proved require @animal.weeks_grown() == week and budget.spare() <= most_in_a_week
   proved require risk == 0 or not @animal.is_wary()
   claim @animal.bone() == old @animal.bone() + budget.spare() and @animal.weeks_grown() == week + 1
-  claim @animal.continues(old @animal)
+  claim @animal.continues(old @animal) and @animal.has_grown_evenly(old @animal)
   claim @animal.bumps == old @animal.bumps or (risk > 0 and @animal.was_knocked(old @animal, week))
 
   var rng = copy luck

@@ -187,6 +187,9 @@ pub fn Herd.pass_week(edit self) {
     }
   }
 
+  // Neither antler gets more than the odd gram over the other.
+  claim every id, before in old @members { @members[id].animal.has_grown_evenly(before.animal) }
+
   // A new bump bears this week's date, and never comes to an animal that ran no risk.
   claim every id, before in old @members {
     @members[id].animal.bumps == before.animal.bumps
@@ -216,6 +219,7 @@ pub fn Herd.pass_week(edit self) {
       (before, after) = ((old @members)[at], @members[at])
       if before.is_home {
         after.animal.bone() == before.animal.bone() + plans[at].0.spare()
+          and after.animal.has_grown_evenly(before.animal)
       } else {
         after == before
       }

@@ -1,4 +1,4 @@
-import ./antler { Diet }
+import ./antler { Antler, Diet }
 import ./founding
 import ./samples { Turn, member, pass_summer, take_turn, trio }
 
@@ -131,6 +131,26 @@ fn modeled_gain(herd: Herd, id: Size, week: Int) -> Int {
   max(0, left)
 }
 
+// Each tip that's still growing has to be within a gram of its share. This has its own figures too.
+fn expect_fair_shares(antler: Antler, week: Int) {
+  pulls = antler.branches.map(branch => {
+    (pull, weeks) = match branch.role {
+      :beam => (9 + antler.habits.reach, 12)
+      :brow => (4, 4)
+      :bez | :crown => (8, 6)
+      :back => (3, 3)
+      :point => (3, 4)
+    }
+
+    if branch.first_week <= week < branch.first_week + weeks { pull } else { 0 }
+  })
+
+  for index, branch in antler.branches {
+    grams = branch.growth.get(week - branch.first_week) else 0
+    expect (grams * pulls.sum() - antler.gain_in(week) * pulls[index]).abs() < pulls.sum()
+  }
+}
+
 // Passes what's left of a summer, and compares each animal's weeks with the model's.
 fn follow_summer(edit herd: Herd) {
   while herd.season is :summer(week) {
@@ -140,6 +160,8 @@ fn follow_summer(edit herd: Herd) {
       Member { animal, care: own, .. } = herd.members[id]
       expect weights(herd)[id] - weights(before)[id] == modeled_gain(before, id, week)
       expect animal.left.diary[week] == Diet { pasture: own.pasture, lick: own.lick }
+      expect_fair_shares(animal.left, week)
+      expect_fair_shares(animal.right, week)
     }
   }
 }

@@ -87,10 +87,16 @@ pub spec fn Reindeer.continues(self, earlier: Reindeer) -> Bool {
   @left.continues(earlier.left) and @right.continues(earlier.right)
 }
 
+pub spec fn Reindeer.has_grown_evenly(self, earlier: Reindeer) -> Bool {
+  left_gain = bone_in(@left.branches) - bone_in(earlier.left.branches)
+  right_gain = bone_in(@right.branches) - bone_in(earlier.right.branches)
+  -1 <= left_gain - right_gain <= 1
+}
+
 pub fn Reindeer.graze(edit self, budget: Budget, diet: Diet) {
   proved require @weeks_grown() < summer_weeks and budget.spare() <= most_in_a_week
   claim @bone() == old @bone() + budget.spare() and @weeks_grown() == old @weeks_grown() + 1
-  claim @continues(old self)
+  claim @continues(old self) and @has_grown_evenly(old self)
 
   half = budget.spare() / 2
   @left.grow(half, diet)
