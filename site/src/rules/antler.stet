@@ -43,14 +43,18 @@ pub type Antler {
 
   claim every method { @continues(old self) }
 
-// No tip has lost any bone since `earlier`, and one whose weeks were up has gained none.
+// No tip has lost any bone since `earlier`, and one whose weeks were up has gained none. Nor has
+// anything changed that gives the bone its place, its shape or its tint.
 pub spec fn Antler.continues(self, earlier: Antler) -> Bool {
+  if @seed != earlier.seed or not @diary.starts_with(earlier.diary) { return false }
   @branches.size >= earlier.branches.size and every index, before in earlier.branches {
     after = @branches[index]
     if before.first_week + before.role.growing_weeks <= earlier.diary.size {
       after == before
     } else {
-      after.growth.starts_with(before.growth) and after.growth.sum() >= before.growth.sum()
+      (after.role, after.fork, after.first_week) == (before.role, before.fork, before.first_week)
+        and after.growth.starts_with(before.growth)
+        and after.growth.sum() >= before.growth.sum()
     }
   }
 }

@@ -54,6 +54,7 @@ pub fn quirks_from(bumps: [Bump], side: Side, year: Int) -> List<Quirk> {
   }
 
   claim every bump in bumps { bump.side != side or result.any(quirk => quirk.bump == bump) }
+  claim result.size == bumps.count(bump => bump.side == side)
 
   bumps
     .filter(bump => bump.side == side)

@@ -15,6 +15,11 @@ pub fn pairs(herd: Herd) -> List<Pair> {
 }
 
 pub fn Pair.antler(self, herd: Herd, side: Side) -> read Antler? {
+  // What's shown under an animal, a side and a year is what hangs under them.
+  spec label = Label { animal: @animal, side, year: @year }
+  claim if result is some(antler) { herd.wall.holds(label, antler) }
+  claim (result is none) == every shed in herd.wall.sheds { shed.label != label }
+
   herd.wall.find(Label { animal: @animal, side, year: @year })
 }
 
