@@ -297,6 +297,13 @@ pub fn Herd.begin_spring(edit self) {
     self == old self
   }
 
+  // Only those who have grown their set at age 9 leave, and nobody comes back.
+  claim if old @season == :winter {
+    every id, before in old @members {
+      @members[id].is_home == (before.is_home and before.animal.year - before.animal.nature.born < 9)
+    }
+  }
+
   claim if old @season == :winter { @members[old @members.size..] == (old @arrivals()).0 }
   claim every member in @members[old @members.size..] {
     spring.takes_after_its_parents(member.animal.nature, spring.profiles(old @members))
@@ -357,5 +364,7 @@ pub fn Herd.can_release(self, id: Id) -> Bool {
 }
 
 pub fn Herd.release(edit self, id: Id) {
+  claim if old @can_release(id) { not @is_home(id) }
+
   if @can_release(id) { care.send_off(edit @members, id) }
 }

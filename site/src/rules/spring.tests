@@ -98,6 +98,53 @@ test "whatever the keeper does, the herd lives on and reads back as it was saved
   expect json.try_decode<Herd>(json.encode(herd)) == herd
 }
 
+// A plain model of whose calves will be born, which calls none of spring's rules.
+fn modeled_births(herd: Herd) -> List<Parents> {
+  ages = herd.members.map(it => herd.year - it.animal.nature.born)
+  staying = herd.at_home().count(id => ages[id] < 9)
+  var births = List<Parents>()
+  for mother in herd.at_home() {
+    father = herd.members[mother].care.companion else continue
+    (cow, bull) = (herd.members[mother].animal.nature, herd.members[father].animal.nature)
+    if cow.sex != :cow or bull.sex != :bull { continue }
+    if not (2 <= ages[mother] <= 8 and 2 <= ages[father] <= 8) { continue }
+    if cow.parents?.father == father or bull.parents?.mother == mother { continue }
+    if cow.parents is some(hers) and bull.parents is some(his) {
+      if hers.mother == his.mother or hers.father == his.father { continue }
+    }
+
+    if staying + births.size < 6 { births.push(Parents { mother, father }) }
+  }
+
+  births
+}
+
+test "over many generations, just the pairs that may have a calf get one, as the page foretold" {
+  var grandchildren = 0
+  for seed in 0..20 {
+    var herd = founding.founded(u32(seed)), rng = random.new(seed)
+    for _ in 0..30 {
+      for _ in 0..4 {
+        pair = rng.sample(herd.at_home(), 2)
+        herd.set_companion(pair[0], pair[1])
+      }
+
+      births = modeled_births(herd)
+      for id in herd.at_home() {
+        is_parent = births.any(parents => parents.mother == id or parents.father == id)
+        expect (outlook(herd.members, id) == :calf) == is_parent
+      }
+
+      elders = herd.members.size
+      pass_year(edit herd)
+      expect herd.members[elders..].filter_map(it => it.animal.nature.parents) == births
+      grandchildren += births.count(it => herd.members[it.mother].animal.nature.parents is not none)
+    }
+  }
+
+  expect grandchildren > 20
+}
+
 test "names aren't repeated, even in a century" {
   var herd = trio()
   for _ in 0..100 { pass_year(edit herd) }
