@@ -65,6 +65,22 @@ test "a choice made in another tab in the same week is kept along with this one'
   expect saved_herd(tab) == both
 }
 
+test "two tabs that run the summer at once pass each week once" {
+  set_time_limit(120s)
+  var alone = trio()
+  for _ in 0..6 { alone.pass_week() }
+  tabs = [open_with(alone), test_tabs.open_tab("/")]
+  for tab in tabs {
+    tab.set_frame_rate(5)
+    tab.click("Let them grow")
+  }
+
+  wait(14s)
+  pass_summer(edit alone)
+  expect saved_herd(tabs[0]) == alone
+  for tab in tabs { expect tab.is_visible("Autumn") }
+}
+
 test "two tabs can't give one name to two animals" {
   var renamed = trio()
   tab = open_with(renamed)
