@@ -55,9 +55,9 @@ The page is written in Stet, whose pages are experimental. It has only been trie
 - Proved: a calf's parents are a cow and a bull who were companions, aged 2 to 8, and not found to
   be close kin. Each of its habits is within a step of one of theirs.
 - Only tested: that over whole lives, the calves of parents with old bumps grow just the same
-  antlers as those of unhurt ones. Also how often knocks happen, that calves take after both parents,
-  and that a quirk shows in the drawing. Who counts as close kin, and that a pair who may have a
-  calf gets one, are compared with a plain model.
+  antlers as those of unhurt ones. Also how often knocks happen, that calves take after both
+  parents, and that a quirk shows in the drawing. Who counts as close kin, and that a pair who may
+  have a calf gets one, are compared with a plain model.
 
 **Each shed antler is saved unchanged under exactly one animal, side and year.**
 - Proved: when winter comes, both antlers of every animal at home go on the wall as they are, under
