@@ -185,3 +185,23 @@ test "whichever control's change isn't saved, there's a warning until it is" {
   tab.click("High fell")
   expect saved_herd(tab) != shown and tab.count(role(:alert)) == 0
 }
+
+test "a choice on the page takes its own step, and no other" {
+  set_time_limit(120s)
+  var expected = ready_for(:release, trio())
+  expected.set_companion(0, 2)
+  for id, lick in [Lick.salt, :chalk, :salt] { expected.set_lick(id, lick) }
+  tab = open_with(expected)
+  choices: List<(Control, Step)> = [
+    (:pasture, :move(0, :shore)),
+    (:lick, :set_lick(0, :ash)),
+    (:rename, :rename(0, "Elle")),
+    (:companion, :set_companion(0, 1)),
+  ]
+
+  for (control, step) in choices {
+    finish(tab, control, begin(tab, control))
+    steps.apply(edit expected, step)
+    expect saved_herd(tab) == expected
+  }
+}

@@ -34,6 +34,13 @@ pub fn are_in_pairs(members: [Member]) -> Bool {
   }
 }
 
+// An animal still has the companion that it had, unless one of the two has left.
+pub spec fn keeps_company(members: [Member], id: Id, had: Id?) -> Bool {
+  are_both_home =
+    had is some(other) and other < members.size and members[id].is_home and members[other].is_home
+  members[id].care.companion == (if are_both_home { had } else { none })
+}
+
 // An animal takes its companion along.
 pub fn move(edit members: List<Member>, id: Id, pasture: Pasture) {
   members[id].care.pasture = pasture

@@ -81,6 +81,24 @@ pub type Herd {
     every id, before in old @members { @members[id].name == before.name }
   }
 
+  // An animal's care is the keeper's to choose, and only its own choice changes each part of it.
+  claim every method except [set_lick] {
+    every id, before in old @members { @members[id].care.lick == before.care.lick }
+  }
+
+  claim every method except [move, set_companion] {
+    every id, before in old @members { @members[id].care.pasture == before.care.pasture }
+  }
+
+  claim every method except [set_companion] {
+    every id, before in old @members { care.keeps_company(@members, id, before.care.companion) }
+  }
+
+  // No choice moves the date on, adds to the wall or brings in an animal.
+  claim every method except [pass_week, shed, begin_spring] {
+    (@year, @season, @members.size) == old (@year, @season, @members.size) and @wall == old @wall
+  }
+
   // A bump only comes in a week of growth, so spring can't hand one on.
   claim every method except [pass_week] {
     every id, before in old @members { @members[id].animal.bumps == before.animal.bumps }
@@ -300,7 +318,8 @@ pub fn Herd.begin_spring(edit self) {
   // Only those who have grown their set at age 9 leave, and nobody comes back.
   claim if old @season == :winter {
     every id, before in old @members {
-      @members[id].is_home == (before.is_home and before.animal.year - before.animal.nature.born < 9)
+      @members[id].is_home
+        == (before.is_home and before.animal.year - before.animal.nature.born < 9)
     }
   }
 
@@ -326,14 +345,43 @@ fn Herd.arrivals(self) -> (List<Member>, Rng) {
 }
 
 pub fn Herd.move(edit self, id: Id, pasture: Pasture) {
+  // The animal goes there with its companion, and nobody else moves.
+  claim every at, before in old @members {
+    is_led = old @is_home(id) and (at == id or before.care.companion == id)
+    @members[at].care.pasture == (if is_led { pasture } else { before.care.pasture })
+  }
+
   if @is_home(id) { care.move(edit @members, id, pasture) }
 }
 
 pub fn Herd.set_lick(edit self, id: Id, lick: Lick) {
+  claim every at, before in old @members {
+    @members[at].care.lick == (if at == id and before.is_home { lick } else { before.care.lick })
+  }
+
   if @is_home(id) { @members[id].care.lick = lick }
 }
 
 pub fn Herd.set_companion(edit self, id: Id, companion: Id?) {
+  spec is_allowed =
+    old (@is_home(id) and (companion is not some(other) or (other != id and @is_home(other))))
+  claim if is_allowed { @members[id].care.companion == companion } else { self == old self }
+
+  // Only the new companion walks anywhere, and it goes to where the animal is.
+  claim every at, before in old @members {
+    @members[at].care.pasture
+      == (if is_allowed and companion == at { (old @members)[id] } else { before }).care.pasture
+  }
+
+  // Whoever was with either of them is left alone, and every other pair stays together.
+  claim every at, before in old @members {
+    was_with = before.care.companion
+    if is_allowed and at != id and companion != at {
+      @members[at].care.companion
+        == (if was_with == id or was_with == companion { none } else { was_with })
+    }
+  }
+
   if not @is_home(id) { return }
   match companion {
     some(other) => if other != id and @is_home(other) { care.pair(edit @members, id, other) }

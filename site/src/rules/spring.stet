@@ -104,6 +104,7 @@ pub fn renew(edit members: List<Member>, year: Int, edit rng: Rng) {
   proved require every member in members { not member.is_home or member.animal.year + 1 == year }
   claim care.are_in_pairs(members) and members.size == old members.size
   claim every id, before in old members { is_renewed(before, members[id], year) }
+  claim every id, before in old members { care.keeps_company(members, id, before.care.companion) }
 
   for id in 0..members.size {
     // Those before `id` are done, and the rest have at most lost a companion.
@@ -111,6 +112,10 @@ pub fn renew(edit members: List<Member>, year: Int, edit rng: Rng) {
     invariant every at in id..members.size {
       members[at].animal == (old members)[at].animal
         and members[at].is_home == (old members)[at].is_home
+    }
+
+    invariant every at, before in old members {
+      care.keeps_company(members, at, before.care.companion)
     }
 
     if profile_of(members[id]).is_staying() {

@@ -1,5 +1,5 @@
 // All that the page can do to a saved herd, short of replacing it.
-import ./care { Name }
+import ./care { Care, Name }
 import ./grazing { Lick, Pasture }
 import ./herd { Herd, Season }
 import ./reindeer { Id }
@@ -34,6 +34,35 @@ pub fn apply(edit herd: Herd, step: Step) {
   claim every id, before in old herd.members {
     herd.members[id].is_home == before.is_home or step == :begin_spring or step == :release(id)
   }
+
+  // A step changes no lick, pasture or name but the one that it names, or a companion's pasture.
+  claim every id, before in old herd.members {
+    name = herd.members[id].name
+    Care { pasture, lick, companion } = herd.members[id].care
+    (name == before.name or step == :rename(id, name))
+      and (lick == before.care.lick or step == :set_lick(id, lick))
+      and (pasture == before.care.pasture
+        or step == :move(id, pasture)
+        or (companion is some(other)
+          and (step == :move(other, pasture) or step == :set_companion(other, id))))
+  }
+
+  // An animal's company only changes when someone's companion is chosen, or when one of a pair
+  // goes.
+  claim every id, before in old herd.members {
+    if step is :set_companion(one, other) {
+      involved = [some(id), before.care.companion]
+      herd.members[id].care == before.care
+        or involved.has(one)
+        or (other is not none and involved.has(other))
+    } else {
+      care.keeps_company(herd.members, id, before.care.companion)
+    }
+  }
+
+  // Nor does a choice move the date on.
+  claim step is :pass_week | :shed | :begin_spring
+    or (herd.year, herd.season) == old (herd.year, herd.season)
 
   match step {
     :pass_week => herd.pass_week()

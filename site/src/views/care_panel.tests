@@ -1,5 +1,6 @@
 import test_tabs { BrowserTab, css }
-import ../pages { open_with, two_winters }
+import ../pages { open_with, saved_herd, two_winters }
+import ../rules/care { Care }
 import ../rules/samples { trio }
 
 with test_tabs
@@ -64,4 +65,20 @@ test "the bars show each pasture's worth through the summer" {
   expect tab.bounding_boxes(css(".stain-mire i")).map(bar => bar.height) == [14.0, 5.0, 5.0]
   expect tab.bounding_boxes(css(".bars .now")).map(bar => bar.height) == [7.0, 5.0, 14.0, 12.0]
   expect sums(tab).contains("Mosquitoes −70 g")
+}
+
+test "pairing Paju with Ruska changes no lick, and moves nobody but Ruska" {
+  tab = test_tabs.open_tab("/")
+  tab.set_frame_rate(5)
+  tab.click("Paju")
+  tab.type("Companion", "Ruska (calm bull)")
+
+  herd = saved_herd(tab)
+  expect herd.at_home().map(id => (herd.members[id].name, herd.members[id].care)) == [
+    ("Paju", Care { pasture: :fell, lick: :chalk, companion: 3 }),
+    ("Ilta", Care { pasture: :birch, lick: :bare }),
+    ("Ruska", Care { pasture: :fell, lick: :salt, companion: 0 }),
+    ("Hilla", Care { pasture: :shore, lick: :chalk }),
+    ("Routa", Care { pasture: :fell, lick: :ash }),
+  ]
 }
