@@ -73,6 +73,7 @@ pub fn Member.live_through(edit self, week: Week, budget: Budget, risk: Int, luc
   claim @animal.bone() == old @animal.bone() + budget.spare() and @animal.weeks_grown() == week + 1
   claim @animal.continues(old @animal) and @animal.has_grown_evenly(old @animal)
   claim @animal.bumps == old @animal.bumps or (risk > 0 and @animal.was_knocked(old @animal, week))
+  claim @animal.bumps == old @animal.bumps or @animal.bumps.last()?.side == coin_toss(luck)
 
   var rng = copy luck
   roll = rng.below(100)
@@ -83,6 +84,14 @@ pub fn Member.live_through(edit self, week: Week, budget: Budget, risk: Int, luc
   }
 
   @animal.graze(budget, Diet { pasture: @care.pasture, lick: @care.lick })
+}
+
+// A knock's side is an even toss, which knows nothing of the animal or its past.
+pub spec fn coin_toss(luck: Rng) -> Side {
+  var rng = luck
+  _ = rng.below(100)
+  is_heads = rng.chance(0.5)
+  if is_heads { :left } else { :right }
 }
 
 pub spec fn Member.after_week(self, week: Week, budget: Budget, risk: Int, luck: Rng) -> Member {

@@ -11,6 +11,7 @@ import ./reindeer { Id, Reindeer }
 import ./spring
 import ./wall { Label, Shed, Wall }
 
+part chance
 part inheritance
 
 // In summer, the number is the week that comes next.
@@ -214,6 +215,13 @@ pub fn Herd.pass_week(edit self) {
       or (old @season is :summer(week)
         and old @knock_risk(id) > 0
         and @members[id].animal.was_knocked(before.animal, week))
+  }
+
+  // It falls on the side that the animal's luck for this week gives.
+  claim every id, before in old @members {
+    if old @season is :summer(week) and @members[id].animal.bumps != before.animal.bumps {
+      @members[id].animal.bumps.last()?.side == care.coin_toss(old @luck(week, id: id))
+    }
   }
 
   // All that an animal gets from the rest of the herd is its budget and its risk.

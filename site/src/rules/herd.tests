@@ -1,6 +1,7 @@
 import ./antler { Antler, Diet }
+import ./bumps { Side }
 import ./founding
-import ./samples { Turn, member, pass_summer, take_turn, trio }
+import ./samples { Turn, member, pass_summer, pass_year, take_turn, trio }
 
 fn weights(herd: Herd) -> List<Int> {
   herd.members.map(it => it.animal.left.weight() + it.animal.right.weight())
@@ -88,6 +89,61 @@ test "the shore knocks with driftwood, on either side and in every way" {
   }
 
   expect seen.size == 6
+}
+
+// Each thing that might tilt an animal's latest knock to one side.
+fn circumstances(herd: Herd, id: Id) -> List<Text> {
+  Member { animal, care: own, .. } = herd.members[id]
+  earlier = animal.bumps[..animal.bumps.size - 1]
+  knock = animal.bumps[earlier.size]
+  lefts = earlier.count(bump => bump.side == :left)
+  [
+    if earlier.is_empty() { "no bump yet" } else { "already had a bump" },
+    "{min(earlier.size, 4)} earlier bumps",
+    "last two sides: {earlier[max(0, earlier.size - 2)..].map(bump => bump.side.name).join(" ")}",
+    "lead of the left: {(2 * lefts - earlier.size).clamp(-2, 2)}",
+    "last kind: {earlier.last()?.kind.name else "none"}",
+    "animal {id}",
+    "year {knock.year}",
+    "week {knock.week}",
+    "seed {herd.seed % 2}",
+    knock.kind.name,
+    knock.cause.name,
+    animal.nature.sex.name,
+    own.lick.name,
+  ]
+}
+
+// Each side has between 40% and 60%.
+fn is_even(sides: [Side]) -> Bool {
+  40 * sides.size <= 100 * sides.count(side => side == :left) <= 60 * sides.size
+}
+
+test "a knock is as likely on the left as on the right, whatever came before" {
+  set_time_limit(120s)
+  var sides = Map<Text, List<Side>>()
+  for seed in 0..1200 {
+    var herd = Herd(u32(seed), [
+      member("Aila", :cow, :birch, age: 0),
+      member("Biera", :bull, :birch, age: 1),
+      member("Cuoika", :cow, :shore, temper: :playful, age: 2),
+      member("Dávvet", :bull, :shore, temper: :playful, age: 2),
+    ])
+    herd.set_companion(2, 3)
+    for id in 0..4 { herd.set_lick(id, Lick.all[(seed / 2 + id) % 4]) }
+    for _ in 0..8 {
+      pass_year(edit herd)
+      for id in 0..4 {
+        if herd.members[id].animal.bumps.last() is some(knock) and knock.year == herd.year - 1 {
+          for it in circumstances(herd, id) { sides.get_or_insert(it, []).push(knock.side) }
+        }
+      }
+    }
+  }
+
+  expect sides.has("already had a bump") and sides.all((_, found) => found.size >= 1000)
+  lopsided = sides.keys().filter(it => not is_even(sides.get(it) else []))
+  expect lopsided == []
 }
 
 // A plain model of what an animal's antlers gain in a week. It has its own figures, and calls none
