@@ -102,6 +102,30 @@ test "a summer that runs on behind the question doesn't stop a new herd" {
   expect saved_herd(tab).year == 5
 }
 
+test "a yes to a new herd doesn't erase antlers that have gone up since the question" {
+  var later = trio()
+  tab = open_with(later)
+  tab.click("New herd…")
+  pass_year(edit later)
+  tab.store(:local, "herd", json.encode(later))
+  tab.click("Start over")
+  expect saved_herd(tab).wall.sheds.size == 6 and tab.is_visible(out_of_date)
+}
+
+// A tab whose save has failed goes on showing its own herd, whatever another tab saves.
+test "a tab that can't save says what a new herd would erase of another tab's" {
+  tab = open_with(trio())
+  tab.set_storage_full(true)
+  tab.click("Chalk")
+  tab.set_storage_full(false)
+  tab.store(:local, "herd", json.encode(two_winters()))
+  tab.click("New herd…")
+  expect tab.has_text(
+    css("dialog"),
+    "This browser’s save isn’t the herd on the screen, and 14 more antlers on its wall would be lost.",
+  )
+}
+
 // Each way in which the keeper can change the herd.
 type Control =
   | week
