@@ -1,0 +1,1 @@
+// What would be lost if the herd were replaced.
