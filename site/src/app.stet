@@ -11,6 +11,7 @@ import ./views/herd_view { HerdView }
 import ./views/ledger_view { LedgerView }
 import ./views/season_bar { SeasonBar }
 import ./views/wall_view { WallView }
+import ./words
 
 // The built site works in any folder.
 const config = site.Config { base: "./" }
@@ -28,15 +29,14 @@ claim never uses Storage.set except [keeper.change, keeper.start_over]
 action ask_to_start_over() {
   skip if running
 
-  seen = keeper.scene
-  detail = "This herd and every antler on its wall will be gone for good."
+  stake = keeper.stake()
   if await dialog.confirm(
     "Start with a new herd?",
-    detail: detail,
+    detail: words.starting_over(stake),
     accept: "Start over",
     is_destructive: true,
   ) {
-    keeper.start_over(seen)
+    keeper.start_over(stake)
     bench.reset()
   }
 }

@@ -7,6 +7,7 @@ import ./rules/grazing { Lick, Pasture }
 import ./rules/reindeer { Id }
 import ./rules/steps { Scene, Step }
 import ./saves
+import ./stakes { Stake }
 
 // This seed was picked for its two families, which are easy to tell apart.
 const first_seed = 36631
@@ -71,16 +72,18 @@ fn change(step: Step, take seen: Scene?) -> Bool {
 // The save just as the browser has it, whether or not it can be read.
 pub fn saved_text() -> Text? { Storage.get(:local, save_key) }
 
+pub fn stake() -> Stake { Stake.of(@scene, saved_text()) }
+
 // This replaces the herd that the keeper was asked about, and its wall, for good. Its summer may
 // have gone on behind the question, so the date isn't compared.
-pub fn start_over(seen: Scene?) {
+pub fn start_over(told: Stake) {
   @saved.read_again()
-  if @scene?.seed != seen?.seed {
+  if not stake().is_like(told) {
     toasts.show(out_of_date, kind: :warning)
     return
   }
 
   // A slot won't write over text that it can't read unless it can keep a copy, which may not fit.
-  if @is_unreadable and Storage.set(:local, save_key, none) { @saved.read_again() }
+  if told.unreadable is not none and Storage.set(:local, save_key, none) { @saved.read_again() }
   @saved.set(founding.founded(u32(Random.below(1_000_000_000))))
 }

@@ -5,6 +5,7 @@ import ./rules/grazing { Pasture, Temper, summer_weeks }
 import ./rules/herd { Herd, Season }
 import ./rules/reindeer { Id, Reindeer }
 import ./rules/spring { Outlook }
+import ./stakes { Stake }
 
 pub fn age(years: Int) -> Text {
   match years {
@@ -100,4 +101,18 @@ pub fn pair(herd: Herd, shed: Pair) -> Text {
 // Such as "Year 2, week 4: its left antler caught on a birch bough."
 pub fn memory(bump: Bump) -> Text {
   "Year {bump.year}, week {bump.week + 1}: its {bump.side.name} antler {bump.cause.story}."
+}
+
+const erasing_unreadable = "The unreadable save will be erased."
+
+pub fn starting_over(stake: Stake) -> Text {
+  "This herd and every antler on its wall will be gone for good." + off_screen(stake, stake.unseen.size)
+}
+
+// A sentence to add if the browser's save has more to lose than the herd on the screen does.
+fn off_screen(stake: Stake, lost: Int) -> Text {
+  if stake.scene is not none and stake.unreadable is not none { return " {erasing_unreadable}" }
+  if lost == 0 { return "" }
+  antlers = lost.with_noun("more antler", "more antlers")
+  " This browser’s save isn’t the herd on the screen, and {antlers} on its wall would be lost."
 }

@@ -3,6 +3,7 @@ import ./care { Care, Name }
 import ./grazing { Lick, Pasture }
 import ./herd { Herd, Season }
 import ./reindeer { Id }
+import ./wall { Wall }
 
 pub type Step =
   | pass_week
@@ -15,10 +16,10 @@ pub type Step =
   | release(Id)
 
 // What the keeper had before them when they chose a step. The seed tells one herd from another.
-pub data Scene { seed: u32, year: Int, season: Season, at_home: List<Id> }
+pub data Scene { seed: u32, year: Int, season: Season, at_home: List<Id>, wall: Wall }
 
 pub fn Scene.of(herd: Herd) -> Scene {
-  Scene { seed: herd.seed, year: herd.year, season: herd.season, at_home: herd.at_home() }
+  Scene { seed: herd.seed, year: herd.year, season: herd.season, at_home: herd.at_home(), wall: herd.wall }
 }
 
 pub fn apply(edit herd: Herd, step: Step) {

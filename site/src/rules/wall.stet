@@ -52,3 +52,11 @@ pub fn Wall.find(self, label: Label) -> read Antler? {
   index = try @sheds.find_where(shed => shed.label == label)
   @sheds[index].antler
 }
+
+// Those of `sheds` that don't hang here, just as they are and under the same label.
+pub fn Wall.lacks(self, sheds: [Shed]) -> List<Shed> {
+  claim every shed in sheds { result.has(shed) != @holds(shed.label, shed.antler) }
+  claim result.size == sheds.count(shed => not @holds(shed.label, shed.antler))
+
+  sheds.filter(shed => not @sheds.has(shed))
+}
