@@ -1,6 +1,6 @@
 // What the page tests share.
 import json
-import test_tabs { BrowserTab, open_tab }
+import test_tabs { BrowserTab, TestFile, css, open_tab, wait }
 import ./rules/herd { Herd }
 import ./rules/samples { pass_summer, trio }
 
@@ -31,4 +31,20 @@ pub fn two_winters() -> Herd {
   pass_summer(edit herd)
   herd.shed()
   herd
+}
+
+pub fn download(tab: BrowserTab) -> TestFile {
+  tab.click("Download a copy")
+  tab.downloads().last() else panic("nothing was downloaded")
+}
+
+pub fn choose_file(tab: BrowserTab, contents: [u8]) {
+  tab.add_file("copy.json", "application/json", contents)
+  tab.type(css("input[type=file]"), "copy.json")
+}
+
+pub fn play_to_winter(tab: BrowserTab) {
+  while tab.is_enabled("One week") { tab.click("One week") }
+  wait(5s)
+  tab.click("Wait for winter")
 }

@@ -1,0 +1,32 @@
+// Keeping a copy of the herd in a file, and opening one.
+import test_tabs { BrowserTab, css, open_tab }
+import ./pages { choose_file, download, play_to_winter, saved_herd }
+
+with test_tabs
+
+fn first_visit(browser: Str = "tab") -> BrowserTab {
+  tab = open_tab("/", browser: browser)
+  tab.set_frame_rate(2)
+  tab
+}
+
+fn question(tab: BrowserTab) -> Text { tab.texts(css("dialog p")).join(" ") }
+
+test "a first visit's herd can be taken to another browser, and grows the same antlers there" {
+  set_time_limit(120s)
+  home = first_visit()
+  file = download(home)
+  away = first_visit(browser: "phone")
+  away.click("New herd…")
+  away.click("Start over")
+  choose_file(away, file.body)
+  expect question(away)
+    == "The copy is from year 5, and has 42 antlers on its wall. 42 antlers on the present wall would be lost."
+
+  away.click("Open the copy")
+  away.reload()
+  expect away.texts(css(".roster strong")) == ["Paju", "Ilta", "Ruska", "Hilla", "Routa"]
+  expect away.is_visible("Week 8 of 12")
+  for tab in [home, away] { play_to_winter(tab) }
+  expect saved_herd(away).wall.sheds.size == 52 and saved_herd(away) == saved_herd(home)
+}
