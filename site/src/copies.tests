@@ -1,6 +1,8 @@
 // Keeping a copy of the herd in a file, and opening one.
 import test_tabs { BrowserTab, css, open_tab }
-import ./pages { choose_file, download, play_to_winter, saved_herd }
+import ./pages { choose_file, download, open_with, play_to_winter, saved_herd }
+import ./rules/care { Name }
+import ./rules/samples { Turn, take_turn, trio }
 
 with test_tabs
 
@@ -29,4 +31,27 @@ test "a first visit's herd can be taken to another browser, and grows the same a
   expect away.is_visible("Week 8 of 12")
   for tab in [home, away] { play_to_winter(tab) }
   expect saved_herd(away).wall.sheds.size == 52 and saved_herd(away) == saved_herd(home)
+}
+
+type Turns = List<Turn> where it.size <= 6
+
+test "any herd's copy opens as just that herd, even if it couldn't be saved" (
+  seed: u32,
+  turns: Turns,
+  name: Name,
+  is_full: Bool,
+) {
+  set_time_limit(120s)
+  var herd = trio(seed: seed)
+  herd.rename(1, name)
+  for turn in turns { take_turn(edit herd, turn) }
+  home = open_with(herd)
+  home.set_storage_full(is_full)
+  home.click("Ash")
+  herd.set_lick(if herd.is_home(3) { 3 } else { herd.at_home()[0] }, :ash)
+
+  away = first_visit(browser: "phone")
+  choose_file(away, download(home).body)
+  away.click("Open the copy")
+  expect saved_herd(away) == herd
 }
