@@ -8,7 +8,7 @@ h1 em { font-size: 1.15rem; color: var(--foreground) }
 .alert { flex-direction: column; gap: 6px }
 .unsaved { position: sticky; top: 0; z-index: 1; margin-bottom: 12px }
 
-footer { display: flex; align-items: center; justify-content: space-between; gap: 12px; margin-top: 16px }
+footer { display: flex; flex-wrap: wrap; align-items: center; justify-content: space-between; gap: 12px; margin-top: 16px }
 
 @media (max-width: 760px) {
   .page { padding: 0 10px 76px }

@@ -6,6 +6,7 @@ import widgets/toasts
 import widgets/tooltips
 import ./bench
 import ./keeper
+import ./saves
 import ./screens { Screen }
 import ./views/herd_view { HerdView }
 import ./views/ledger_view { LedgerView }
@@ -41,8 +42,13 @@ action ask_to_start_over() {
   }
 }
 
-fn download_save() {
-  if keeper.saved_text() is some(text) { Files.download(File([text], "herd.json")) }
+// A good herd is copied from the screen, since the browser may not have saved it.
+fn download_copy() {
+  if not keeper.is_unreadable {
+    Files.download(File([saves.write_herd(keeper.herd)], "herd-year-{keeper.herd.year}.json"))
+  } else if keeper.saved_text() is some(text) {
+    Files.download(File([text], "herd.json"))
+  }
 }
 
 view Page() {
@@ -76,7 +82,6 @@ view Page() {
           <p>
             "It may be damaged, or from a later version of this page. It stays in this browser as it is, unless you start a new herd."
           </p>
-          <p><button on.click={download_save()}>"Download a copy"</button></p>
         </div>
       } else {
         <tabs.Panel id="screens">
@@ -93,7 +98,10 @@ view Page() {
         "These reindeer and their ways are invented."
         if not keeper.is_unsaved { " Your herd is saved in this browser." }
       </p>
-      <button class="ghost small" on.click={ask_to_start_over()}>"New herd…"</button>
+      <div class="row">
+        <button on.click={download_copy()}>"Download a copy"</button>
+        <button class="ghost" on.click={ask_to_start_over()}>"New herd…"</button>
+      </div>
     </footer>
     <dialog.ConfirmDialog/>
     <toasts.ToastList/>

@@ -1,10 +1,16 @@
 // Keeping a copy of the herd in a file, and opening one.
-import test_tabs { BrowserTab, css, open_tab }
-import ./pages { choose_file, download, open_with, play_to_winter, saved_herd }
+import json
+import test_tabs { BrowserTab, TestFile, css, open_tab }
+import ./pages { choose_file, download, open_with, play_to_winter, saved_herd, two_winters }
 import ./rules/care { Name }
 import ./rules/samples { Turn, take_turn, trio }
+import ./rules/founding
+import ./rules/herd { Herd }
+import ./saves { read_herd }
 
 with test_tabs
+
+const unsaved = "Your latest changes aren’t saved."
 
 fn first_visit(browser: Str = "tab") -> BrowserTab {
   tab = open_tab("/", browser: browser)
@@ -13,6 +19,32 @@ fn first_visit(browser: Str = "tab") -> BrowserTab {
 }
 
 fn question(tab: BrowserTab) -> Text { tab.texts(css("dialog p")).join(" ") }
+
+fn herd_in(file: TestFile) -> Herd { read_herd(file.text()) else panic("it isn't a herd") }
+
+test "a copy has the herd on the screen before the first step, and downloading saves nothing" {
+  tab = first_visit()
+  file = download(tab)
+  expect file.name == "herd-year-5.json" and herd_in(file) == founding.founded(36631)
+  expect tab.stored_keys(:local).is_empty() and tab.is_visible("Week 8 of 12")
+}
+
+test "a copy has all that was played while saves were failing" {
+  set_time_limit(120s)
+  tab = first_visit()
+  tab.set_storage_full(true)
+  play_to_winter(tab)
+  expect herd_in(download(tab)).wall.sheds.size == 52
+  expect tab.stored_keys(:local).is_empty() and tab.is_visible(unsaved)
+}
+
+test "a copy has the herd on the screen, and not one that another tab has just saved" {
+  tab = open_with(two_winters())
+  tab.store(:local, "herd", json.encode(trio()), is_heard: false)
+  file = download(tab)
+  expect file.name == "herd-year-2.json" and herd_in(file) == two_winters()
+  expect saved_herd(tab) == trio()
+}
 
 test "a first visit's herd can be taken to another browser, and grows the same antlers there" {
   set_time_limit(120s)

@@ -19,6 +19,7 @@ live saved = storage.slot(
   save_key,
   founding.founded(first_seed),
   from_text: saves.read_herd,
+  to_text: saves.write_herd,
   shows_notice: false,
 )
 

@@ -1,6 +1,6 @@
 // What the page tests share.
 import json
-import test_tabs { BrowserTab, TestFile, css, open_tab, wait }
+import test_tabs { BrowserTab, TestFile, becomes_true, css, open_tab }
 import ./rules/herd { Herd }
 import ./rules/samples { pass_summer, trio }
 
@@ -45,6 +45,8 @@ pub fn choose_file(tab: BrowserTab, contents: [u8]) {
 
 pub fn play_to_winter(tab: BrowserTab) {
   while tab.is_enabled("One week") { tab.click("One week") }
-  wait(5s)
+
+  // Winter can't be called for until the autumn has been seen.
+  expect becomes_true(20s, () => tab.attribute("Wait for winter", "aria-disabled") != "true")
   tab.click("Wait for winter")
 }

@@ -1,4 +1,4 @@
-// How the herd is read from the browser's storage.
+// How the herd is written as text and read back, for the browser's storage and for a copy.
 import json
 import ./rules/herd { Herd }
 
@@ -6,4 +6,10 @@ import ./rules/herd { Herd }
 // the herd without it.
 pub fn read_herd(saved: Str) -> Herd? {
   some(json.decode_strict<Herd>(saved)) catch _ { none }
+}
+
+pub fn write_herd(herd: Herd) -> Text {
+  claim read_herd(result) == herd
+
+  json.encode(herd)
 }
