@@ -1,11 +1,13 @@
 import browser
 import site
+import uploads
 import widgets/dialog
 import widgets/tabs
 import widgets/toasts
 import widgets/tooltips
 import ./bench
 import ./keeper
+import ./playback
 import ./saves
 import ./screens { Screen }
 import ./views/herd_view { HerdView }
@@ -17,15 +19,22 @@ import ./words
 // The built site works in any folder.
 const config = site.Config { base: "./" }
 
-// The two steps that can't be undone are only taken when the keeper has said yes.
-claim before keeper.start_over(_) { dialog.confirm returned true }
+// The three steps that can't be undone are only taken when the keeper has said yes. To replace the
+// herd, that has to be a yes to the question about what's at stake.
+claim before keeper.start_over(stake) {
+  dialog.confirm(detail: words.starting_over(stake)) returned true
+}
+
+claim before keeper.open_copy(opened, stake) {
+  dialog.confirm(detail: words.opening(opened, stake)) returned true
+}
 
 claim before keeper.change(step, _) {
   if step is :release(_) { dialog.confirm returned true }
 }
 
 // Nothing else writes to the browser's storage.
-claim never uses Storage.set except [keeper.change, keeper.start_over]
+claim never uses Storage.set except [keeper.change, keeper.start_over, keeper.open_copy]
 
 action ask_to_start_over() {
   skip if running
@@ -40,6 +49,30 @@ action ask_to_start_over() {
     keeper.start_over(stake)
     bench.reset()
   }
+}
+
+action ask_to_open(file: File) {
+  restart if running
+
+  playback.pause()
+  text = await Files.read_text(file)
+  opened = saves.read_herd(text else "") else {
+    toasts.show("That file couldn’t be read as a herd.", kind: :error)
+    return
+  }
+
+  // The summer may have been started again while the file was being read.
+  playback.pause()
+  keeper.catch_up()
+  stake = keeper.stake()
+  is_agreed = await dialog.confirm(
+    "Replace your herd with this copy?",
+    detail: words.opening(opened, stake),
+    accept: "Open the copy",
+    is_destructive: true,
+  )
+
+  if is_agreed and keeper.open_copy(opened, stake) { bench.reset() }
 }
 
 // A good herd is copied from the screen, since the browser may not have saved it.
@@ -75,12 +108,12 @@ view Page() {
         <p>"This browser’s storage is full or turned off, so they’ll be lost when you leave."</p>
       </div>
     }
-    <main key={keeper.herd.seed}>
+    <main key={(keeper.herd.seed, keeper.replacements)}>
       if keeper.is_unreadable {
         <div class="alert warning" role="alert">
           <strong>"The saved herd couldn’t be read."</strong>
           <p>
-            "It may be damaged, or from a later version of this page. It stays in this browser as it is, unless you start a new herd."
+            "It may be damaged, or from a later version of this page. It stays in this browser as it is, unless you open a copy or start a new herd."
           </p>
         </div>
       } else {
@@ -100,6 +133,9 @@ view Page() {
       </p>
       <div class="row">
         <button on.click={download_copy()}>"Download a copy"</button>
+        <uploads.FileButton multiple={false} on.files={for file in value { ask_to_open(file) }}>
+          "Open a copy…"
+        </uploads.FileButton>
         <button class="ghost" on.click={ask_to_start_over()}>"New herd…"</button>
       </div>
     </footer>

@@ -4,6 +4,7 @@ import widgets/toasts
 import ./rules/care { Name }
 import ./rules/founding
 import ./rules/grazing { Lick, Pasture }
+import ./rules/herd { Herd }
 import ./rules/reindeer { Id }
 import ./rules/steps { Scene, Step }
 import ./saves
@@ -23,12 +24,20 @@ live saved = storage.slot(
   shows_notice: false,
 )
 
-pub live herd = @saved.value
-pub live is_unreadable = @saved.is_unreadable
-pub live is_unsaved = @saved.has_failed
+// A copy that has been opened in place of an unreadable save, and hasn't yet been written over it.
+data Waiting { herd: Herd, unreadable: Text }
+
+var waiting: Waiting? = none
+
+pub live herd = @waiting?.herd else @saved.value
+pub live is_unreadable = @saved.is_unreadable and @waiting is none
+pub live is_unsaved = @saved.has_failed or @waiting is not none
 
 // While the save can't be read, `herd` is only a stand-in, and there's no scene.
 pub live scene: Scene? = if @is_unreadable { none } else { Scene.of(@herd) }
+
+// A copy may have the seed of the herd that it replaces, so the screens start afresh at each one.
+pub var replacements = 0
 
 // The first look is at the bull with the finest antlers.
 var picked: Id = 3
@@ -59,26 +68,34 @@ pub fn release(id: Id, seen: Scene?) { _ = change(:release(id), seen) }
 
 // Takes a step, unless the saved herd is no longer the one that it was chosen for.
 fn change(step: Step, take seen: Scene?) -> Bool {
-  // Another tab may have saved something that this one hasn't heard of.
-  @saved.read_again()
+  catch_up()
   if @is_unreadable or @scene != seen {
     toasts.show(out_of_date, kind: :warning)
     return false
   }
 
-  @saved.change(herd => steps.apply(edit herd, step))
+  if edit @waiting is some(waiting) {
+    steps.apply(edit waiting.herd, step)
+    save_waiting()
+  } else {
+    @saved.change(herd => steps.apply(edit herd, step))
+  }
+
   true
 }
 
 // The save just as the browser has it, whether or not it can be read.
 pub fn saved_text() -> Text? { Storage.get(:local, save_key) }
 
+// Takes in whatever another tab has saved that this one hasn't heard of.
+pub fn catch_up() { @saved.read_again() }
+
 pub fn stake() -> Stake { Stake.of(@scene, saved_text()) }
 
 // This replaces the herd that the keeper was asked about, and its wall, for good. Its summer may
 // have gone on behind the question, so the date isn't compared.
 pub fn start_over(told: Stake) {
-  @saved.read_again()
+  catch_up()
   if not stake().is_like(told) {
     toasts.show(out_of_date, kind: :warning)
     return
@@ -86,5 +103,30 @@ pub fn start_over(told: Stake) {
 
   // A slot won't write over text that it can't read unless it can keep a copy, which may not fit.
   if told.unreadable is not none and Storage.set(:local, save_key, none) { @saved.read_again() }
+  @waiting = none
   @saved.set(founding.founded(u32(Random.below(1_000_000_000))))
+}
+
+// This replaces the herd and its wall with a copy's, for good. Returns whether it did.
+pub fn open_copy(opened: Herd, told: Stake) -> Bool {
+  catch_up()
+  if stake() != told {
+    toasts.show(out_of_date, kind: :warning)
+    return false
+  }
+
+  @waiting = told.unreadable.map(unreadable => Waiting { herd: opened, unreadable })
+  if @waiting is none { @saved.set(opened) } else { save_waiting() }
+  @replacements += 1
+  true
+}
+
+// This goes around the slot, which would keep the unreadable text too. It's a single write, so that
+// text is still there if the herd doesn't fit.
+fn save_waiting() {
+  Waiting { herd: opened, unreadable } = @waiting else return
+  if Storage.set_if_unchanged(:local, save_key, unreadable, saves.write_herd(opened)) {
+    @saved.set(opened)
+    @waiting = none
+  }
 }

@@ -34,7 +34,7 @@ pub fn two_winters() -> Herd {
 }
 
 pub fn download(tab: BrowserTab) -> TestFile {
-  tab.click("Download a copy")
+  tab.click(css("footer button", text: "Download a copy"))
   tab.downloads().last() else panic("nothing was downloaded")
 }
 
@@ -42,6 +42,8 @@ pub fn choose_file(tab: BrowserTab, contents: [u8]) {
   tab.add_file("copy.json", "application/json", contents)
   tab.type(css("input[type=file]"), "copy.json")
 }
+
+pub fn choose_herd(tab: BrowserTab, herd: Herd) { choose_file(tab, json.encode(herd)) }
 
 pub fn play_to_winter(tab: BrowserTab) {
   while tab.is_enabled("One week") { tab.click("One week") }

@@ -34,6 +34,8 @@ pub fn run() {
   }
 }
 
+pub fn pause() { @is_playing = false }
+
 pub fn pass_week() {
   if keeper.herd.season is :summer(week) and keeper.pass_week() {
     for news in words.knocks(keeper.herd, week) { toasts.show(news, kind: :warning, duration: 7s) }

@@ -1,19 +1,10 @@
 // No antler goes without a yes to a question that told the truth, whatever another tab has saved.
 import json
 import test_tabs { BrowserTab, css }
-import ./pages { open_with }
-import ./rules/herd { Herd }
-import ./rules/samples { pass_year, trio }
+import ./pages { choose_herd, open_with }
+import ./rules/samples { kept_for, trio }
 
 with test_tabs
-
-// These all have one seed. The salt gives Aila another pair, and leaves the other two as they were.
-fn kept_for(years: Int, is_salted: Bool = false) -> Herd {
-  var herd = trio()
-  if is_salted { herd.set_lick(0, :salt) }
-  for _ in 0..years { pass_year(edit herd) }
-  herd
-}
 
 fn unseen(count: Int) -> Text {
   "This browser’s save isn’t the herd on the screen, and {count} more antlers on its wall would be lost."
@@ -37,17 +28,22 @@ fn start_again(tab: BrowserTab, has_failed: Bool) {
   tab.set_storage_full(false)
 }
 
-fn ask(tab: BrowserTab) { tab.click("New herd…") }
+type Replacement = new_herd | opened_copy
+
+fn ask(tab: BrowserTab, replacement: Replacement) {
+  if replacement == :new_herd { tab.click("New herd…") } else { choose_herd(tab, trio()) }
+}
 
 fn say_yes(tab: BrowserTab) { tab.click(css("dialog .danger")) }
 
 test "a yes erases nothing that was saved after its question" {
   set_time_limit(5m)
+  replacement = each(Replacement.all)
   (has_failed, is_heard) = each((false, false), (false, true), (true, true))
   tab = open_with(trio())
   for (saved, _) in other_saves() {
     start_again(tab, has_failed)
-    ask(tab)
+    ask(tab, replacement)
     tab.store(:local, "herd", saved, is_heard: is_heard)
     say_yes(tab)
     is_kept = tab.stored(:local, "herd") == saved
@@ -57,11 +53,12 @@ test "a yes erases nothing that was saved after its question" {
 
 test "a question tells of whatever the save has that the screen doesn't, and a yes then holds" {
   set_time_limit(5m)
+  replacement = each(Replacement.all)
   tab = open_with(trio())
   for (saved, warning) in other_saves() {
     start_again(tab, true)
     tab.store(:local, "herd", saved)
-    ask(tab)
+    ask(tab, replacement)
     expect tab.has_text(css("dialog"), warning)
     say_yes(tab)
     is_kept = tab.stored(:local, "herd") == saved

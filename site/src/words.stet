@@ -109,6 +109,18 @@ pub fn starting_over(stake: Stake) -> Text {
   "This herd and every antler on its wall will be gone for good." + off_screen(stake, stake.unseen.size)
 }
 
+pub fn opening(opened: Herd, stake: Stake) -> Text {
+  antlers = opened.wall.sheds.size.with_noun("antler", "antlers")
+  about = "The copy is from year {opened.year}, and has {antlers} on its wall."
+  scene = stake.scene else return "{about} {erasing_unreadable}"
+  lost = match opened.wall.lacks(scene.wall.sheds).size {
+    0 => "No antler"
+    count => count.with_noun("antler", "antlers")
+  }
+
+  "{about} {lost} on the present wall would be lost." + off_screen(stake, opened.wall.lacks(stake.unseen).size)
+}
+
 // A sentence to add if the browser's save has more to lose than the herd on the screen does.
 fn off_screen(stake: Stake, lost: Int) -> Text {
   if stake.scene is not none and stake.unreadable is not none { return " {erasing_unreadable}" }

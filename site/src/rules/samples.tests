@@ -38,6 +38,14 @@ pub fn pass_year(edit herd: Herd) {
   herd.begin_spring()
 }
 
+// These all have one seed. The salt gives Aila another pair, and leaves the other two as they were.
+pub fn kept_for(years: Int, is_salted: Bool = false) -> Herd {
+  var herd = trio()
+  if is_salted { herd.set_lick(0, :salt) }
+  for _ in 0..years { pass_year(edit herd) }
+  herd
+}
+
 pub type Slot = Size where it < 9
 
 // What a generated keeper does next.
