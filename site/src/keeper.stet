@@ -38,6 +38,20 @@ pub live scene: Scene? = if @is_unreadable { none } else { Scene.of(@herd) }
 
 // A copy may have the seed of the herd that it replaces, so the screens start afresh at each one.
 pub var replacements = 0
+var last_scene: Scene? = none
+
+task notice_copy_from_another_tab {
+  restart on @scene
+
+  if @scene is some(now)
+      and @last_scene is some(last)
+      and now.seed == last.seed
+      and now.undoes(last) {
+    @replacements += 1
+  }
+
+  @last_scene = @scene
+}
 
 // The first look is at the bull with the finest antlers.
 var picked: Id = 3
@@ -118,6 +132,7 @@ pub fn open_copy(opened: Herd, told: Stake) -> Bool {
   @waiting = told.unreadable.map(unreadable => Waiting { herd: opened, unreadable })
   if @waiting is none { @saved.set(opened) } else { save_waiting() }
   @replacements += 1
+  @last_scene = @scene
   true
 }
 

@@ -3,7 +3,7 @@ import json
 import test_tabs { BrowserTab, css, role, wait }
 import ./pages { open_with, open_with_text, saved_herd, two_winters }
 import ./rules/herd { Herd }
-import ./rules/samples { pass_summer, pass_year, trio }
+import ./rules/samples { kept_for, pass_summer, pass_year, trio }
 
 with test_tabs
 
@@ -124,6 +124,43 @@ test "a tab that can't save says what a new herd would erase of another tab's" {
     css("dialog"),
     "This browser’s save isn’t the herd on the screen, and 14 more antlers on its wall would be lost.",
   )
+}
+
+// A herd in its second summer, whose animal 3 is Aila's calf, or else Cuoika's.
+fn with_calf_of(mother: Id) -> Herd {
+  var kept = trio()
+  pass_summer(edit kept)
+  kept.shed()
+  kept.set_companion(mother, 1)
+  kept.begin_spring()
+  kept
+}
+
+test "a step isn't taken on a copy that has the same seed and date, but other antlers or animals" {
+  set_time_limit(120s)
+  (shown, opened) =
+    each((kept_for(1), kept_for(1, is_salted: true)), (with_calf_of(0), with_calf_of(2)))
+  expect shown.at_home() == opened.at_home()
+  tab = open_with(shown)
+  tab.store(:local, "herd", json.encode(opened), is_heard: false)
+  tab.click("Ash")
+  expect saved_herd(tab) == opened and tab.is_visible(out_of_date)
+}
+
+test "a running summer stops at a copy that another tab opens, but not at that tab's steps" {
+  set_time_limit(120s)
+  var ahead = with_calf_of(0)
+  for _ in 0..2 { ahead.pass_week() }
+  var other_calf = with_calf_of(2)
+  for _ in 0..2 { other_calf.pass_week() }
+  (opened, goes_on) =
+    each((ahead, true), (with_calf_of(0), false), (other_calf, false), (trio(), false))
+  tab = open_with(with_calf_of(0))
+  tab.click("Let them grow")
+  wait(1s)
+  tab.store(:local, "herd", json.encode(opened))
+  wait(4s)
+  expect tab.is_visible("Pause") == goes_on and (saved_herd(tab) != opened) == goes_on
 }
 
 // Each way in which the keeper can change the herd.

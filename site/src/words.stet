@@ -106,7 +106,8 @@ pub fn memory(bump: Bump) -> Text {
 const erasing_unreadable = "The unreadable save will be erased."
 
 pub fn starting_over(stake: Stake) -> Text {
-  "This herd and every antler on its wall will be gone for good." + off_screen(stake, stake.unseen.size)
+  "This herd and every antler on its wall will be gone for good."
+    + off_screen(stake, stake.unseen.size)
 }
 
 pub fn opening(opened: Herd, stake: Stake) -> Text {
@@ -118,7 +119,8 @@ pub fn opening(opened: Herd, stake: Stake) -> Text {
     count => count.with_noun("antler", "antlers")
   }
 
-  "{about} {lost} on the present wall would be lost." + off_screen(stake, opened.wall.lacks(stake.unseen).size)
+  "{about} {lost} on the present wall would be lost."
+    + off_screen(stake, opened.wall.lacks(stake.unseen).size)
 }
 
 // A sentence to add if the browser's save has more to lose than the herd on the screen does.

@@ -17,7 +17,7 @@ part inheritance
 // In summer, the number is the week that comes next.
 pub type Season = summer(Week) | autumn | winter
 
-fn weeks_before(season: Season) -> Int {
+pub fn weeks_before(season: Season) -> Int {
   if season is :summer(week) { week } else { summer_weeks }
 }
 

@@ -1,8 +1,8 @@
 // All that the page can do to a saved herd, short of replacing it.
 import ./care { Care, Name }
 import ./grazing { Lick, Pasture }
-import ./herd { Herd, Season }
-import ./reindeer { Id }
+import ./herd { Herd, Season, weeks_before }
+import ./reindeer { Id, Nature }
 import ./wall { Wall }
 
 pub type Step =
@@ -15,17 +15,42 @@ pub type Step =
   | rename(Id, Name)
   | release(Id)
 
-// What the keeper had before them when they chose a step. The seed tells one herd from another.
-pub data Scene { seed: u32, year: Int, season: Season, at_home: List<Id>, wall: Wall }
+// What the keeper had before them when they chose a step. The seed tells one herd from another, and
+// the animals and the wall tell apart two copies that have gone their own ways.
+pub data Scene {
+  seed: u32,
+  year: Int,
+  season: Season,
+  at_home: List<Id>,
+  natures: List<Nature>,
+  wall: Wall,
+}
 
 pub fn Scene.of(herd: Herd) -> Scene {
-  Scene { seed: herd.seed, year: herd.year, season: herd.season, at_home: herd.at_home(), wall: herd.wall }
+  Scene {
+    seed: herd.seed,
+    year: herd.year,
+    season: herd.season,
+    at_home: herd.at_home(),
+    natures: herd.members.map(member => member.animal.nature),
+    wall: herd.wall,
+  }
+}
+
+// Whether some of `earlier` has been taken back, which no step does.
+pub fn Scene.undoes(self, earlier: Scene) -> Bool {
+  (@year, weeks_before(@season)) < (earlier.year, weeks_before(earlier.season))
+    or not @natures.starts_with(earlier.natures)
+    or not @wall.sheds.starts_with(earlier.wall.sheds)
 }
 
 pub fn apply(edit herd: Herd, step: Step) {
   // The herd's own claims cover its methods. These stop a step from swapping in another herd.
   claim herd.wall.sheds.starts_with(old herd.wall.sheds)
   claim herd.remembers(old herd)
+
+  // So a step is never mistaken for the opening of a copy.
+  claim not Scene.of(herd).undoes(Scene.of(old herd))
 
   // The keeper's choices don't touch an animal or its antlers.
   claim step is :pass_week | :begin_spring

@@ -1,5 +1,7 @@
-import test_tabs { BrowserTab, becomes_true, css, wait }
-import ../pages { open_with, two_winters }
+import json
+import test_tabs { BrowserTab, TestColor, becomes_true, css, wait }
+import ../pages { choose_herd, open_with, two_winters }
+import ../rules/samples { kept_for }
 
 with test_tabs
 
@@ -46,4 +48,32 @@ test "a long wall opens at its newest end, and can be walked back along" {
 
   expect becomes_true(5s, () => tab.bounding_box("Aila, winter 1").x > 0.0)
   expect becomes_true(5s, () => is_painted(tab, "Aila, winter 1"))
+}
+
+// Some colors from across the left antler on Aila's plaque, once it's painted.
+fn colors(tab: BrowserTab) -> List<TestColor> {
+  expect becomes_true(5s, () => is_painted(tab, "Aila, winter 1"))
+  List.filled_by(20, step => {
+    tab.color_at(css("[aria-label='Aila, winter 1'] canvas"), 80.0 + 2.0 * F64(step), 70.0)
+  })
+}
+
+test "the wall is painted again when a copy has other antlers under the same labels" {
+  set_time_limit(120s)
+  is_in_this_tab = each(true, false)
+  salted = kept_for(1, is_salted: true)
+  tab = open_with(kept_for(1))
+  tab.click("The wall")
+  before = colors(tab)
+  if is_in_this_tab {
+    choose_herd(tab, salted)
+    tab.click("Open the copy")
+  } else {
+    tab.store(:local, "herd", json.encode(salted))
+  }
+
+  after = colors(tab)
+  tab.reload()
+  tab.click("The wall")
+  expect after != before and after == colors(tab)
 }
