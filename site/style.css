@@ -27,6 +27,8 @@ html, body { background: var(--night) }
 
 h1, h2, h3 { margin: 0; font-family: var(--font-heading); font-weight: 500; letter-spacing: 0 }
 
+dialog.confirm h2 { margin-bottom: 16px }
+
 canvas { display: block; width: 100% }
 
 .panel { min-width: 0; overflow-wrap: anywhere; padding: 12px 14px; border: 1px solid var(--line); border-radius: var(--radius); background: var(--panel) }

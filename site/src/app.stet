@@ -136,7 +136,7 @@ view Page() {
         <uploads.FileButton multiple={false} on.files={for file in value { ask_to_open(file) }}>
           "Open a copy…"
         </uploads.FileButton>
-        <button class="ghost" on.click={ask_to_start_over()}>"New herd…"</button>
+        <button on.click={ask_to_start_over()}>"New herd…"</button>
       </div>
     </footer>
     <dialog.ConfirmDialog/>

@@ -10,6 +10,7 @@ import ./rules/samples { Turn, kept_for, take_turn, trio }
 import ./rules/founding
 import ./rules/herd { Herd }
 import ./saves { first_version, read_herd }
+import ./screens { Screen }
 
 with test_tabs
 
@@ -312,4 +313,35 @@ test "a copy that couldn't be saved over an unreadable save can itself be replac
   tab.click(css("dialog .danger"))
   expect saved_herd(tab).year == 5 and tab.stored_keys(:local) == ["herd"]
   expect tab.is_visible("Year 5") and not tab.is_visible(unsaved)
+}
+
+test "on a phone, the Tab key goes through the three buttons, and each is in full view" {
+  set_time_limit(120s)
+  tab = open_with(two_winters())
+  tab.resize(360, 740)
+  for screen in Screen.all {
+    tab.click(screen.label)
+    floor = if screen == :herd { tab.bounding_box(css(".season-bar")).y } else { 740.0 }
+    tab.focus("Download a copy")
+    for label in ["Download a copy", "Open a copy…", "New herd…"] {
+      box = tab.bounding_box(label)
+      expect tab.is_focused(label) and box.height >= 32.0
+      expect box.x >= 0.0 and box.x + box.width <= 360.0 and 0.0 <= box.y <= floor - box.height
+      tab.press("tab")
+    }
+  }
+
+  tab.press_in("Download a copy", "enter")
+  expect tab.downloads().size == 1
+}
+
+test "a copy of an unsaved herd is saved when it's opened, once there's room" {
+  tab = open_with(trio())
+  tab.set_storage_full(true)
+  tab.click("One week")
+  file = download(tab)
+  tab.set_storage_full(false)
+  choose_file(tab, file.body)
+  tab.click("Open the copy")
+  expect saved_herd(tab).season == :summer(1) and not tab.is_visible(unsaved)
 }
