@@ -9,6 +9,8 @@ and the remembered bumps of earlier years. The herd and its biology are invented
 - **The wall** keeps every shed antler, by winter or by reindeer. Pick up to three pairs to see them
   side by side and laid over each other, and replay how they grew.
 - **The ledger** lists the same antlers, to sort and search.
+- **Download a copy**, at the foot of the page, keeps the herd and its whole wall in a file. **Open
+  a copy** brings it back, in this browser or another.
 
 You take over in the fifth summer, so the wall already has two families on it.
 
@@ -18,20 +20,6 @@ You take over in the fifth summer, so the wall already has two families on it.
     stet release        # writes the site to site/dist
 
 The page is written in Stet, whose pages are experimental. It has only been tried in Chromium.
-
-## Open questions for the owner
-
-- **Is local storage safe enough for the wall?** Stet's guide says that a browser that's killed can
-  lose its last minute of saves, and that of two tabs that save within a few milliseconds, one may
-  lose its change. The wall also fills it in some 300 years. Stet's `storage.records` outlasts a
-  crash and has more room, but every save would have to be moved there.
-- **Should a save that has lost an earlier pair be refused?** It's read, and the wall has a gap.
-  Refusing it would lock the keeper out of all the rest.
-- **Should the page open a herd from a file?** An unreadable save can be downloaded, but a mended
-  one can only be put back with the browser's developer tools, and a good herd has no backup.
-- **Can an antler with no bone be knocked?** It can, in the first week or on a calf with nothing to
-  spare, and the quirk returns in later sets. The brief says "a knock during growth", which could
-  instead mean only in a week when the antler grows.
 
 ## The rules that it keeps
 
@@ -64,14 +52,41 @@ The page is written in Stet, whose pages are experimental. It has only been trie
   that animal, side and year, and nothing else goes up with them. A set is on the wall before spring
   replaces it or its animal leaves. No two antlers share a label. No step that the page can take
   changes, moves or removes an antler on the wall, and looking one up by its label finds that one.
-- Proved: only two functions write to the browser's storage, the one that takes a step and the one
-  for **New herd**, which discards the herd together with its wall. The page calls for that, or for
-  letting an animal go, only after a yes.
+- Proved: only three functions write to the browser's storage: the one that takes a step, and those
+  for **New herd** and **Open a copy**, which discard the herd together with its wall. The page
+  calls for those two, or for letting an animal go, only after a yes.
 - Checked before every save, and tested: a step or a yes acts only on the herd that was on the
   screen, whatever another tab has saved since. A saved herd that can't be read isn't written over,
-  except by **New herd**.
-- Only tested: that a herd reads back from the browser's storage as it was saved, and that one from
-  the page's first version still does.
+  except after a yes to **New herd** or **Open a copy**.
+- Only tested: that a save from the page's first version is still read.
+
+**A copy opens as exactly the herd that was downloaded, and the same choices then grow the same
+antlers.**
+- Proved: the text that's written for any herd, in a save or a copy, reads back as that very herd.
+- Only tested: that the file has the herd on the screen, that a yes puts the file's herd there, and
+  that it then grows the same antlers in another browser.
+
+**No antler leaves the wall without a yes to a question that told the truth about what would be
+lost.**
+- Proved: the antlers that a wall lacks are just those that don't hang on it unchanged, under the
+  same animal, side and year. A herd is replaced only after a yes to the question that was worded
+  for that very copy, or for a new herd, and for what was then found to be at stake.
+- Checked at every yes, and tested: the same antlers are still at stake, on the screen and in the
+  browser's save. If they aren't, the yes is dropped.
+- Only tested: finding what's at stake, and the question's words and figures.
+
+**A choice changes only what it names, apart from companions parting and walking together.**
+- Proved: a lick or a name changes only for the animal that it's chosen for. A move takes an animal
+  and its companion, and nobody else. A new companion walks over, whoever was with either of the two
+  is left alone, and every other pair stays together. Otherwise a pair parts only when the keeper
+  parts it or one of them leaves. No choice changes the date or an antler, and only letting an
+  animal go changes who's at home.
+
+**Every knock is as likely on the left as on the right, whatever came before.**
+- Proved: a knock's side is an even toss of a generator that depends only on the herd's seed, the
+  date and the animal's number. No earlier bump, antler or choice can change it.
+- Only tested: that those tosses come out even. Of some 27,000 knocks, each side gets from 40% to
+  60%, however they're grouped by earlier bumps, date, animal, lick, kind or cause.
 
 It's also proved that the herd is never empty, that spring sends off just those who have grown their
 set at age 9, and that companions have each other and share a pasture. Only a renaming changes a
@@ -97,6 +112,7 @@ name, and never to one that's like another animal's. That a newcomer's isn't is 
 
 - A knock is a matter of chance. The birch wood, the shore and a playful or pushy companion each add
   to it. An animal has at most one a summer, and a reload doesn't change its luck.
+- All twelve weeks count as growth, so an antler with no bone yet can still be knocked.
 - Salt makes new growth long and slender, chalk makes it short and stout, and ash makes it fork
   sooner. Bone takes a tint from the pasture that fed it.
 - A cow and a bull who are companions when spring comes have a calf, if both are aged 2 to 8, they
@@ -105,13 +121,30 @@ name, and never to one that's like another animal's. That a newcomer's isn't is 
 - An animal leaves for the wild herd after its set at age 9, and you can let one go in any winter. A
   wanderer joins a herd that has fewer than four, or only one sex, if there's room.
 - Left and right are the animal's own, so its left antler is on your right.
-- The herd is kept in the browser's local storage, and grows by about 15 KB a year. That leaves room
-  for some 300 years. If a save fails you can play on, under a warning that stays until one works.
-  The first visit's herd is saved at your first step.
+- The herd stays in the browser's local storage, which has limits. Clearing the browser erases it. A
+  browser that's killed can lose its last minute of saves, and of two tabs that save within a few
+  milliseconds, one may lose its change. The herd grows by about 15 KB a year, which leaves room for
+  some 300 years. **Download a copy** is the safeguard.
+- If a save fails you can play on, under a warning that stays until one works. The first visit's
+  herd is saved at your first step.
+- A copy has the herd on the screen, saved or not, in a file such as herd-year-5.json. Downloading
+  it changes nothing.
+- A herd opens from a file, which is read just as a save is. Choosing one pauses the summer, and any
+  other file is refused in a sentence. The question gives the copy's year and antlers, and how many
+  on the present wall would be lost. One is lost unless the copy has that same antler under the same
+  animal, side and year, whatever the names.
+- A yes replaces the whole herd and wall, saves them, puts the comparison back to the page's own
+  suggestion and leaves the summer paused. Walls are never merged. If the copy can't be saved, the
+  earlier save stays in the browser until a later step can save it.
+- After a failed save, the browser may hold antlers that aren't on the screen, such as another
+  tab's. The questions for a copy and for a new herd then say how many of those would be lost too.
+- A save or a copy that lacks an earlier pair is still read, and its wall has a gap.
 - If another tab has replaced the herd, moved its date on or let an animal go since you chose a
-  step, the step is dropped and the page says so.
-- A saved herd that can't be read is left as it is. The page says so, and offers only **Download a
-  copy** and **New herd**, which asks for a yes and then erases it.
+  step or were asked about a copy, that's dropped and the page says so. A yes to **New herd** is
+  dropped if the herd has been replaced or its wall has changed. A copy that only differs in this
+  summer's choices, or is further on, counts as the same herd.
+- A saved herd that can't be read is left as it is, and the page says so. **Download a copy** gives
+  it untouched, as herd.json. **Open a copy** and **New herd** ask for a yes and then erase it.
 - Names that differ only in case count as the same, and an animal that has left keeps its own.
 
 ## The code
@@ -122,9 +155,11 @@ name, and never to one that's like another animal's. That a newcomer's isn't is 
 | art/ | The drawing. shape.stet turns an antler's grams into lines. |
 | views/ | The screens and their panels, each with its styles. |
 | keeper.stet, playback.stet, bench.stet, screens.stet | The page's state: the saved herd, the passing of time, what's being compared and which screen is showing. |
-| saves.stet, damage.tests, golden/ | Which saves are read and which are refused, and one from the first version. |
+| saves.stet, damage.tests, golden/ | Which saves and copies are read and which are refused, and one from the first version. |
+| stakes.stet, copies.tests | What replacing the herd would cost, and the tests of downloading and opening a copy. |
 | words.stet | How the herd's facts are worded. |
 
-The page uses Stet's look, icons, tabs, dialog, toasts, tooltips and data_table. It leaves out
-extra/zoomable, because the wall only scrolls one way and the bench already enlarges a pair, and
-extra/tree_view, because a calf has two parents and so has no one place in a tree.
+The page uses Stet's look, icons, tabs, dialog, toasts, tooltips, data_table and the file button of
+uploads, whose queue it has no use for. It leaves out extra/zoomable, because the wall only scrolls
+one way and the bench already enlarges a pair, and extra/tree_view, because a calf has two parents
+and so has no one place in a tree.
