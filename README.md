@@ -141,8 +141,8 @@ name, and never to one that's like another animal's. That a newcomer's isn't is 
 - A save or a copy that lacks an earlier pair is still read, and its wall has a gap.
 - If another tab has replaced the herd, moved its date on or let an animal go since you chose a
   step or were asked about a copy, that's dropped and the page says so. A yes to **New herd** is
-  dropped if the herd has been replaced or its wall has changed. A copy that only differs in this
-  summer's choices, or is further on, counts as the same herd.
+  dropped if the herd has been replaced or its wall has changed. A copy that differs only in names
+  or in this summer's choices counts as the same herd.
 - A saved herd that can't be read is left as it is, and the page says so. **Download a copy** gives
   it untouched, as herd.json. **Open a copy** and **New herd** ask for a yes and then erase it.
 - Names that differ only in case count as the same, and an animal that has left keeps its own.

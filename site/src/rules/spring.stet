@@ -114,10 +114,6 @@ pub fn renew(edit members: List<Member>, year: Int, edit rng: Rng) {
         and members[at].is_home == (old members)[at].is_home
     }
 
-    invariant every at, before in old members {
-      care.keeps_company(members, at, before.care.companion)
-    }
-
     if profile_of(members[id]).is_staying() {
       members[id].animal.regrow(year, edit rng)
     } else {
