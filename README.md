@@ -108,6 +108,31 @@ name, and never to one that's like another animal's. That a newcomer's isn't is 
 - **All that the page draws and says is only tested,** by page tests that read back its figures and
   lists, and sample its canvases. So are the limit of six animals, and when a wanderer comes.
 
+## Plans and the forecast
+
+The summer has three parts: weeks 1–4, 5–8 and 9–12. For each, an animal can have a planned pasture
+and a planned lick. A blank leaves things as they are, and "No lick" is a choice. Plans start blank,
+can be edited in any season, and stay from year to year.
+
+- Plans act once, as a part begins, and the first begins after spring's comings and goings. A choice
+  by hand holds until a plan next changes it, and never edits a plan.
+- Setting a pasture or a lick for the part under way also makes that one choice at once, unless it's
+  overruled. Any other edit changes only the plan, so clearing an entry moves nobody.
+- Companions graze together. If their planned pastures differ, the elder's wins, or at the same age
+  that of the one listed first. The other is kept, and is marked for as long as they're companions.
+- A calf starts with a copy of its mother's plan, and a wanderer with a blank one.
+- Plans are in the save and in a copy, and opening either doesn't make them act. Earlier saves and
+  copies open with blank plans.
+- All summer, the forecast gives each animal's grams in each part, its pair's final weight and
+  points, and its chance of a knock from now on, if nothing more is changed. It warns of each part
+  in whose remaining weeks the animal would gain nothing.
+
+These have to hold:
+- If nothing more is changed, every pair hardens at exactly the weight and points that were forecast.
+- A plan does only what the keeper could have done by hand at that moment, and grows the same
+  antlers, with the same knocks. Blank plans change nothing.
+- A forecast changes nothing, and never gives away a knock that hasn't happened.
+
 ## What was decided where the brief is silent
 
 - A knock is a matter of chance. The birch wood, the shore and a playful or pushy companion each add
