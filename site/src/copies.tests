@@ -6,8 +6,7 @@ import ./pages {
   choose_file, choose_herd, download, open_with, open_with_text, play_to_winter, saved_herd,
   two_winters,
 }
-import ./rules/samples { Turn, kept_for, take_turn, trio }
-import ./rules/founding
+import ./rules/samples { Turn, first_herd, kept_for, take_turn, trio }
 import ./rules/herd { Herd }
 import ./saves { first_version, read_herd }
 import ./screens { Screen }
@@ -16,8 +15,6 @@ with test_tabs
 
 const unsaved = "Your latest changes aren’t saved."
 const first_copy = "The copy is from year 5, and has 42 antlers on its wall."
-
-fn first_herd() -> Herd { founding.founded(36631) }
 
 fn first_visit(browser: Str = "tab") -> BrowserTab {
   tab = open_tab("/", browser: browser)

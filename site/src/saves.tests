@@ -1,4 +1,5 @@
 // Which saved herds are read, and which are refused.
+import ./rules/plan { Plan }
 import ./rules/reindeer { Parents }
 import ./rules/samples { pass_summer, trio }
 
@@ -10,7 +11,23 @@ test "a herd that the first version saved is read, with nothing lost" {
   herd = read_herd(first_version) else panic("it's refused")
   expect herd.year == 2 and herd.season == :summer(2) and herd.at_home() == [0, 2, 3, 4]
   expect herd.members[3].animal.nature.parents == Parents { mother: 0, father: 2 }
-  expect json.encode(herd) == first_version.trim()
+
+  // All that's added when it's saved again is a blank plan for each animal.
+  blank = `,"plan":{"early":{},"high":{},"late":{}}`
+  expect herd.members.all(member => member.care.plan == Plan {})
+  expect json.encode(herd).replace(blank, "") == first_version.trim()
+}
+
+test "a plan is saved, and is refused if it has a choice or a part that this version doesn't know" {
+  var herd = trio()
+  herd.plan_pasture(0, :late, :shore)
+  herd.plan_lick(0, :late, :bare)
+  saved = write_herd(herd)
+  expect saved.contains(`"plan":{"early":{},"high":{},"late":{"pasture":"shore","lick":"bare"}}`)
+  expect read_herd(saved) == herd
+  expect not is_read_with(`"shore"`, `"tarn"`, saved: saved)
+  expect not is_read_with(`"late":{`, `"autumn":{`, saved: saved)
+  expect not is_read_with(`"late":{`, `"late":{"companion":1,`, saved: saved)
 }
 
 // Whether `saved` is read once the first `from` in it has been changed to `to`.

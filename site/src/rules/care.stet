@@ -1,17 +1,19 @@
-// The animals as their keeper sees them, each with a name, a pasture, a lick and a companion.
+// The animals as their keeper sees them, each with a name, a pasture, a lick, a companion and a
+// plan.
 import json { Json }
 import random { Rng }
 import ./antler { Diet }
 import ./bumps { Cause, Kind, Side }
 import ./grazing { Lick, Pasture, Week }
 import ./minerals { Budget, most_in_a_week }
+import ./plan { Part, Plan }
 import ./reindeer { Id, Reindeer }
 
 pub const longest_name = 16
 
 pub type Name = Text where 1 <= it.char_count() <= longest_name
 
-pub data Care { pasture: Pasture, lick: Lick = :bare, companion: Id? = none }
+pub data Care { pasture: Pasture, lick: Lick = :bare, companion: Id? = none, plan: Plan = Plan {} }
 
 // An animal that has gone back to the wild herd stays on the list, since its antlers are still on
 // the wall.
@@ -65,6 +67,56 @@ pub fn pair(edit members: List<Member>, id: Id, other: Id) {
 pub fn send_off(edit members: List<Member>, id: Id) {
   part(edit members, id)
   members[id].is_home = false
+}
+
+// The companion whose planned pasture wins over a different one of this animal's. That's the elder,
+// or at the same age the one that's listed first.
+pub fn overruled_by(members: [Member], id: Id, part: Part) -> Id? {
+  other = try members[id].care.companion
+  own = try members[id].care.plan.entry(part).pasture
+  theirs = try members[other].care.plan.entry(part).pasture
+  is_junior = (members[other].animal.nature.born, other) < (members[id].animal.nature.born, id)
+  if own != theirs and is_junior { other } else { none }
+}
+
+// The pasture that the plans give an animal. Two companions go by the elder's plan, or at the same
+// age by that of the one listed first, and by the other's if that's blank.
+pub spec fn planned_pasture(members: [Member], id: Id, part: Part) -> Pasture? {
+  other = members[id].care.companion else id
+  (born, other_born) = (members[id].animal.nature.born, members[other].animal.nature.born)
+  is_senior = born < other_born or (born == other_born and id < other)
+  (senior, junior) = if is_senior { (id, other) } else { (other, id) }
+  first = members[senior].care.plan.entry(part).pasture
+  if first is none { members[junior].care.plan.entry(part).pasture } else { first }
+}
+
+// What the plans for `part` make of the care that an animal `had`. A blank changes nothing, and nor
+// does the plan of an animal that has left.
+pub spec fn as_planned(members: [Member], id: Id, part: Part, had: Care) -> Care {
+  if not members[id].is_home { return had }
+  Care {
+    ..had,
+    pasture: planned_pasture(members, id, part) else had.pasture,
+    lick: had.plan.entry(part).lick else had.lick,
+  }
+}
+
+// Makes the choices that are planned for a part of the summer, just as the keeper would by hand.
+pub fn follow_plans(edit members: List<Member>, part: Part) {
+  proved require are_in_pairs(members)
+  claim are_in_pairs(members) and members.size == old members.size
+  claim every id, before in old members {
+    members[id] == Member { ..before, care: as_planned(members, id, part, before.care) }
+  }
+
+  for id in 0..members.size {
+    if not members[id].is_home { continue }
+    entry = members[id].care.plan.entry(part)
+    if entry.lick is some(lick) { members[id].care.lick = lick }
+    if entry.pasture is some(pasture) and overruled_by(members, id, part) is none {
+      move(edit members, id, pasture)
+    }
+  }
 }
 
 pub fn Member.live_through(edit self, week: Week, budget: Budget, risk: Int, luck: Rng) {

@@ -5,8 +5,9 @@ import random { Rng }
 import unicode
 import ./bumps { quirks_from }
 import ./grazing { Conditions, Lick, Pasture, Temper, Week, summer_weeks }
-import ./care { Member, Name }
+import ./care { Care, Member, Name }
 import ./minerals { Budget }
+import ./plan { Entry, Part, part_after, part_of }
 import ./reindeer { Id, Reindeer }
 import ./spring
 import ./wall { Label, Shed, Wall }
@@ -82,17 +83,23 @@ pub type Herd {
     every id, before in old @members { @members[id].name == before.name }
   }
 
-  // An animal's care is the keeper's to choose, and only its own choice changes each part of it.
-  claim every method except [set_lick] {
+  // An animal's care is the keeper's to choose. Only its own choice changes each part of it, apart
+  // from what's planned, and the methods that follow a plan say just what they change.
+  claim every method except [set_lick, plan_lick, pass_week, begin_spring] {
     every id, before in old @members { @members[id].care.lick == before.care.lick }
   }
 
-  claim every method except [move, set_companion] {
+  claim every method except [move, set_companion, plan_pasture, pass_week, begin_spring] {
     every id, before in old @members { @members[id].care.pasture == before.care.pasture }
   }
 
   claim every method except [set_companion] {
     every id, before in old @members { care.keeps_company(@members, id, before.care.companion) }
+  }
+
+  // A plan stays from year to year, and no choice by hand edits it.
+  claim every method except [plan_pasture, plan_lick] {
+    every id, before in old @members { @members[id].care.plan == before.care.plan }
   }
 
   // No choice moves the date on, adds to the wall or brings in an animal.
@@ -227,24 +234,35 @@ pub fn Herd.pass_week(edit self) {
   // All that an animal gets from the rest of the herd is its budget and its risk.
   claim every id, before in old @members {
     if old @season is :summer(week) and before.is_home {
-      @members[id] == before.after_week(
-        week,
-        old @budget(id, week),
-        old @knock_risk(id),
-        old @luck(week, id: id),
-      )
+      @members[id].animal
+        == before.after_week(
+          week,
+          old @budget(id, week),
+          old @knock_risk(id),
+          old @luck(week, id: id),
+        ).animal
     }
   }
 
+  // The plans act as weeks 5 and 9 begin, and at no other time.
+  claim every id, before in old @members {
+    @members[id].is_home == before.is_home
+      and @members[id].care == match old @season {
+        :summer(3) => care.as_planned(@members, id, :high, before.care)
+        :summer(7) => care.as_planned(@members, id, :late, before.care)
+        else => before.care
+      }
+  }
+
   :summer(week) = @season else return
-  plans =
+  weeks =
     List.filled_by(@members.size, id => (@budget(id, week), @knock_risk(id), @luck(week, id: id)))
-  for id, (budget, risk, luck) in plans {
+  for id, (budget, risk, luck) in weeks {
     // Those before `id` have had their week, and the rest are as they were.
     invariant every at in 0..id {
       (before, after) = ((old @members)[at], @members[at])
       if before.is_home {
-        after.animal.bone() == before.animal.bone() + plans[at].0.spare()
+        after.animal.bone() == before.animal.bone() + weeks[at].0.spare()
           and after.animal.has_grown_evenly(before.animal)
       } else {
         after == before
@@ -255,12 +273,13 @@ pub fn Herd.pass_week(edit self) {
     invariant every at in 0..id {
       before = (old @members)[at]
       not before.is_home
-        or @members[at] == before.after_week(week, plans[at].0, plans[at].1, plans[at].2)
+        or @members[at] == before.after_week(week, weeks[at].0, weeks[at].1, weeks[at].2)
     }
 
     if @members[id].is_home { @members[id].live_through(week, budget, risk, luck) }
   }
 
+  if part_after(week) is some(part) { care.follow_plans(edit @members, part) }
   @season = if week + 1 < summer_weeks { :summer(week + 1) } else { :autumn }
 }
 
@@ -331,7 +350,22 @@ pub fn Herd.begin_spring(edit self) {
     }
   }
 
-  claim if old @season == :winter { @members[old @members.size..] == (old @arrivals()).0 }
+  // Then the plans for weeks 1 to 4 act, for those who have stayed and for the newcomers.
+  claim if old @season == :winter {
+    every id, before in old @members {
+      had = Care { ..before.care, companion: @members[id].care.companion }
+      @members[id].care == care.as_planned(@members, id, :early, had)
+    }
+  }
+
+  claim if old @season == :winter {
+    (joining, _) = old @arrivals()
+    @members.size == old @members.size + joining.size and every at, member in joining {
+      id = old @members.size + at
+      @members[id] == Member { ..member, care: care.as_planned(@members, id, :early, member.care) }
+    }
+  }
+
   claim every member in @members[old @members.size..] {
     spring.takes_after_its_parents(member.animal.nature, spring.profiles(old @members))
   }
@@ -341,6 +375,7 @@ pub fn Herd.begin_spring(edit self) {
   var rng = copy luck_left
   spring.renew(edit @members, @year + 1, edit rng)
   @members.append(joining)
+  care.follow_plans(edit @members, :early)
   @year += 1
   @season = :summer(0)
 }
@@ -368,6 +403,65 @@ pub fn Herd.set_lick(edit self, id: Id, lick: Lick) {
   }
 
   if @is_home(id) { @members[id].care.lick = lick }
+}
+
+pub fn Herd.is_under_way(self, part: Part) -> Bool {
+  claim result == (@season is :summer(week) and 4 * Int(part) <= week < 4 * Int(part) + 4)
+
+  @season is :summer(week) and part_of(week) == part
+}
+
+pub fn Herd.plan_pasture(edit self, id: Id, part: Part, planned: Pasture?) {
+  // Only that one entry changes.
+  claim every at, before in old @members {
+    every other: Part {
+      had = before.care.plan.entry(other)
+      is_named = at == id and other == part and before.is_home
+      @members[at].care.plan.entry(other)
+        == (if is_named { Entry { ..had, pasture: planned } } else { had })
+    }
+  }
+
+  // The animal and its companion go at once, if it's for the part under way and isn't overruled.
+  claim every at, before in old @members {
+    is_led = old @is_home(id) and (at == id or before.care.companion == id)
+    if is_led
+        and @is_under_way(part)
+        and planned is some(pasture)
+        and care.planned_pasture(@members, id, part) == pasture {
+      @members[at].care.pasture == pasture
+    } else {
+      @members[at].care.pasture == before.care.pasture
+    }
+  }
+
+  if not @is_home(id) { return }
+  @members[id].care.plan.entry(part).pasture = planned
+  is_due = @is_under_way(part) and care.overruled_by(@members, id, part) is none
+  if is_due and planned is some(pasture) { @move(id, pasture) }
+}
+
+pub fn Herd.plan_lick(edit self, id: Id, part: Part, planned: Lick?) {
+  // Only that one entry changes.
+  claim every at, before in old @members {
+    every other: Part {
+      had = before.care.plan.entry(other)
+      is_named = at == id and other == part and before.is_home
+      @members[at].care.plan.entry(other)
+        == (if is_named { Entry { ..had, lick: planned } } else { had })
+    }
+  }
+
+  // The animal gets the lick at once, if it's for the part under way.
+  claim every at, before in old @members {
+    is_due = at == id and before.is_home and @is_under_way(part)
+    @members[at].care.lick
+      == (if is_due and planned is some(lick) { lick } else { before.care.lick })
+  }
+
+  if not @is_home(id) { return }
+  @members[id].care.plan.entry(part).lick = planned
+  if @is_under_way(part) and planned is some(lick) { @set_lick(id, lick) }
 }
 
 pub fn Herd.set_companion(edit self, id: Id, companion: Id?) {

@@ -213,7 +213,7 @@ fn follow_summer(edit herd: Herd) {
     before = copy herd
     herd.pass_week()
     for id in before.at_home() {
-      Member { animal, care: own, .. } = herd.members[id]
+      (animal, own) = (herd.members[id].animal, before.members[id].care)
       expect weights(herd)[id] - weights(before)[id] == modeled_gain(before, id, week)
       expect animal.left.diary[week] == Diet { pasture: own.pasture, lick: own.lick }
       expect_fair_shares(animal.left, week)

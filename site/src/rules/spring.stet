@@ -3,6 +3,7 @@ import random { Rng }
 import unicode
 import ./care { Care, Member, Name }
 import ./grazing { Sex }
+import ./plan { Plan }
 import ./reindeer { Id, Nature, Parents, last_age }
 
 pub const most_at_home = 6
@@ -139,13 +140,24 @@ pub fn newcomers(herd: [Profile], year: Int, edit rng: Rng) -> List<Member> {
   claim result.size > 0 or any one in herd { one.is_staying() }
   claim every member in result { takes_after_its_parents(member.animal.nature, herd) }
 
+  // A calf starts with its mother's plan, and a wanderer with a blank one.
+  claim every member in result {
+    member.care.plan
+      == (if member.animal.nature.parents is some(parents) {
+        herd[parents.mother].care.plan
+      } else {
+        Plan {}
+      })
+  }
+
   var joining = List<Member>()
   var taken = Set.of(herd.map(one => one.name))
   for parents in expecting(herd) {
     mother = herd[parents.mother]
     animal = reindeer.calf_of(mother.nature, herd[parents.father].nature, parents, year, rng.next())
     name = fresh_name(edit taken, edit rng)
-    joining.push(Member { name, animal, care: Care { pasture: mother.care.pasture } })
+    Care { pasture, plan, .. } = mother.care
+    joining.push(Member { name, animal, care: Care { pasture, plan } })
   }
 
   if wanted(herd.filter(one => one.is_staying()) + profiles(joining)) is some(sex) {

@@ -2,6 +2,7 @@
 import ./care { Care, Name }
 import ./grazing { Lick, Pasture }
 import ./herd { Herd, Season, weeks_before }
+import ./plan { Part }
 import ./reindeer { Id, Nature }
 import ./wall { Wall }
 
@@ -12,6 +13,8 @@ pub type Step =
   | move(Id, Pasture)
   | set_lick(Id, Lick)
   | set_companion(Id, Id?)
+  | plan_pasture(Id, Part, Pasture?)
+  | plan_lick(Id, Part, Lick?)
   | rename(Id, Name)
   | release(Id)
 
@@ -44,6 +47,28 @@ pub fn Scene.undoes(self, earlier: Scene) -> Bool {
     or not @wall.sheds.starts_with(earlier.wall.sheds)
 }
 
+spec fn edits_plan_of(step: Step, id: Id) -> Bool {
+  step is :plan_pasture(named, _, _) | :plan_lick(named, _, _) and named == id
+}
+
+spec fn gives(step: Step, id: Id, lick: Lick) -> Bool {
+  step == :set_lick(id, lick) or any part: Part { step == :plan_lick(id, part, lick) }
+}
+
+spec fn leads(step: Step, id: Id, pasture: Pasture) -> Bool {
+  step == :move(id, pasture) or any part: Part { step == :plan_pasture(id, part, pasture) }
+}
+
+// The part of the summer that has begun since it was `earlier`, if one has.
+spec fn part_begun(herd: Herd, earlier: Season) -> Part? {
+  match (earlier, herd.season) {
+    (:winter, :summer(0)) => :early
+    (:summer(3), :summer(4)) => :high
+    (:summer(7), :summer(8)) => :late
+    else => none
+  }
+}
+
 pub fn apply(edit herd: Herd, step: Step) {
   // The herd's own claims cover its methods. These stop a step from swapping in another herd.
   claim herd.wall.sheds.starts_with(old herd.wall.sheds)
@@ -61,16 +86,22 @@ pub fn apply(edit herd: Herd, step: Step) {
     herd.members[id].is_home == before.is_home or step == :begin_spring or step == :release(id)
   }
 
-  // A step changes no lick, pasture or name but the one that it names, or a companion's pasture.
+  // A step changes no lick, pasture, name or plan but the one that it names, or a companion's
+  // pasture. Only a step that begins a part of the summer brings in what's planned.
   claim every id, before in old herd.members {
     name = herd.members[id].name
-    Care { pasture, lick, companion } = herd.members[id].care
+    Care { pasture, lick, companion, plan } = herd.members[id].care
     (name == before.name or step == :rename(id, name))
-      and (lick == before.care.lick or step == :set_lick(id, lick))
+      and (plan == before.care.plan or edits_plan_of(step, id))
+      and (lick == before.care.lick
+        or gives(step, id, lick)
+        or (part_begun(herd, old herd.season) is some(part) and plan.entry(part).lick == lick))
       and (pasture == before.care.pasture
-        or step == :move(id, pasture)
+        or leads(step, id, pasture)
         or (companion is some(other)
-          and (step == :move(other, pasture) or step == :set_companion(other, id))))
+          and (leads(step, other, pasture) or step == :set_companion(other, id)))
+        or (part_begun(herd, old herd.season) is some(part)
+          and care.planned_pasture(herd.members, id, part) == pasture))
   }
 
   // An animal's company only changes when someone's companion is chosen, or when one of a pair
@@ -97,6 +128,8 @@ pub fn apply(edit herd: Herd, step: Step) {
     :move(id, pasture) => herd.move(id, pasture)
     :set_lick(id, lick) => herd.set_lick(id, lick)
     :set_companion(id, other) => herd.set_companion(id, other)
+    :plan_pasture(id, part, pasture) => herd.plan_pasture(id, part, pasture)
+    :plan_lick(id, part, lick) => herd.plan_lick(id, part, lick)
     :rename(id, name) => herd.rename(id, name)
     :release(id) => herd.release(id)
   }
