@@ -4,6 +4,7 @@ import json
 import ./art/field
 import ./art/plaque
 import ./art/antlers { Rack }
+import ./rules/forecast
 import ./rules/gallery
 import ./rules/herd { Herd }
 import ./rules/samples { pass_summer }
@@ -88,6 +89,8 @@ fn look_at(herd: Herd) {
     _ = (words.origin(herd, id), spring.outlook(herd.members, id), herd.budget(id, 0).spare())
     _ = Rack.of(herd.members[id].animal, 12.0)
   }
+
+  for told in forecast.forecasts(herd) { _ = (Rack.of(told.finished, 12.0), told.barren_parts()) }
 
   pairs = gallery.pairs(herd)
   expect 2 * pairs.size == herd.wall.sheds.size

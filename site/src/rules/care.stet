@@ -4,7 +4,7 @@ import json { Json }
 import random { Rng }
 import ./antler { Diet }
 import ./bumps { Cause, Kind, Side }
-import ./grazing { Lick, Pasture, Week }
+import ./grazing { Conditions, Lick, Pasture, Temper, Week }
 import ./minerals { Budget, most_in_a_week }
 import ./plan { Part, Plan }
 import ./reindeer { Id, Reindeer }
@@ -119,6 +119,43 @@ pub fn follow_plans(edit members: List<Member>, part: Part) {
   }
 }
 
+pub fn companion_temper(members: [Member], id: Id) -> Temper? {
+  members[try members[id].care.companion].animal.nature.temper
+}
+
+pub fn is_nursing(members: [Member], year: Int, id: Id) -> Bool {
+  members.any(
+    member => member.animal.nature.born == year and member.animal.nature.parents?.mother == id
+  )
+}
+
+// What an animal would eat and need in `week`, with everyone where they are now.
+pub fn budget(members: [Member], year: Int, id: Id, week: Week) -> Budget {
+  // The body always needs something, so antlers never get all that's eaten.
+  claim result.body > 0
+
+  Member { animal, care, .. } = members[id]
+  Conditions {
+    sex: animal.nature.sex,
+    age: animal.age(),
+    week,
+    pasture: care.pasture,
+    lick: care.lick,
+    companion: companion_temper(members, id),
+    is_nursing: is_nursing(members, year, id),
+    on_pasture: members.count(other => other.is_home and other.care.pasture == care.pasture),
+    at_lick: members.count(other => other.is_home and other.care.lick == care.lick),
+  }.budget()
+}
+
+// An animal's chance of a knock in one week of the summer.
+pub fn knock_risk(members: [Member], id: Id) -> Int {
+  if members[id].animal.is_wary() { return 0 }
+  members[id].care.pasture.knock_risk + (companion_temper(members, id)?.knock_risk else 0)
+}
+
+pub fn Care.diet(self) -> Diet { Diet { pasture: @pasture, lick: @lick } }
+
 pub fn Member.live_through(edit self, week: Week, budget: Budget, risk: Int, luck: Rng) {
   proved require @animal.weeks_grown() == week and budget.spare() <= most_in_a_week
   proved require risk == 0 or not @animal.is_wary()
@@ -135,7 +172,7 @@ pub fn Member.live_through(edit self, week: Week, budget: Budget, risk: Int, luc
     @animal.knock(week, side, kind, cause_of(roll, @care.pasture))
   }
 
-  @animal.graze(budget, Diet { pasture: @care.pasture, lick: @care.lick })
+  @animal.graze(budget, @care.diet())
 }
 
 // A knock's side is an even toss, which knows nothing of the animal or its past.

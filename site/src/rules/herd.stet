@@ -4,7 +4,7 @@ import json { Json }
 import random { Rng }
 import unicode
 import ./bumps { quirks_from }
-import ./grazing { Conditions, Lick, Pasture, Temper, Week, summer_weeks }
+import ./grazing { Lick, Pasture, Temper, Week, summer_weeks }
 import ./care { Care, Member, Name }
 import ./minerals { Budget }
 import ./plan { Entry, Part, part_after, part_of }
@@ -168,40 +168,13 @@ fn Herd.luck(self, week: Int, id: Id = 0) -> Rng {
   random.stream(@seed, (Int(id) << 32) + date)
 }
 
-pub fn Herd.companion_temper(self, id: Id) -> Temper? {
-  @members[try @members[id].care.companion].animal.nature.temper
-}
+pub fn Herd.companion_temper(self, id: Id) -> Temper? { care.companion_temper(@members, id) }
 
-pub fn Herd.is_nursing(self, id: Id) -> Bool {
-  @members.any(
-    member => member.animal.nature.born == @year and member.animal.nature.parents?.mother == id
-  )
-}
+pub fn Herd.is_nursing(self, id: Id) -> Bool { care.is_nursing(@members, @year, id) }
 
-// What an animal would eat and need in `week`, with everyone where they are now.
-pub fn Herd.budget(self, id: Id, week: Week) -> Budget {
-  // The body always needs something, so antlers never get all that's eaten.
-  claim result.body > 0
+pub fn Herd.budget(self, id: Id, week: Week) -> Budget { care.budget(@members, @year, id, week) }
 
-  Member { animal, care, .. } = @members[id]
-  Conditions {
-    sex: animal.nature.sex,
-    age: animal.age(),
-    week,
-    pasture: care.pasture,
-    lick: care.lick,
-    companion: @companion_temper(id),
-    is_nursing: @is_nursing(id),
-    on_pasture: @members.count(other => other.is_home and other.care.pasture == care.pasture),
-    at_lick: @members.count(other => other.is_home and other.care.lick == care.lick),
-  }.budget()
-}
-
-// An animal's chance of a knock in one week of the summer.
-pub fn Herd.knock_risk(self, id: Id) -> Int {
-  if @members[id].animal.is_wary() { return 0 }
-  @members[id].care.pasture.knock_risk + (@companion_temper(id)?.knock_risk else 0)
-}
+pub fn Herd.knock_risk(self, id: Id) -> Int { care.knock_risk(@members, id) }
 
 pub fn Herd.pass_week(edit self) {
   // Each animal's antlers gain just what its own budget has to spare, and only in summer.

@@ -2,7 +2,7 @@
 import json { Json }
 import ./grazing { Lick, Pasture, Week }
 
-pub const part_weeks = 4
+const part_weeks = 4
 
 pub table Part | first_week: Week {
   early        | 0
@@ -23,6 +23,9 @@ pub table part_of(week: Week) -> Part {
   4..=7 => :high
   _     => :late
 }
+
+// The first week that comes after a part.
+pub fn Part.end(self) -> Int { @first_week + part_weeks }
 
 // The part that begins as soon as `week` has passed, if one does.
 pub fn part_after(week: Week) -> Part? { Part.all.first_where(part => part.first_week == week + 1) }

@@ -81,6 +81,12 @@ pub fn Reindeer.antler(self, side: Side) -> read Antler {
   if side == :left { @left } else { @right }
 }
 
+pub fn Reindeer.weight(self) -> Int { @left.weight() + @right.weight() }
+
+pub fn Reindeer.points(self) -> Int { @left.points() + @right.points() }
+
+pub fn Reindeer.gain_in(self, week: Int) -> Int { @left.gain_in(week) + @right.gain_in(week) }
+
 pub spec fn Reindeer.bone(self) -> Int { bone_in(@left.branches) + bone_in(@right.branches) }
 
 pub spec fn Reindeer.continues(self, earlier: Reindeer) -> Bool {

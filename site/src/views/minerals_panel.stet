@@ -92,7 +92,7 @@ view Diary(animal: Reindeer) {
   <ol class="diary" aria-label="Growth in each week">
     for week in 0..summer_weeks {
       if animal.left.diary.get(week) is some(diet) {
-        grams = animal.left.gain_in(week) + animal.right.gain_in(week)
+        grams = animal.gain_in(week)
         entry = "Week {week + 1}, {diet.pasture.label}: {grams} g"
         <li
           class="stain-{diet.pasture.name}"
@@ -110,8 +110,8 @@ view Diary(animal: Reindeer) {
 
 view Measures(animal: Reindeer) {
   <dl class="measures">
-    <div><dt>"Weight"</dt><dd>{words.grams(animal.left.weight() + animal.right.weight())}</dd></div>
-    <div><dt>"Points"</dt><dd>{animal.left.points() + animal.right.points()}</dd></div>
+    <div><dt>"Weight"</dt><dd>{words.grams(animal.weight())}</dd></div>
+    <div><dt>"Points"</dt><dd>{animal.points()}</dd></div>
     <div><dt>"Quirks"</dt><dd>{animal.left.quirks.size + animal.right.quirks.size}</dd></div>
   </dl>
 }

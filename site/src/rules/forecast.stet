@@ -1,0 +1,56 @@
+// What the rest of the summer will grow, if the keeper changes nothing more.
+import ./care { Member }
+import ./grazing { Week, summer_weeks }
+import ./herd { Herd }
+import ./plan { Part, part_after }
+import ./reindeer { Id, Reindeer }
+
+pub data Forecast {
+  id: Id,
+  // The first week that hasn't yet been grown.
+  from: Week,
+  // The animal as it will be in autumn, with no quirks but those that it has already.
+  finished: Reindeer,
+  // Its chance of a knock in the rest of the summer, to the nearest whole percent.
+  knock_chance: Int,
+}
+
+// There's one for each animal at home, and none outside the summer.
+pub fn forecasts(herd: Herd) -> List<Forecast> {
+  :summer(now) = herd.season else return []
+  herd.at_home().map(id => foresee(herd.members, herd.year, now, id))
+}
+
+// This isn't given the herd's seed, so it can't know of a knock that's to come. Nor does it need
+// to, since a knock changes an antler's shape and not its bone.
+fn foresee(take members: List<Member>, year: Int, now: Week, id: Id) -> Forecast {
+  var finished = copy members[id].animal
+
+  // The chance of getting through unhurt is exactly `unhurt` in `whole`.
+  var unhurt = i128(1), whole = i128(1)
+  for week in now..summer_weeks {
+    finished.graze(care.budget(members, year, id, week), members[id].care.diet())
+    unhurt *= 100 - care.knock_risk(members, id)
+    whole *= 100
+    if part_after(week) is some(part) { care.follow_plans(edit members, part) }
+  }
+
+  knock_chance = Int((100 * (whole - unhurt) + whole / 2) / whole)
+  Forecast { id, from: now, finished, knock_chance }
+}
+
+// What the pair gains in a part, counting the weeks that it has already grown.
+pub fn Forecast.gain_in(self, part: Part) -> Int { @gain_between(part.first_week, part.end()) }
+
+// The parts that have weeks to come, in which the pair would gain nothing more.
+pub fn Forecast.barren_parts(self) -> List<Part> {
+  Part.all.filter(part => {
+    @from < part.end() and @gain_between(max(@from, part.first_week), part.end()) == 0
+  })
+}
+
+fn Forecast.gain_between(self, first: Int, end: Int) -> Int {
+  var grams = 0
+  for week in first..end { grams += @finished.gain_in(week) }
+  grams
+}
