@@ -3,8 +3,8 @@ import json
 import random
 import test_tabs { BrowserTab, TestFile, css, open_tab, role, wait }
 import ./pages {
-  choose_file, choose_herd, download, open_with, open_with_text, play_to_winter, saved_herd,
-  two_winters,
+  choose_file, choose_herd, download, first_visit, open_with, open_with_text, play_to_winter,
+  saved_herd, two_winters,
 }
 import ./rules/samples { Turn, first_herd, kept_for, take_turn, trio }
 import ./rules/herd { Herd }
@@ -15,12 +15,6 @@ with test_tabs
 
 const unsaved = "Your latest changes aren’t saved."
 const first_copy = "The copy is from year 5, and has 42 antlers on its wall."
-
-fn first_visit(browser: Str = "tab") -> BrowserTab {
-  tab = open_tab("/", browser: browser)
-  tab.set_frame_rate(2)
-  tab
-}
 
 fn question(tab: BrowserTab) -> Text { tab.texts(css("dialog p")).join(" ") }
 

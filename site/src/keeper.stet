@@ -5,6 +5,7 @@ import ./rules/care { Name }
 import ./rules/founding
 import ./rules/grazing { Lick, Pasture }
 import ./rules/herd { Herd }
+import ./rules/plan { Part }
 import ./rules/reindeer { Id }
 import ./rules/steps { Scene, Step }
 import ./saves
@@ -74,6 +75,12 @@ pub fn move(id: Id, pasture: Pasture) { _ = change(:move(id, pasture), @scene) }
 pub fn set_lick(id: Id, lick: Lick) { _ = change(:set_lick(id, lick), @scene) }
 
 pub fn set_companion(id: Id, other: Id?) { _ = change(:set_companion(id, other), @scene) }
+
+pub fn plan_pasture(id: Id, part: Part, pasture: Pasture?) {
+  _ = change(:plan_pasture(id, part, pasture), @scene)
+}
+
+pub fn plan_lick(id: Id, part: Part, lick: Lick?) { _ = change(:plan_lick(id, part, lick), @scene) }
 
 pub fn rename(id: Id, name: Name) { _ = change(:rename(id, name), @scene) }
 

@@ -172,6 +172,8 @@ type Control =
   | pasture
   | lick
   | companion
+  | planned_pasture
+  | planned_lick
   | rename
   | release
   | new_herd
@@ -193,6 +195,8 @@ fn begin(tab: BrowserTab, control: Control) -> Text {
     :pasture => "Kelp shore"
     :lick => "Ash"
     :companion => "Companion"
+    :planned_pasture => "Aila’s pasture in weeks 5–8"
+    :planned_lick => "Aila’s lick in weeks 9–12"
     :rename => {
       tab.click("Rename Aila")
       tab.type("Name", "Elle")
@@ -210,7 +214,13 @@ fn begin(tab: BrowserTab, control: Control) -> Text {
 }
 
 fn finish(tab: BrowserTab, control: Control, last: Str) {
-  if control == :companion { tab.type(last, "Biera (calm bull)") } else { tab.click(last) }
+  match control {
+    :companion => tab.type(last, "Biera (calm bull)")
+    :planned_pasture => tab.type(last, "Birch wood")
+    :planned_lick => tab.type(last, "Salt")
+    else => tab.click(last)
+  }
+
   if control == :run { wait(400ms) }
 }
 
@@ -256,6 +266,8 @@ test "a choice on the page takes its own step, and no other" {
   choices: List<(Control, Step)> = [
     (:pasture, :move(0, :shore)),
     (:lick, :set_lick(0, :ash)),
+    (:planned_pasture, :plan_pasture(0, :high, :birch)),
+    (:planned_lick, :plan_lick(0, :late, :salt)),
     (:rename, :rename(0, "Elle")),
     (:companion, :set_companion(0, 1)),
   ]

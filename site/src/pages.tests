@@ -4,6 +4,12 @@ import test_tabs { BrowserTab, TestFile, becomes_true, css, open_tab }
 import ./rules/herd { Herd }
 import ./rules/samples { pass_summer, trio }
 
+pub fn first_visit(browser: Str = "tab") -> BrowserTab {
+  tab = open_tab("/", browser: browser)
+  tab.set_frame_rate(2)
+  tab
+}
+
 pub fn open_with(herd: Herd) -> BrowserTab { open_with_text(json.encode(herd)) }
 
 pub fn open_with_text(saved: Str) -> BrowserTab {

@@ -3,6 +3,7 @@ import ./rules/bumps { Bump, Quirk }
 import ./rules/gallery { Pair }
 import ./rules/grazing { Pasture, Temper, summer_weeks }
 import ./rules/herd { Herd, Season }
+import ./rules/plan { Part }
 import ./rules/reindeer { Id, Reindeer }
 import ./rules/spring { Outlook }
 import ./stakes { Stake }
@@ -28,6 +29,9 @@ pub fn season(now: Season) -> Text {
     :winter => "Winter"
   }
 }
+
+// Such as "5–8".
+pub fn weeks(part: Part) -> Text { "{part.first_week + 1}–{part.end()}" }
 
 // Such as "Born to Aila and Biera".
 pub fn origin(herd: Herd, id: Id) -> Text {

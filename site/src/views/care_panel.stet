@@ -1,12 +1,10 @@
 // The three choices that the keeper makes for an animal.
 import ../keeper
-import ../rules/grazing { Lick, Pasture, Week }
+import ../rules/grazing { Lick, Pasture }
+import ../rules/plan { Part }
 import ../rules/reindeer { Id }
 import ../rules/spring
 import ../words
-
-// The first week of the early, the high and the late summer.
-const summer_parts: List<Week> = [0, 4, 8]
 
 pub view CarePanel(id: Id) {
   live care = keeper.herd.members[id].care
@@ -62,10 +60,9 @@ view Choice(group: HtmlName, label: Str, note: Str, is_chosen: Bool, children: v
 // A bar for each part of the summer, which shows the forage less what the mosquitoes take.
 view ForageBars(pasture: Pasture) {
   <span class="bars stain-{pasture.name}" aria-hidden="true">
-    for first in summer_parts {
-      worth = grazing.forage(pasture, first) - grazing.insects(pasture, first)
-      is_now = keeper.herd.season is :summer(week) and first <= week < first + 4
-      <i class.now={is_now} style.height="{(worth - 100) / 10}px"></i>
+    for part in Part.all {
+      worth = grazing.forage(pasture, part.first_week) - grazing.insects(pasture, part.first_week)
+      <i class.now={keeper.herd.is_under_way(part)} style.height="{(worth - 100) / 10}px"></i>
     }
   </span>
 }

@@ -9,6 +9,7 @@ import ../rules/reindeer { Id }
 import ../words
 import ./care_panel { CarePanel }
 import ./minerals_panel { MineralsPanel }
+import ./planner { Planner }
 import ./range_view { RangeView }
 import ./rename_dialog { RenameDialog }
 import ./story { Story }
@@ -23,6 +24,7 @@ pub view HerdView() {
     <CarePanel id={keeper.chosen} key={keeper.chosen}/>
     <MineralsPanel id={keeper.chosen}/>
   </div>
+  <Planner/>
   <Story id={keeper.chosen}/>
 }
 

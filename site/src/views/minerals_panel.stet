@@ -33,7 +33,9 @@ pub view MineralsPanel(id: Id) {
       :winter => <div>
         <h3>"The antlers have dropped"</h3>
         <p>"They hang on the wall now, just as they grew, beside those of earlier years."</p>
-        <p class="hint">"What you choose now takes effect in spring."</p>
+        <p class="hint">
+          "What you choose now takes effect in spring, but gives way to a plan for weeks 1–4."
+        </p>
         <p class="row">
           <button on.click={bench.show_life(id)}>"See them on the wall"</button>
           if keeper.herd.can_release(id) {
