@@ -2,6 +2,7 @@
 import storage
 import widgets/toasts
 import ./rules/care { Name }
+import ./rules/forecast { Forecast }
 import ./rules/founding
 import ./rules/grazing { Lick, Pasture }
 import ./rules/herd { Herd }
@@ -59,6 +60,11 @@ var picked: Id = 3
 
 // The animal that's being tended. If the one that was picked has gone, another takes its place.
 pub live chosen: Id = if @herd.is_home(@picked) { @picked } else { @herd.at_home().first() else 0 }
+
+live forecasts = forecast.forecasts(@herd)
+
+// There's none in autumn or winter.
+pub fn forecast_for(id: Id) -> Forecast? { @forecasts.first_where(it => it.id == id) }
 
 pub fn choose(id: Id) { @picked = id }
 

@@ -1,5 +1,6 @@
 // How the page words the herd's facts.
 import ./rules/bumps { Bump, Quirk }
+import ./rules/forecast { Forecast }
 import ./rules/gallery { Pair }
 import ./rules/grazing { Pasture, Temper, summer_weeks }
 import ./rules/herd { Herd, Season }
@@ -32,6 +33,11 @@ pub fn season(now: Season) -> Text {
 
 // Such as "5–8".
 pub fn weeks(part: Part) -> Text { "{part.first_week + 1}–{part.end()}" }
+
+// Such as "No more growth in weeks 5–8", for a part in which the pair would gain nothing more.
+pub fn barren(told: Forecast, part: Part) -> Text {
+  "No {if told.gain_in(part) > 0 { "more " } else { "" }}growth in weeks {weeks(part)}"
+}
 
 // Such as "Born to Aila and Biera".
 pub fn origin(herd: Herd, id: Id) -> Text {

@@ -1,4 +1,4 @@
-.care { grid-area: care; display: grid; align-content: start; gap: 18px }
+.care { grid-area: care; display: grid; grid-template-columns: minmax(0, 1fr); align-content: start; gap: 18px }
 
 fieldset { display: grid; gap: 6px; min-width: 0; margin: 0; padding: 0; border: 0 }
 legend, .companion label { margin: 0 0 4px; padding: 0; font: 500 1.1rem var(--font-heading) }

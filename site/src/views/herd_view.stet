@@ -32,17 +32,29 @@ view Roster() {
   <div class="roster" role="group" aria-label="Your reindeer">
     for id in keeper.herd.at_home() {
       member = keeper.herd.members[id]
+      warning = warning_for(id)
       <button
         class="plain"
+        data-tip={warning}
         aria-label={member.name}
         aria-pressed={id == keeper.chosen}
         on.click={keeper.choose(id)}
       >
         <strong>{member.name}</strong>
         <small>{words.summary(member.animal)}</small>
+        if warning is not none {
+          <span class="stalls"><Icon name={icons.triangle_alert}/>"Growth stalls"</span>
+        }
       </button>
     }
   </div>
+}
+
+// The plans may be below the fold, so the roster repeats their warnings.
+fn warning_for(id: Id) -> Text? {
+  told = try keeper.forecast_for(id)
+  warnings = told.barren_parts().map(part => "{words.barren(told, part)}.")
+  if warnings.is_empty() { none } else { warnings.join(" ") }
 }
 
 view Portrait() {

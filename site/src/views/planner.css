@@ -2,15 +2,15 @@
 
 header { display: flex; flex-wrap: wrap; align-items: baseline; gap: 0 14px; margin-bottom: 6px }
 
-/* The columns keep their widths, so that no field moves when a note comes or goes. */
+/* The columns keep their widths, whatever notes come and go. */
 .plans { --row-background: var(--panel) }
 .plans :global(table) { width: 100%; table-layout: fixed }
 .plans :global(th) { background: var(--panel) }
 .plans :global(:is(th, td)) { padding-inline: 6px; vertical-align: top; white-space: normal }
 .plans :global(th:first-child) { width: 7.5em }
+.plans :global(th:nth-child(n + 5)) { width: 7.4em }
 
 .who { display: grid; justify-items: start }
-.who small { color: var(--muted-foreground); font-size: 0.75rem; font-weight: 400 }
 
 /* The two fields are side by side where there's room, and otherwise one over the other. */
 .entry { display: flex; flex-wrap: wrap; gap: 4px }
@@ -34,11 +34,47 @@ select.blank { border-color: var(--line); background-color: var(--night); color:
 select.lost { border: 1px dashed; background-color: var(--night); color: #a9b4dc; text-decoration: line-through }
 
 .overruled { color: #a9b4dc }
+.away { color: var(--gold) }
+
+.note { color: var(--muted-foreground); font-size: 0.75rem; font-weight: 400 }
+
+.gain { display: flex; flex-wrap: wrap; align-items: baseline; gap: 0 7px }
+.gain .grams { font-size: 0.88rem; font-weight: 500; font-variant-numeric: tabular-nums }
+
+.weeks { display: flex; align-items: end; gap: 2px; height: 18px; margin-left: 2px }
+.weeks i { width: 7px; border-radius: 1px; background: var(--stain) }
+.weeks .to-come { opacity: 0.45 }
+
+.barren { display: flex; gap: 5px; padding: 3px 6px; border-radius: 6px; background: #ff8f9c24; color: var(--quirk) }
+.barren :global(svg) { flex: none; margin-top: 1px }
+
+.pair, .knock { margin: 0 }
+.pair { display: grid }
+.pair .grams, .knock { font: 1.25rem/1.6 var(--font-heading) }
+.pair .grams { color: var(--gold) }
+.safe { color: var(--muted-foreground) }
 
 @media (max-width: 760px) {
   .planner { padding-inline: 8px }
-  .plans :global(tr) { column-gap: 6px }
-  .plans :global(td) { padding-inline: 0 }
+  header { padding-inline: 3px }
+
+  /* Each animal is a card, with the three parts side by side and its totals under them. */
+  .plans :global(:is(table, tbody)) { display: block }
+  .plans :global(thead) { display: none }
+  .plans :global(tr) { display: grid; grid-template-columns: repeat(3, minmax(0, 1fr)); gap: 6px; padding: 10px 3px; border-top: 1px solid var(--line) }
+  .plans :global(td) { display: block; height: auto; padding: 0; border: 0 }
+  .plans :global(td:first-child) { grid-column: 1 / -1 }
+  .plans :global(td:nth-child(5)) { grid-column: span 2 }
+
+  .plans :global(td:not(:first-child))::before {
+    content: attr(data-label);
+    display: block;
+    color: var(--muted-foreground);
+    font-size: 0.75rem;
+  }
+
+  .who { display: flex; flex-wrap: wrap; align-items: baseline; gap: 0 8px }
+  .pair { display: block }
 
   /* A field that gets the focus is scrolled clear of the season's bar. */
   select { scroll-margin-bottom: 76px; font-size: 0.75rem }

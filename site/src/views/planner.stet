@@ -1,9 +1,12 @@
-// The whole herd's plans for the summer.
+// The whole herd's plans for the summer, and what will come of them.
 import fields { Fields }
-import extra/data_table { column }
+import icons { Icon }
+import extra/data_table { Column, column }
 import ../keeper
 import ../rules/care
+import ../rules/forecast { Forecast }
 import ../rules/grazing { Lick, Pasture }
+import ../rules/herd { Herd }
 import ../rules/plan { Part }
 import ../rules/reindeer { Id }
 import ../words
@@ -12,13 +15,24 @@ data Line { id: Id, name: Text }
 
 Line is Fields
 
+fn columns_for(herd: Herd) -> List<Column> {
+  var columns: List<Column> = [column("name", "Reindeer", sortable: false)]
+  for part in Part.all {
+    now = if herd.is_under_way(part) { " · now" } else { "" }
+    columns.push(column(part.name, "Weeks {words.weeks(part)}{now}", has_data: false))
+  }
+
+  if herd.season is :summer(_) {
+    columns.push(column("pair", "Final pair", has_data: false))
+    columns.push(column("knock", "Knock chance", has_data: false))
+  }
+
+  columns
+}
+
 pub view Planner() {
   live lines = keeper.herd.at_home().map(id => Line { id, name: keeper.herd.members[id].name })
-  live columns = [column("name", "Reindeer", sortable: false)] + Part.all.map(part => {
-    now = if keeper.herd.is_under_way(part) { " · now" } else { "" }
-    column(part.name, "Weeks {words.weeks(part)}{now}", has_data: false)
-  })
-
+  live columns = columns_for(keeper.herd)
   live table = data_table.table(@lines, line => "{line.id}", @columns)
 
   <section class="panel planner">
@@ -26,14 +40,29 @@ pub view Planner() {
       <h3>"The summer’s plan"</h3>
       <p class="hint">
         "Plans act once as each part begins, year after year. What you plan for the part under way happens at once."
+        if keeper.herd.season is :summer(_) {
+          " The figures are a forecast, if you change nothing more."
+        } else {
+          " " <span class="away">"The forecast returns in spring."</span>
+        }
       </p>
     </header>
-    <data_table.Table table={@table} label="Plans" class="in-pane plans">
+    <data_table.Table table={@table} label="Plans and forecasts" cards={false} class="plans">
       view cell(line, field) {
         if Part.from_name(field) is some(part) {
           <PartCell id={line.id} part={part}/>
-        } else {
+        } else if field == "name" {
           <NameCell id={line.id}/>
+        } else if keeper.forecast_for(line.id) is some(told) {
+          if field == "pair" {
+            <p class="pair">
+              <span class="grams">{words.grams(told.finished.weight())}</span>
+              " "
+              <span class="note">{told.finished.points().with_noun("point", "points")}</span>
+            </p>
+          } else {
+            <p class="knock" class.safe={told.knock_chance == 0}>"{told.knock_chance}%"</p>
+          }
         }
       }
     </data_table.Table>
@@ -46,7 +75,7 @@ view NameCell(id: Id) {
   <div class="who">
     <strong>{@member.name}</strong>
     if @member.care.companion is some(other) {
-      <small>"with {keeper.herd.members[other].name}"</small>
+      <span class="note">"with {keeper.herd.members[other].name}"</span>
     }
   </div>
 }
@@ -79,5 +108,30 @@ view PartCell(id: Id, part: Part) {
     if @winner is some(other) {
       <p class="overruled">"Overruled by {keeper.herd.members[other].name}"</p>
     }
+    if keeper.forecast_for(id) is some(told) { <Gain told={told} part={part}/> }
   </div>
+}
+
+// A bar for each week of a part, as in the diary, and what they add up to.
+view Gain(told: Forecast, part: Part) {
+  live diary = told.finished.left.diary
+
+  <p class="gain">
+    <span class="weeks" aria-hidden="true">
+      for week in part.first_week..part.end() {
+        <i
+          class="stain-{@diary[week].pasture.name}"
+          class.to-come={week >= told.from}
+          style.height="{2 + told.finished.gain_in(week) / 20}px"
+        ></i>
+      }
+    </span>
+    <span class="grams">{words.grams(told.gain_in(part))}</span>
+    if told.from < part.end() {
+      " " <span class="note">{@diary[part.end() - 1].pasture.label}</span>
+    }
+  </p>
+  if told.barren_parts().has(part) {
+    <p class="barren"><Icon name={icons.triangle_alert}/>{words.barren(told, part)}</p>
+  }
 }
