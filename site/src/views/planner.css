@@ -1,6 +1,6 @@
-.planner { margin-top: 12px }
+.planner { display: grid; grid-template-columns: minmax(0, 1fr); gap: 6px 16px; margin-top: 12px }
 
-header { display: flex; flex-wrap: wrap; align-items: baseline; gap: 0 14px; margin-bottom: 6px }
+header { grid-column: 1 / -1; display: flex; flex-wrap: wrap; align-items: baseline; gap: 0 14px }
 
 /* The columns keep their widths, whatever notes come and go. */
 .plans { --row-background: var(--panel) }
@@ -11,6 +11,9 @@ header { display: flex; flex-wrap: wrap; align-items: baseline; gap: 0 14px; mar
 .plans :global(th:nth-child(n + 5)) { width: 7.4em }
 
 .who { display: grid; justify-items: start }
+.who button { max-width: 100%; min-height: 32px; padding: 0; font: 500 1.1rem/1.2 var(--font-heading); text-align: left }
+.who button:hover { text-decoration: underline }
+.who [aria-pressed="true"] { color: var(--gold); text-decoration: underline; text-underline-offset: 4px }
 
 /* The two fields are side by side where there's room, and otherwise one over the other. */
 .entry { display: flex; flex-wrap: wrap; gap: 4px }
@@ -54,9 +57,15 @@ select.lost { border: 1px dashed; background-color: var(--night); color: #a9b4dc
 .pair .grams { color: var(--gold) }
 .safe { color: var(--muted-foreground) }
 
+@media (min-width: 1001px) {
+  .planner:has(.drawn) { grid-template-columns: minmax(0, 1fr) clamp(220px, 20vw, 300px) }
+  .drawn { grid-area: 2 / 2; align-self: start; position: sticky; top: 12px; margin-top: 8px }
+}
+
 @media (max-width: 760px) {
   .planner { padding-inline: 8px }
-  header { padding-inline: 3px }
+  header, .drawn { padding-inline: 3px }
+  .plans { margin-inline: 0; padding-inline: 0 }
 
   /* Each animal is a card, with the three parts side by side and its totals under them. */
   .plans :global(:is(table, tbody)) { display: block }

@@ -10,6 +10,7 @@ import ../rules/herd { Herd }
 import ../rules/plan { Part }
 import ../rules/reindeer { Id }
 import ../words
+import ./forecast_figure { ForecastFigure }
 
 data Line { id: Id, name: Text }
 
@@ -47,6 +48,9 @@ pub view Planner() {
         }
       </p>
     </header>
+    if keeper.forecast_for(keeper.chosen) is some(told) {
+      <div class="drawn"><ForecastFigure told={told}/></div>
+    }
     <data_table.Table table={@table} label="Plans and forecasts" cards={false} class="plans">
       view cell(line, field) {
         if Part.from_name(field) is some(part) {
@@ -73,7 +77,14 @@ view NameCell(id: Id) {
   live member = keeper.herd.members[id]
 
   <div class="who">
-    <strong>{@member.name}</strong>
+    <button
+      class="plain"
+      aria-label="Pick {@member.name}"
+      aria-pressed={id == keeper.chosen}
+      on.click={keeper.choose(id)}
+    >
+      {@member.name}
+    </button>
     if @member.care.companion is some(other) {
       <span class="note">"with {keeper.herd.members[other].name}"</span>
     }
