@@ -111,13 +111,32 @@ pub fn Antler.set_quirks(edit self, take quirks: List<Quirk>) { @quirks = quirks
 // Passes a week, in which the growing tips share `minerals`.
 pub fn Antler.grow(edit self, minerals: Grams, diet: Diet) {
   proved require @diary.size < summer_weeks and minerals <= most_in_a_week
-  claim @diary == old @diary + [diet]
+  claim @has_grown(old self, minerals, diet)
   claim bone_in(@branches) == old bone_in(@branches) + minerals
   claim @quirks == old @quirks and @habits == old @habits
 
-  feed(edit @branches, minerals, @habits)
+  @branches = after_feeding(@branches, @habits, @diary.size + 1, minerals, diet.lick)
   @diary.push(diet)
-  @branches.append(buds(@branches, @habits, diet.lick, @diary.size))
+}
+
+// It has had one more week than `earlier`, on these minerals and this diet.
+pub spec fn Antler.has_grown(self, earlier: Antler, minerals: Grams, diet: Diet) -> Bool {
+  @diary == earlier.diary + [diet]
+    and @branches
+      == after_feeding(earlier.branches, earlier.habits, @diary.size, minerals, diet.lick)
+}
+
+// This isn't given the quirks, so no knock can change how the bone grows.
+fn after_feeding(
+  take branches: List<Branch>,
+  habits: Habits,
+  weeks: Size,
+  minerals: Grams,
+  lick: Lick,
+) -> List<Branch> {
+  feed(edit branches, minerals, habits)
+  branches.append(buds(branches, habits, lick, weeks))
+  branches
 }
 
 fn feed(edit branches: List<Branch>, minerals: Grams, habits: Habits) {

@@ -72,6 +72,11 @@ pub fn send_off(edit members: List<Member>, id: Id) {
 // The companion whose planned pasture wins over a different one of this animal's. That's the elder,
 // or at the same age the one that's listed first.
 pub fn overruled_by(members: [Member], id: Id, part: Part) -> Id? {
+  // An animal is marked just when it won't get the pasture that's planned for it.
+  spec wish = members[id].care.plan.entry(part).pasture
+  spec is_lost = wish is not none and planned_pasture(members, id, part) != wish
+  claim result == (if is_lost { members[id].care.companion } else { none })
+
   other = try members[id].care.companion
   own = try members[id].care.plan.entry(part).pasture
   theirs = try members[other].care.plan.entry(part).pasture
@@ -109,7 +114,31 @@ pub fn follow_plans(edit members: List<Member>, part: Part) {
     members[id] == Member { ..before, care: as_planned(members, id, part, before.care) }
   }
 
+  // So with blank plans, the herd is just as it would be if there were no such thing.
+  claim if old members.all(member => member.care.plan == Plan {}) { members == old members }
+
   for id in 0..members.size {
+    invariant are_in_pairs(members)
+
+    // Those before `id` have their licks, and each animal is where it was or where it's planned.
+    invariant every at, before in old members {
+      planned = as_planned(old members, at, part, before.care)
+      pasture = members[at].care.pasture
+      lick = if at < id { planned.lick } else { before.care.lick }
+      members[at] == Member { ..before, care: Care { ..before.care, pasture, lick } }
+        and (pasture == before.care.pasture or pasture == planned.pasture)
+    }
+
+    // Those before `id` whose own plans count have gone there.
+    invariant every at in 0..id {
+      wish = (old members)[at].care.plan.entry(part).pasture
+      if (old members)[at].is_home
+          and wish is some(pasture)
+          and planned_pasture(old members, at, part) == wish {
+        members[at].care.pasture == pasture
+      }
+    }
+
     if not members[id].is_home { continue }
     entry = members[id].care.plan.entry(part)
     if entry.lick is some(lick) { members[id].care.lick = lick }
@@ -161,6 +190,7 @@ pub fn Member.live_through(edit self, week: Week, budget: Budget, risk: Int, luc
   proved require risk == 0 or not @animal.is_wary()
   claim @animal.bone() == old @animal.bone() + budget.spare() and @animal.weeks_grown() == week + 1
   claim @animal.continues(old @animal) and @animal.has_grown_evenly(old @animal)
+  claim @animal.has_grazed(old @animal, budget, @care.diet())
   claim @animal.bumps == old @animal.bumps or (risk > 0 and @animal.was_knocked(old @animal, week))
   claim @animal.bumps == old @animal.bumps or @animal.bumps.last()?.side == coin_toss(luck)
 

@@ -1,9 +1,13 @@
 // What the rest of the summer will grow, if the keeper changes nothing more.
-import ./care { Member }
+import ./antler { Diet }
+import ./care { Care, Member }
 import ./grazing { Week, summer_weeks }
-import ./herd { Herd }
+import ./herd { Herd, weeks_before }
+import ./minerals { Budget }
 import ./plan { Part, part_after }
 import ./reindeer { Id, Reindeer }
+
+part foresight
 
 pub data Forecast {
   id: Id,
@@ -17,6 +21,8 @@ pub data Forecast {
 
 // There's one for each animal at home, and none outside the summer.
 pub fn forecasts(herd: Herd) -> List<Forecast> {
+  claim result.map(told => told.id) == (if herd.season is :summer(_) { herd.at_home() } else { [] })
+
   :summer(now) = herd.season else return []
   herd.at_home().map(id => foresee(herd.members, herd.year, now, id))
 }
@@ -24,19 +30,44 @@ pub fn forecasts(herd: Herd) -> List<Forecast> {
 // This isn't given the herd's seed, so it can't know of a knock that's to come. Nor does it need
 // to, since a knock changes an antler's shape and not its bone.
 fn foresee(take members: List<Member>, year: Int, now: Week, id: Id) -> Forecast {
+  proved require care.are_in_pairs(members)
+  proved require id < members.size and members[id].animal.weeks_grown() == now
+  claim result.id == id and result.from == now and result.finished.weeks_grown() == summer_weeks
+
+  // It has the bone and the bumps that the animal has now, and no bump that it hasn't.
+  claim result.finished.continues((old members)[id].animal)
+  claim result.finished.bumps == (old members)[id].animal.bumps
+  claim if (old members)[id].animal.is_wary() { result.knock_chance == 0 }
+
   var finished = copy members[id].animal
 
   // The chance of getting through unhurt is exactly `unhurt` in `whole`.
   var unhurt = i128(1), whole = i128(1)
   for week in now..summer_weeks {
-    finished.graze(care.budget(members, year, id, week), members[id].care.diet())
+    invariant care.are_in_pairs(members) and finished.weeks_grown() == week
+
     unhurt *= 100 - care.knock_risk(members, id)
     whole *= 100
-    if part_after(week) is some(part) { care.follow_plans(edit members, part) }
+    pass_unhurt(edit finished, edit members, year, week, id)
   }
 
   knock_chance = Int((100 * (whole - unhurt) + whole / 2) / whole)
   Forecast { id, from: now, finished, knock_chance }
+}
+
+// A week with no knock, in which only `animal` grows. `members` just keeps track of where each one
+// is.
+fn pass_unhurt(edit animal: Reindeer, edit members: List<Member>, year: Int, week: Week, id: Id) {
+  require care.are_in_pairs(members) and id < members.size and animal.weeks_grown() == week
+  claim animal.has_grazed(
+    old animal,
+    care.budget(old members, year, id, week),
+    (old members)[id].care.diet(),
+  )
+  claim have_moved_on(members, old members, week)
+
+  animal.graze(care.budget(members, year, id, week), members[id].care.diet())
+  if part_after(week) is some(part) { care.follow_plans(edit members, part) }
 }
 
 // What the pair gains in a part, counting the weeks that it has already grown.

@@ -189,6 +189,13 @@ pub fn Herd.pass_week(edit self) {
   // Neither antler gets more than the odd gram over the other.
   claim every id, before in old @members { @members[id].animal.has_grown_evenly(before.animal) }
 
+  // The bone that they grow is the same whether or not the animal is knocked.
+  claim every id, before in old @members {
+    if old @season is :summer(week) and before.is_home {
+      @members[id].animal.has_grazed(before.animal, old @budget(id, week), before.care.diet())
+    }
+  }
+
   // A new bump bears this week's date, and never comes to an animal that ran no risk.
   claim every id, before in old @members {
     @members[id].animal.bumps == before.animal.bumps
@@ -237,6 +244,7 @@ pub fn Herd.pass_week(edit self) {
       if before.is_home {
         after.animal.bone() == before.animal.bone() + weeks[at].0.spare()
           and after.animal.has_grown_evenly(before.animal)
+          and after.animal.has_grazed(before.animal, weeks[at].0, before.care.diet())
       } else {
         after == before
       }

@@ -99,10 +99,18 @@ pub spec fn Reindeer.has_grown_evenly(self, earlier: Reindeer) -> Bool {
   -1 <= left_gain - right_gain <= 1
 }
 
+// Its antlers have had one more week than `earlier`'s, and have shared what this budget spares.
+pub spec fn Reindeer.has_grazed(self, earlier: Reindeer, budget: Budget, diet: Diet) -> Bool {
+  half = budget.spare() / 2
+  @left.has_grown(earlier.left, half, diet)
+    and @right.has_grown(earlier.right, budget.spare() - half, diet)
+}
+
 pub fn Reindeer.graze(edit self, budget: Budget, diet: Diet) {
   proved require @weeks_grown() < summer_weeks and budget.spare() <= most_in_a_week
   claim @bone() == old @bone() + budget.spare() and @weeks_grown() == old @weeks_grown() + 1
   claim @continues(old self) and @has_grown_evenly(old self)
+  claim @has_grazed(old self, budget, diet)
 
   half = budget.spare() / 2
   @left.grow(half, diet)
