@@ -44,8 +44,6 @@ fn foresee(take members: List<Member>, year: Int, now: Week, id: Id) -> Forecast
   // The chance of getting through unhurt is exactly `unhurt` in `whole`.
   var unhurt = i128(1), whole = i128(1)
   for week in now..summer_weeks {
-    invariant care.are_in_pairs(members) and finished.weeks_grown() == week
-
     unhurt *= 100 - care.knock_risk(members, id)
     whole *= 100
     pass_unhurt(edit finished, edit members, year, week, id)

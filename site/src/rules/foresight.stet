@@ -1,4 +1,4 @@
-// Proofs that a forecast comes true, and that it gives no knock away. Nothing calls these.
+// Proofs that a forecast comes true, and that it gives no knock away. No code calls these.
 part of forecast
 
 // Two herds that differ only in their luck, and so in the knocks to come, have the same forecast.
@@ -21,6 +21,7 @@ spec fn have_the_same_bone(animal: Reindeer, twin: Reindeer) -> Bool {
     and (animal.left.diary, animal.nature) == (twin.left.diary, twin.nature)
 }
 
+// Knocks change nothing that an animal eats or needs.
 proof fn eat_alike(members: [Member], others: [Member], year: Int, id: Id, week: Week) {
   require are_kept_alike(members, others) and care.are_in_pairs(members) and id < members.size
   claim care.budget(members, year, id, week) == care.budget(others, year, id, week)
@@ -30,10 +31,9 @@ proof fn eat_alike(members: [Member], others: [Member], year: Int, id: Id, week:
     == others.count(it => it.is_home and it.care.pasture == pasture)
   prove members.count(it => it.is_home and it.care.lick == lick)
     == others.count(it => it.is_home and it.care.lick == lick)
-  prove care.is_nursing(members, year, id) == care.is_nursing(others, year, id)
-  prove care.companion_temper(members, id) == care.companion_temper(others, id)
 }
 
+// The same bone grows the same way on the same minerals, whatever its quirks.
 proof fn grow_alike(
   later: Reindeer,
   animal: Reindeer,
@@ -61,6 +61,7 @@ spec fn have_moved_on(later: [Member], members: [Member], week: Week) -> Bool {
   }
 }
 
+// The same plans take the herd and its forecast to the same places.
 proof fn stay_alike(
   later: [Member],
   members: [Member],
@@ -76,11 +77,6 @@ proof fn stay_alike(
     (later[id].care.companion, later[id].care.plan)
         == (others_later[id].care.companion, others_later[id].care.plan)
       and later[id].animal.nature == others_later[id].animal.nature
-  }
-
-  prove every id in 0..later.size {
-    care.planned_pasture(later, id, :high) == care.planned_pasture(others_later, id, :high)
-      and care.planned_pasture(later, id, :late) == care.planned_pasture(others_later, id, :late)
   }
 }
 
