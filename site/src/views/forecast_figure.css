@@ -2,7 +2,7 @@
 
 /* The dashes say that this pair isn't on the wall yet. */
 canvas {
-  flex: 0 1 300px;
+  flex: 0 1 360px;
   min-width: 0;
   border: 1px dashed #8a6540;
   border-radius: var(--radius);

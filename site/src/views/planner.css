@@ -71,7 +71,7 @@ select.lost { border: 1px dashed; background-color: var(--night); color: #a9b4dc
   .plans :global(:is(table, tbody)) { display: block }
   .plans :global(thead) { display: none }
   .plans :global(tr) { display: grid; grid-template-columns: repeat(3, minmax(0, 1fr)); gap: 6px; padding: 10px 3px; border-top: 1px solid var(--line) }
-  .plans :global(td) { display: block; height: auto; padding: 0; border: 0 }
+  .plans :global(td) { display: block; height: auto; padding: 0; overflow: visible; border: 0; background: none; box-shadow: none }
   .plans :global(td:first-child) { grid-column: 1 / -1 }
   .plans :global(td:nth-child(5)) { grid-column: span 2 }
 
@@ -85,6 +85,8 @@ select.lost { border: 1px dashed; background-color: var(--night); color: #a9b4dc
   .who { display: flex; flex-wrap: wrap; align-items: baseline; gap: 0 8px }
   .pair { display: block }
 
-  /* A field that gets the focus is scrolled clear of the season's bar. */
-  select { scroll-margin-bottom: 76px; font-size: 0.75rem }
+  select { font-size: 0.75rem }
+
+  /* A control that gets the focus is scrolled clear of the season's bar. */
+  select, .who button { scroll-margin-bottom: 76px }
 }
