@@ -160,9 +160,6 @@ pub fn is_nursing(members: [Member], year: Int, id: Id) -> Bool {
 
 // What an animal would eat and need in `week`, with everyone where they are now.
 pub fn budget(members: [Member], year: Int, id: Id, week: Week) -> Budget {
-  // The body always needs something, so antlers never get all that's eaten.
-  claim result.body > 0
-
   Member { animal, care, .. } = members[id]
   Conditions {
     sex: animal.nature.sex,

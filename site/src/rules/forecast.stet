@@ -23,6 +23,12 @@ pub data Forecast {
 pub fn forecasts(herd: Herd) -> List<Forecast> {
   claim result.map(told => told.id) == (if herd.season is :summer(_) { herd.at_home() } else { [] })
 
+  // None shows a bump that hasn't happened, or warns of a second knock in one summer.
+  claim every told in result {
+    animal = herd.members[told.id].animal
+    told.finished.bumps == animal.bumps and (told.knock_chance == 0 or not animal.is_wary())
+  }
+
   :summer(now) = herd.season else return []
   herd.at_home().map(id => foresee(herd.members, herd.year, now, id))
 }

@@ -172,7 +172,12 @@ pub fn Herd.companion_temper(self, id: Id) -> Temper? { care.companion_temper(@m
 
 pub fn Herd.is_nursing(self, id: Id) -> Bool { care.is_nursing(@members, @year, id) }
 
-pub fn Herd.budget(self, id: Id, week: Week) -> Budget { care.budget(@members, @year, id, week) }
+pub fn Herd.budget(self, id: Id, week: Week) -> Budget {
+  // The body always needs something, so antlers never get all that's eaten.
+  claim result.body > 0
+
+  care.budget(@members, @year, id, week)
+}
 
 pub fn Herd.knock_risk(self, id: Id) -> Int { care.knock_risk(@members, id) }
 
