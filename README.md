@@ -6,6 +6,8 @@ and the remembered bumps of earlier years. The herd and its biology are invented
 - **The herd.** Pick a reindeer, and choose its pasture, its mineral lick and its companion. You can
   also drag it to a pasture. Press **Let them grow**, or go on by **One week**, and change your mind
   whenever you like. After twelve weeks the antlers harden, and in winter they drop.
+- **The summer's plan,** further down that screen, makes those choices for you as each part of the
+  summer begins, and forecasts what every animal will grow.
 - **The wall** keeps every shed antler, by winter or by reindeer. Pick up to three pairs to see them
   side by side and laid over each other, and replay how they grew.
 - **The ledger** lists the same antlers, to sort and search.
@@ -76,11 +78,32 @@ lost.**
 - Only tested: finding what's at stake, and the question's words and figures.
 
 **A choice changes only what it names, apart from companions parting and walking together.**
-- Proved: a lick or a name changes only for the animal that it's chosen for. A move takes an animal
+- Proved: a choice of a lick or a name changes only the animal that it's for. A move takes an animal
   and its companion, and nobody else. A new companion walks over, whoever was with either of the two
   is left alone, and every other pair stays together. Otherwise a pair parts only when the keeper
   parts it or one of them leaves. No choice changes the date or an antler, and only letting an
-  animal go changes who's at home.
+  animal go changes who's at home. An edit to a plan changes that one entry, and nothing else
+  changes a plan.
+
+**A plan does only what the keeper could have done by hand at that moment, and grows the same
+antlers, with the same knocks. Blank plans change nothing.**
+- Proved: as weeks 1, 5 and 9 begin, each animal at home gets its planned lick, and the pasture
+  that's planned for it or its companion, the elder's first. A blank, or the plan of an animal that
+  has left, does nothing. The only other time that a plan acts is when an entry is set for the part
+  under way, which makes that one choice unless it's overruled. No plan pairs or parts two animals.
+  A pasture is found to be overruled just when the animal wouldn't get it. A calf starts with its
+  mother's plan, and a wanderer with a blank one.
+- Only tested, against a model of a keeper who makes each choice by hand: that the antlers and the
+  knocks are then the same, over many years. Also that a reload or a copy makes no plan act again.
+
+**If nothing more is changed, every pair hardens at exactly the weight and points that were
+forecast. A forecast changes nothing, and never gives away a knock that hasn't happened.**
+- Proved: all summer, every animal at home has a forecast, and if only weeks pass, its pair ends
+  with that weight and those points, whatever knocks come. The forecast's pair has the bumps that
+  the animal has now, and no others. Two herds that differ only in their luck have the same
+  forecast. An animal that has had its knock has a chance of 0%.
+- Only tested: the grams in each part, the warnings, any other chance of a knock, and that looking
+  at a forecast saves nothing.
 
 **Every knock is as likely on the left as on the right, whatever came before.**
 - Proved: a knock's side is an even toss of a generator that depends only on the herd's seed, the
@@ -126,12 +149,13 @@ can be edited in any season, and stay from year to year.
 - All summer, the forecast gives each animal's grams in each part, its pair's final weight and
   points, and its chance of a knock from now on, if nothing more is changed. It warns of each part
   in whose remaining weeks the animal would gain nothing.
-
-These have to hold:
-- If nothing more is changed, every pair hardens at exactly the weight and points that were forecast.
-- A plan does only what the keeper could have done by hand at that moment, and grows the same
-  antlers, with the same knocks. Blank plans change nothing.
-- A forecast changes nothing, and never gives away a knock that hasn't happened.
+- The roster repeats a warning as "Growth stalls", since the plans may be below the fold. The chosen
+  animal's finished pair is drawn beside the plans, and a name there picks that animal.
+- An overruled pasture is marked in every season, even in a winter after which the elder will leave.
+- A calf is born where its mother spent the winter, and then follows its own copy of her plan. So it
+  stays behind if she only moves because of her companion's plan.
+- A plan's fields are the browser's own lists. Where the arrow keys change a closed list, each press
+  is an edit, and for the part under way it acts at once. Opening the list first avoids that.
 
 ## What was decided where the brief is silent
 
@@ -166,8 +190,8 @@ These have to hold:
 - A save or a copy that lacks an earlier pair is still read, and its wall has a gap.
 - If another tab has replaced the herd, moved its date on or let an animal go since you chose a
   step or were asked about a copy, that's dropped and the page says so. A yes to **New herd** is
-  dropped if the herd has been replaced or its wall has changed. A copy that differs only in names
-  or in this summer's choices counts as the same herd.
+  dropped if the herd has been replaced or its wall has changed. A copy that differs only in names,
+  in plans or in this summer's choices counts as the same herd.
 - A saved herd that can't be read is left as it is, and the page says so. **Download a copy** gives
   it untouched, as herd.json. **Open a copy** and **New herd** ask for a yes and then erase it.
 - Names that differ only in case count as the same, and an animal that has left keeps its own.
@@ -176,7 +200,7 @@ These have to hold:
 
 | In site/src | What it has |
 |-|-|
-| rules/ | The herd's rules and their claims, with no vars or views. Start at herd.stet. steps.stet has all that the page can do to a herd. |
+| rules/ | The herd's rules and their claims, with no vars or views. Start at herd.stet. steps.stet has all that the page can do to a herd. plan.stet and care.stet have the plans, and forecast.stet what will come of them. |
 | art/ | The drawing. shape.stet turns an antler's grams into lines. |
 | views/ | The screens and their panels, each with its styles. |
 | keeper.stet, playback.stet, bench.stet, screens.stet | The page's state: the saved herd, the passing of time, what's being compared and which screen is showing. |
@@ -185,6 +209,7 @@ These have to hold:
 | words.stet | How the herd's facts are worded. |
 
 The page uses Stet's look, icons, tabs, dialog, toasts, tooltips, data_table and the file button of
-uploads, whose queue it has no use for. It leaves out extra/zoomable, because the wall only scrolls
-one way and the bench already enlarges a pair, and extra/tree_view, because a calf has two parents
-and so has no one place in a tree.
+uploads, whose queue it has no use for. On a phone, the plans' table has cards of its own, since
+data_table's put each cell on a line, and the three parts read better side by side. It leaves out
+extra/zoomable, because the wall only scrolls one way and the bench already enlarges a pair, and
+extra/tree_view, because a calf has two parents and so has no one place in a tree.
