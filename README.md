@@ -8,6 +8,7 @@ and the remembered bumps of earlier years. The herd and its biology are invented
   whenever you like. After twelve weeks the antlers harden, and in winter they drop.
 - **The summer's plan,** further down that screen, makes those choices for you as each part of the
   summer begins, and forecasts what every animal will grow.
+- **Take back,** between the two, undoes your latest choice, and says which that is.
 - **The wall** keeps every shed antler, by winter or by reindeer. Pick up to three pairs to see them
   side by side and laid over each other, and replay how they grew.
 - **The ledger** lists the same antlers, to sort and search.
@@ -156,6 +157,24 @@ can be edited in any season, and stay from year to year.
   stays behind if she only moves because of her companion's plan.
 - A plan's fields are the browser's own lists. Where the arrow keys change a closed list, each press
   is an edit, and for the part under way it acts at once. Opening the list first avoids that.
+
+## Taking back a choice
+
+A choice is a move, a lick, a companion or a parting, an edit to a plan, a renaming, or letting an
+animal go. One that changed nothing doesn't count. Each press takes back the one that's named beside
+the button, with all that it brought about, newest first and up to the last ten made in this tab.
+The result is saved like any choice. A reload forgets them, and there's no redo.
+
+- A choice that's taken back leaves no trace: the herd is as if it had never been made.
+- Time is never taken back, since no tip may lose bone, no animal a bump and the wall no antler. So
+  once a week has grown anything differently because of a choice, that choice stays, and so do all
+  before it. A move or a lick lasts until the next week passes, even while the summer is running.
+  A renaming, a plan that nothing has yet grown by, or a choice made in autumn outlasts it.
+- Spring settles every choice, since the newcomers' names, plans and pastures come from them. So an
+  animal that was let go can only be brought back in the same winter.
+- **New herd** and **Open a copy** forget the choices. None can be taken back once another tab has
+  changed the herd either, since that would erase its work. A press that comes before this tab has
+  heard of the change is dropped, and the page says so.
 
 ## What was decided where the brief is silent
 
