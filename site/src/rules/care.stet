@@ -19,8 +19,13 @@ pub data Care { pasture: Pasture, lick: Lick = :bare, companion: Id? = none, pla
 // the wall.
 pub data Member { name: Name, animal: Reindeer, care: Care, is_home: Bool = true }
 
+// All of a member that the keeper's choices can change.
+pub data Standing { name: Name, care: Care, is_home: Bool }
+
 Care is Json
 Member is Json
+
+pub fn Member.standing(self) -> Standing { Standing { name: @name, care: @care, is_home: @is_home } }
 
 // Companions have each other, are both at home and graze in the same pasture.
 pub fn are_in_pairs(members: [Member]) -> Bool {
@@ -34,6 +39,14 @@ pub fn are_in_pairs(members: [Member]) -> Bool {
         and members[other].care.pasture == member.care.pasture
     }
   }
+}
+
+// The same rule, for one animal of a herd that's to stand so.
+pub fn is_paired_well(standings: [Standing], id: Id) -> Bool {
+  Standing { care, is_home, .. } = standings[id]
+  other = care.companion else return true
+  theirs = standings.get(other)?.care else return false
+  is_home and other != id and theirs.companion == id and theirs.pasture == care.pasture
 }
 
 // An animal still has the companion that it had, unless one of the two has left.

@@ -5,7 +5,7 @@ import random { Rng }
 import unicode
 import ./bumps { quirks_from }
 import ./grazing { Lick, Pasture, Temper, Week, summer_weeks }
-import ./care { Care, Member, Name }
+import ./care { Care, Member, Name, Standing }
 import ./minerals { Budget }
 import ./plan { Entry, Part, part_after, part_of }
 import ./reindeer { Id, Reindeer }
@@ -78,27 +78,27 @@ pub type Herd {
     every id, before in old @members { @members[id].animal == before.animal }
   }
 
-  // The wall is labeled by name, so nothing but a renaming may change one.
-  claim every method except [rename] {
+  // The wall is labeled by name, so nothing but a renaming, or taking one back, may change one.
+  claim every method except [rename, restore] {
     every id, before in old @members { @members[id].name == before.name }
   }
 
   // An animal's care is the keeper's to choose. Only its own choice changes each part of it, apart
-  // from what's planned, and the methods that follow a plan say just what they change.
-  claim every method except [set_lick, plan_lick, pass_week, begin_spring] {
+  // from what's planned or taken back, and the methods for those say just what they change.
+  claim every method except [set_lick, plan_lick, restore, pass_week, begin_spring] {
     every id, before in old @members { @members[id].care.lick == before.care.lick }
   }
 
-  claim every method except [move, set_companion, plan_pasture, pass_week, begin_spring] {
+  claim every method except [move, set_companion, plan_pasture, restore, pass_week, begin_spring] {
     every id, before in old @members { @members[id].care.pasture == before.care.pasture }
   }
 
-  claim every method except [set_companion] {
+  claim every method except [set_companion, restore] {
     every id, before in old @members { care.keeps_company(@members, id, before.care.companion) }
   }
 
   // A plan stays from year to year, and no choice by hand edits it.
-  claim every method except [plan_pasture, plan_lick] {
+  claim every method except [plan_pasture, plan_lick, restore] {
     every id, before in old @members { @members[id].care.plan == before.care.plan }
   }
 
@@ -503,4 +503,28 @@ pub fn Herd.release(edit self, id: Id) {
   claim if old @can_release(id) { not @is_home(id) }
 
   if @can_release(id) { care.send_off(edit @members, id) }
+}
+
+pub fn Herd.standings(self) -> List<Standing> { @members.map(member => member.standing()) }
+
+// Whether the herd could stand so today. Nobody may go, and only one that was let go this winter
+// may come back.
+pub fn Herd.can_restore(self, standings: [Standing]) -> Bool {
+  standings.size == @members.size and every id, standing in standings {
+    member = @members[id]
+    could_return = standing.is_home and @season == :winter and member.animal.year == @year
+    (standing.is_home == member.is_home or could_return) and care.is_paired_well(standings, id)
+  }
+}
+
+// Puts back how every animal stood before a choice.
+pub fn Herd.restore(edit self, standings: [Standing]) {
+  claim if old @can_restore(standings) { @standings() == standings } else { self == old self }
+
+  if not @can_restore(standings) { return }
+  for id, standing in standings {
+    @members[id].name = standing.name
+    @members[id].care = standing.care
+    @members[id].is_home = standing.is_home
+  }
 }

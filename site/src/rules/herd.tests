@@ -250,3 +250,41 @@ test "antlers gain what the model leaves them at every age, on every pasture" {
     }
   }
 }
+
+test "restoring how the animals stood undoes a pairing, a plan, a name and a release together" {
+  var herd = samples.first_herd()
+  take_turn(edit herd, :winter)
+  earlier = herd
+  herd.set_companion(samples.hilla, samples.ruska)
+  herd.plan_lick(samples.paju, :late, :salt)
+  herd.rename(samples.routa, "Tuisku")
+  herd.release(samples.ilta)
+  herd.restore(earlier.standings())
+  expect herd == earlier
+}
+
+test "restoring sends nobody off, and brings nobody back from an earlier winter" {
+  var herd = Herd(1, List.filled(5, member("Aila", :cow, :mire)) + [member("Biera", :bull, :fell)])
+  take_turn(edit herd, :winter)
+  var with_all = copy herd
+  herd.release(0)
+  with_all.restore(herd.standings())
+  expect with_all.is_home(0)
+
+  herd.begin_spring()
+  expect herd.members.size == 6 and not herd.can_restore(with_all.standings())
+  take_turn(edit herd, :winter)
+  expect herd.members.size == 6 and not herd.can_restore(with_all.standings())
+}
+
+test "restoring is refused for another number of animals, or for half of a pair" {
+  var herd = trio()
+  var standings = herd.standings()
+  herd.restore(standings[..2])
+  for companion in [0, 1, 3] {
+    standings[0].care.companion = Size(companion)
+    herd.restore(standings)
+  }
+
+  expect herd == trio()
+}

@@ -1,5 +1,5 @@
 // All that the page can do to a saved herd, short of replacing it.
-import ./care { Care, Name }
+import ./care { Care, Name, Standing }
 import ./grazing { Lick, Pasture }
 import ./herd { Herd, Season, weeks_before }
 import ./plan { Part }
@@ -17,6 +17,7 @@ pub type Step =
   | plan_lick(Id, Part, Lick?)
   | rename(Id, Name)
   | release(Id)
+  | take_back(List<Standing>)
 
 // What the keeper had before them when they chose a step. The seed tells one herd from another, and
 // the animals and the wall tell apart two copies that have gone their own ways.
@@ -40,7 +41,7 @@ pub fn Scene.of(herd: Herd) -> Scene {
   }
 }
 
-// Whether some of `earlier` has been taken back, which no step does.
+// Whether some of `earlier`'s time, animals or antlers are gone, which no step brings about.
 pub fn Scene.undoes(self, earlier: Scene) -> Bool {
   (@year, weeks_before(@season)) < (earlier.year, weeks_before(earlier.season))
     or not @natures.starts_with(earlier.natures)
@@ -81,14 +82,22 @@ pub fn apply(edit herd: Herd, step: Step) {
   claim step is :pass_week | :begin_spring
     or every id, before in old herd.members { herd.members[id].animal == before.animal }
 
-  // An animal only goes in spring, or when it's let go.
+  // An animal only goes in spring, or when it's let go. It only returns if that's taken back.
   claim every id, before in old herd.members {
-    herd.members[id].is_home == before.is_home or step == :begin_spring or step == :release(id)
+    herd.members[id].is_home == before.is_home
+      or step == :begin_spring
+      or step == :release(id)
+      or (step is :take_back(_) and herd.members[id].is_home and herd.season == :winter)
   }
 
-  // A step changes no lick, pasture, name or plan but the one that it names, or a companion's
-  // pasture. Only a step that begins a part of the summer brings in what's planned.
-  claim every id, before in old herd.members {
+  // Taking back puts every animal just as it stood, or else does nothing.
+  claim if step is :take_back(standings) {
+    if old herd.can_restore(standings) { herd.standings() == standings } else { herd == old herd }
+  }
+
+  // Any other step changes no lick, pasture, name or plan but the one that it names, or a
+  // companion's pasture. Only a step that begins a part of the summer brings in what's planned.
+  claim step is :take_back(_) or every id, before in old herd.members {
     name = herd.members[id].name
     Care { pasture, lick, companion, plan } = herd.members[id].care
     (name == before.name or step == :rename(id, name))
@@ -104,9 +113,9 @@ pub fn apply(edit herd: Herd, step: Step) {
           and care.planned_pasture(herd.members, id, part) == pasture))
   }
 
-  // An animal's company only changes when someone's companion is chosen, or when one of a pair
-  // goes.
-  claim every id, before in old herd.members {
+  // Otherwise an animal's company only changes when someone's companion is chosen, or when one of a
+  // pair goes.
+  claim step is :take_back(_) or every id, before in old herd.members {
     if step is :set_companion(one, other) {
       involved = [some(id), before.care.companion]
       herd.members[id].care == before.care
@@ -132,5 +141,6 @@ pub fn apply(edit herd: Herd, step: Step) {
     :plan_lick(id, part, lick) => herd.plan_lick(id, part, lick)
     :rename(id, name) => herd.rename(id, name)
     :release(id) => herd.release(id)
+    :take_back(standings) => herd.restore(standings)
   }
 }
