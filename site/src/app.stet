@@ -19,7 +19,7 @@ import ./words
 // The built site works in any folder.
 const config = site.Config { base: "./" }
 
-// The three steps that can't be undone are only taken when the keeper has said yes. To replace the
+// The herd is only replaced, or an animal let go, when the keeper has said yes. To replace the
 // herd, that has to be a yes to the question about what's at stake.
 claim before keeper.start_over(stake) {
   dialog.confirm(detail: words.starting_over(stake)) returned true

@@ -6,6 +6,7 @@ import ./rules/forecast { Forecast }
 import ./rules/founding
 import ./rules/grazing { Lick, Pasture }
 import ./rules/herd { Herd }
+import ./rules/history { Choice, History }
 import ./rules/plan { Part }
 import ./rules/reindeer { Id }
 import ./rules/steps { Scene, Step }
@@ -55,6 +56,11 @@ task notice_copy_from_another_tab {
   @last_scene = @scene
 }
 
+var history = History()
+
+// The choice that would be taken back, if there is one.
+pub live latest_choice = @history.latest(@herd)
+
 // The first look is at the bull with the finest antlers.
 var picked: Id = 3
 
@@ -93,6 +99,17 @@ pub fn rename(id: Id, name: Name) { _ = change(:rename(id, name), @scene) }
 // `seen` is the scene in which the keeper was asked, which may be long before their yes.
 pub fn release(id: Id, seen: Scene?) { _ = change(:release(id), seen) }
 
+// `named` is the choice that the page showed.
+pub fn take_back(named: Choice) {
+  catch_up()
+  if @latest_choice != named {
+    toasts.show(out_of_date, kind: :warning)
+    return
+  }
+
+  _ = change(:take_back(named.without), @scene)
+}
+
 // Takes a step, unless the saved herd is no longer the one that it was chosen for.
 fn change(step: Step, take seen: Scene?) -> Bool {
   catch_up()
@@ -101,11 +118,12 @@ fn change(step: Step, take seen: Scene?) -> Bool {
     return false
   }
 
+  so_far = @history
   if edit @waiting is some(waiting) {
-    steps.apply(edit waiting.herd, step)
+    @history = so_far.take_step(edit waiting.herd, step)
     save_waiting()
   } else {
-    @saved.change(herd => steps.apply(edit herd, step))
+    @history = @saved.change(herd => so_far.take_step(edit herd, step))
   }
 
   true
@@ -131,6 +149,7 @@ pub fn start_over(told: Stake) {
   // A slot won't write over text that it can't read unless it can keep a copy, which may not fit.
   if told.unreadable is not none and Storage.set(:local, save_key, none) { @saved.read_again() }
   @waiting = none
+  @history = History()
   @saved.set(founding.founded(u32(Random.below(1_000_000_000))))
 }
 
@@ -144,6 +163,7 @@ pub fn open_copy(opened: Herd, told: Stake) -> Bool {
 
   @waiting = told.unreadable.map(unreadable => Waiting { herd: opened, unreadable })
   if @waiting is none { @saved.set(opened) } else { save_waiting() }
+  @history = History()
   @replacements += 1
   @last_scene = @scene
   true

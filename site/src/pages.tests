@@ -58,3 +58,16 @@ pub fn play_to_winter(tab: BrowserTab) {
   expect becomes_true(20s, () => tab.attribute("Wait for winter", "aria-disabled") != "true")
   tab.click("Wait for winter")
 }
+
+pub fn is_on(tab: BrowserTab, name: Str, pasture: Str, lick: Str) -> Bool {
+  tab.click(name)
+  tab.is_checked(pasture) and tab.is_checked(lick)
+}
+
+// Each animal's final pair and its chance of a knock, such as "1,320 g 20 points 0%".
+pub fn totals(tab: BrowserTab) -> List<Text> {
+  chances = tab.texts(css(".knock"))
+  List.filled_by(chances.size, row => "{tab.texts(css(".pair"))[row]} {chances[row]}")
+}
+
+pub fn weights(tab: BrowserTab) -> List<Text> { tab.texts(css(".pair .grams")) }

@@ -2,8 +2,9 @@
 import ./rules/bumps { Bump, Quirk }
 import ./rules/forecast { Forecast }
 import ./rules/gallery { Pair }
-import ./rules/grazing { Pasture, Temper, summer_weeks }
+import ./rules/grazing { Lick, Pasture, Temper, summer_weeks }
 import ./rules/herd { Herd, Season }
+import ./rules/history { Choice }
 import ./rules/plan { Part }
 import ./rules/reindeer { Id, Reindeer }
 import ./rules/spring { Outlook }
@@ -72,6 +73,29 @@ fn arrival(herd: Herd, id: Id) -> Text {
     herd.members[id].animal.nature.parents else return "{name} has wandered in from the wild herd."
   "{herd.members[parents.mother].name} has had a calf, {name}."
 }
+
+// Such as "Paju’s move to the Kelp shore".
+pub fn choice(made: Choice) -> Text {
+  stood = made.without
+  match made.step {
+    :move(id, pasture) => "{stood[id].name}’s move to the {pasture.label}"
+    :set_lick(id, lick) => "{stood[id].name}’s change to {lick_name(lick)}"
+    :set_companion(id, some(other)) => "{stood[id].name}’s pairing with {stood[other].name}"
+    :set_companion(id, none) => {
+      other = stood[id].care.companion else panic("a parting that counts has parted a pair")
+      "{stood[id].name}’s parting from {stood[other].name}"
+    }
+    :plan_pasture(id, part, some(pasture)) => "{stood[id].name}’s plan for the {pasture.label} in weeks {weeks(part)}"
+    :plan_pasture(id, part, none) => "Clearing {stood[id].name}’s planned pasture in weeks {weeks(part)}"
+    :plan_lick(id, part, some(lick)) => "{stood[id].name}’s plan for {lick_name(lick)} in weeks {weeks(part)}"
+    :plan_lick(id, part, none) => "Clearing {stood[id].name}’s planned lick in weeks {weeks(part)}"
+    :rename(id, name) => "{stood[id].name}’s renaming to {name}"
+    :release(id) => "Letting {stood[id].name} go"
+    :pass_week | :shed | :begin_spring | :take_back(_) => panic("that step isn't a choice")
+  }
+}
+
+fn lick_name(lick: Lick) -> Text { lick.label.lower_ascii() }
 
 pub table pasture_note(pasture: Pasture) -> Str {
   :shore => "Best late. A little driftwood."

@@ -13,6 +13,7 @@ import ./planner { Planner }
 import ./range_view { RangeView }
 import ./rename_dialog { RenameDialog }
 import ./story { Story }
+import ./take_back { TakeBack }
 
 pub view HerdView() {
   task keep_time { await playback.run() }
@@ -24,6 +25,7 @@ pub view HerdView() {
     <CarePanel id={keeper.chosen} key={keeper.chosen}/>
     <MineralsPanel id={keeper.chosen}/>
   </div>
+  <TakeBack/>
   <Planner/>
   <Story id={keeper.chosen}/>
 }

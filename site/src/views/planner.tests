@@ -1,15 +1,10 @@
 import json
 import test_tabs { BrowserTab, becomes_true, css, wait }
-import ../pages { choose_file, download, first_visit, open_with, play_to_winter, saved_herd }
+import ../pages { choose_file, download, first_visit, is_on, open_with, play_to_winter, saved_herd, totals, weights }
 import ../rules/plan { Entry, Plan }
 import ../rules/samples { first_herd, ilta, paju, pass_year, ruska, take_turn, trio }
 
 with test_tabs
-
-fn is_on(tab: BrowserTab, name: Str, pasture: Str, lick: Str) -> Bool {
-  tab.click(name)
-  tab.is_checked(pasture) and tab.is_checked(lick)
-}
 
 fn plan_shore_and_ash(tab: BrowserTab) {
   tab.type("Paju’s pasture in weeks 9–12", "Kelp shore")
@@ -144,14 +139,6 @@ test "on a phone, the Tab key goes through a plan, each field is in full view, a
   first = Entry { pasture: :shore, lick: :bare }
   expect saved_herd(tab).members[1].care.plan == Plan { early: first, high: first, late: first }
 }
-
-// Each animal's final pair and its chance of a knock, such as "1,320 g 20 points 0%".
-fn totals(tab: BrowserTab) -> List<Text> {
-  chances = tab.texts(css(".knock"))
-  List.filled_by(chances.size, row => "{tab.texts(css(".pair"))[row]} {chances[row]}")
-}
-
-fn weights(tab: BrowserTab) -> List<Text> { tab.texts(css(".pair .grams")) }
 
 // What a selector finds in one row of the table, counted from 1.
 fn in_line(tab: BrowserTab, row: Int, selector: Str) -> List<Text> {

@@ -80,3 +80,18 @@ test "a touch that the browser takes over moves nobody, and the next one works" 
 
   expect tab.is_checked("Birch wood")
 }
+
+test "a drag is taken back, and the animal is drawn where it was" {
+  tab = open_range()
+  box = tab.bounding_box(css(picture))
+  lead_aila_to_the_shore(tab)
+  tab.pointer_up()
+  wait(2s)
+  expect tab.is_visible("Aila’s move to the Kelp shore")
+  tab.click("Take back")
+  expect described(tab) == at_first and tab.is_disabled("Take back")
+
+  wait(3s)
+  flank = tab.color_at(css(picture), box.width * 0.375 - 8.0, box.height * 0.72)
+  expect (flank.r, flank.g, flank.b) == (0x6b, 0x4c, 0x3b)
+}
