@@ -1,7 +1,7 @@
 // What happens to the saved herd when another tab has changed it, or when it can't be saved.
 import json
 import test_tabs { BrowserTab, css, role, wait }
-import ./pages { open_with, open_with_text, saved_herd, two_winters }
+import ./pages { choose_herd, open_with, open_with_text, saved_herd, two_winters }
 import ./rules/herd { Herd }
 import ./rules/samples { kept_for, pass_summer, pass_year, trio }
 
@@ -277,4 +277,71 @@ test "a choice on the page takes its own step, and no other" {
     steps.apply(edit expected, step)
     expect saved_herd(tab) == expected
   }
+}
+
+test "taking back doesn't erase what another tab has saved, even if this one hadn't heard of it" {
+  set_time_limit(120s)
+  var moved = trio()
+  moved.move(0, :shore)
+  var salted = copy moved, later = copy moved
+  salted.set_lick(1, :salt)
+  later.pass_week()
+  theirs = each(json.encode(salted), json.encode(later), json.encode(other_herd()), Text("damaged"))
+  tab = open_with(trio())
+  tab.click("Kelp shore")
+  tab.store(:local, "herd", theirs, is_heard: false)
+  tab.click("Take back")
+  expect tab.stored(:local, "herd") == theirs and tab.is_visible(out_of_date)
+  expect tab.count(css(".take-back button:enabled")) == 0
+}
+
+test "of two tabs, each takes back only its own choices, and only those since the other's" {
+  set_time_limit(120s)
+  var expected = trio()
+  (tab, other) = (open_with(expected), test_tabs.open_tab("/"))
+  other.set_frame_rate(5)
+  tab.click("Kelp shore")
+  other.click("Salt")
+  wait(400ms)
+  expect tab.is_disabled("Take back") and other.is_visible("Aila’s change to salt")
+
+  tab.click("Birch wood")
+  tab.click("Take back")
+  expected.move(0, :shore)
+  expected.set_lick(0, :salt)
+  expect saved_herd(tab) == expected and tab.is_disabled("Take back")
+}
+
+test "a new herd or a copy forgets the choices, even a copy of the very same herd" {
+  set_time_limit(120s)
+  is_new_herd = each(false, true)
+  tab = open_with(trio())
+  tab.click("Kelp shore")
+  for answer in ["Cancel", if is_new_herd { "Start over" } else { "Open the copy" }] {
+    expect tab.is_enabled("Take back")
+    if is_new_herd { tab.click("New herd…") } else { choose_herd(tab, saved_herd(tab)) }
+    tab.click(answer)
+  }
+
+  expect tab.is_disabled("Take back")
+}
+
+test "choices that couldn't be saved can be taken back, and that's saved once there's room" {
+  set_time_limit(120s)
+  earlier = each(json.encode(kept_for(1)), "damaged")
+  var expected = trio()
+  tab = open_with_text(earlier)
+  tab.set_storage_full(true)
+  choose_herd(tab, expected)
+  tab.click("Open the copy")
+  for choice in ["Kelp shore", "Salt", "Ash", "Take back"] { tab.click(choice) }
+  expect tab.is_checked("Salt") and tab.stored(:local, "herd") == earlier
+  expect tab.count(role(:alert)) == 1
+
+  tab.set_storage_full(false)
+  tab.click("Take back")
+  expected.move(0, :shore)
+  expect saved_herd(tab) == expected and tab.count(role(:alert)) == 0
+  tab.click("Take back")
+  expect saved_herd(tab) == trio()
 }
