@@ -5,7 +5,7 @@ import ./steps { Step }
 
 const most_remembered = 10
 
-// `without` is how the animals would stand if the step had never been taken.
+// `without` is how the animals would stand today if neither it nor any later choice had been made.
 pub data Choice { step: Step, without: List<Standing> }
 
 pub type History {
@@ -29,7 +29,12 @@ pub fn History.latest(self, herd: Herd) -> Choice? {
 pub fn History.take_step(self, edit herd: Herd, step: Step) -> History {
   var choices: List<Choice> = if @is_about(herd) { @choices } else { [] }
   match step {
-    :pass_week | :shed | :begin_spring => {
+    :pass_week | :shed => {
+      steps.apply(edit herd, step)
+      if @left is some(earlier) { choices = outlasting(choices, step, earlier.value, herd) }
+    }
+    // The newcomers' names, plans and pastures come from the choices.
+    :begin_spring => {
       steps.apply(edit herd, step)
       choices.clear()
     }
@@ -46,4 +51,27 @@ pub fn History.take_step(self, edit herd: Herd, step: Step) -> History {
   }
 
   if choices.is_empty() { History() } else { History { choices, left: Frozen.of(herd) } }
+}
+
+// Time has passed. That settles the newest choice that anything has grown from, and all before it.
+fn outlasting(choices: [Choice], step: Step, earlier: Herd, now: Herd) -> List<Choice> {
+  var kept = List<Choice>()
+  for choice in reverse choices {
+    carried = choice.carried_past(step, earlier, now) else break
+    kept.insert(0, carried)
+  }
+
+  kept
+}
+
+// The choice as it's to be taken back after `step`, or none if that would leave a trace of it.
+fn Choice.carried_past(self, step: Step, earlier: Herd, now: Herd) -> Choice? {
+  var never_made = copy earlier
+  never_made.restore(@without)
+  steps.apply(edit never_made, step)
+
+  without = never_made.standings()
+  var taken_back = copy now
+  taken_back.restore(without)
+  if taken_back == never_made { Choice { step: @step, without } } else { none }
 }

@@ -1,4 +1,5 @@
-import ./samples { first_herd, hilla, paju, routa, ruska }
+import random
+import ./samples { any_step, first_herd, hilla, ilta, paju, routa, ruska, take_turn }
 
 // A herd, and the choices that one tab has made for it.
 data Keeper { herd: Herd = first_herd(), history: History = History() }
@@ -63,9 +64,112 @@ test "what someone else has done to the herd is never taken back" {
   expect keeper.herd == shared and keeper.named() is none
 }
 
-test "a choice stays once a week has grown from it" {
+test "a choice stays once a week has grown from it, and so do those before it" {
+  grown_from: Step = each(
+    :move(paju, :shore),
+    :set_lick(paju, :ash),
+    :set_companion(ruska, none),
+    :plan_pasture(paju, :high, :mire),
+  )
   var keeper = Keeper {}
-  keeper.take_step(:move(paju, :shore))
+  keeper.take_step(:rename(hilla, "Elle"))
+  keeper.take_step(grown_from)
+  keeper.take_step(:rename(routa, "Tuisku"))
   keeper.take_step(:pass_week)
+  keeper.take_back()
+  expect keeper.named() is none and keeper.herd.season == :summer(8)
+  expect [hilla, routa].map(id => keeper.herd.members[id].name) == ["Elle", "Routa"]
+}
+
+test "a plan that has just acted goes back with its move, until a week has grown by it" {
+  var keeper = Keeper {}, untouched = first_herd()
+  keeper.take_step(:plan_pasture(paju, :late, :shore))
+  keeper.take_step(:pass_week)
+  expect keeper.herd.members[paju].care.pasture == :shore
+
+  var later = copy keeper
+  later.take_step(:pass_week)
+  expect later.named() is none
+
+  keeper.take_back()
+  untouched.pass_week()
+  expect keeper.herd == untouched
+}
+
+test "an autumn's choice can be taken back in winter, and a winter's can't in spring" {
+  var keeper = Keeper {}, untouched = first_herd()
+  samples.pass_summer(edit keeper.herd)
+  keeper.take_step(:set_companion(hilla, ruska))
+  keeper.take_step(:shed)
+  keeper.take_back()
+  take_turn(edit untouched, :winter)
+  expect keeper.herd == untouched
+
+  keeper.take_step(:release(ilta))
+  keeper.take_step(:begin_spring)
   expect keeper.named() is none
+}
+
+// A plain model, which takes a choice back by playing the whole year again without it.
+data Diary { start: Herd, taken: List<Step> = [], remembered: Int = 0 }
+
+fn replay(start: Herd, taken: [Step]) -> Herd {
+  var herd = start
+  for step in taken { steps.apply(edit herd, step) }
+  herd
+}
+
+fn Diary.herd(self) -> Herd { replay(@start, @taken) }
+
+fn Diary.take_step(edit self, step: Step) {
+  if step == :begin_spring {
+    self = Diary { start: replay(@herd(), [step]) }
+  } else if step is :pass_week | :shed {
+    @taken.push(step)
+  } else if replay(@herd(), [step]) != @herd() {
+    @taken.push(step)
+    @remembered = min(@remembered + 1, 10)
+  }
+}
+
+// Returns the latest choice, unless it's too far back or any antler would be different without it.
+fn Diary.take_back(edit self) -> Step? {
+  if @remembered == 0 { return none }
+  at = try @taken.find_last_where(step => step is not :pass_week | :shed)
+  rest = @taken[..at] + @taken[at + 1..]
+  if replay(@start, rest).members.map(it => it.animal) != @herd().members.map(it => it.animal) {
+    return none
+  }
+
+  latest = @taken[at]
+  (@taken, @remembered) = (rest, @remembered - 1)
+  latest
+}
+
+test "taking back gives the herd of a keeper who never made the choice" {
+  set_time_limit(120s)
+  var rng = random.new(u64(each(0..30)))
+  var keeper = Keeper {}, diary = Diary { start: first_herd() }, presses = 0
+  for _ in 0..150 {
+    if rng.chance(0.25) {
+      named = keeper.named()
+      expect named == diary.take_back()
+      if named is none { continue }
+      keeper.take_back()
+      presses += 1
+    } else {
+      step: Step = if rng.chance(0.1) {
+        :rename(rng.below(keeper.herd.members.size), "Elle {rng.below(3)}")
+      } else {
+        any_step(keeper.herd, edit rng)
+      }
+
+      keeper.take_step(step)
+      diary.take_step(step)
+    }
+
+    expect keeper.herd == diary.herd()
+  }
+
+  expect presses >= 5
 }

@@ -1,6 +1,6 @@
 import test_tabs { BrowserTab, becomes_true, css, wait }
 import ../pages { first_visit, is_on, play_to_winter, saved_herd, totals, weights }
-import ../rules/samples { first_herd, take_turn }
+import ../rules/samples { first_herd, paju, pass_summer, take_turn }
 
 with test_tabs
 
@@ -152,4 +152,32 @@ test "a parting, no lick and a planned lick are named, and outlast a look at the
   }
 
   expect saved_herd(tab) == first_herd()
+}
+
+test "a week settles a move, but not a later renaming, and taking that back keeps the week" {
+  tab = first_visit()
+  move_paju_to_the_shore(tab)
+  rename(tab, "Routa", "Tuisku")
+  tab.click("One week")
+  expect named(tab) == "Routa’s renaming to Tuisku"
+  tab.click("Take back")
+
+  var expected = first_herd()
+  expected.move(paju, :shore)
+  expected.pass_week()
+  expect saved_herd(tab) == expected and named(tab) is none
+}
+
+test "a running summer goes on through a press, which takes back none of its weeks" {
+  set_time_limit(120s)
+  tab = first_visit()
+  tab.type("Paju’s lick in weeks 1–4", "Ash")
+  tab.click("Let them grow")
+  expect becomes_true(20s, () => tab.is_visible("Week 10 of 12"))
+  tab.click("Take back")
+  expect tab.is_visible("Week 10 of 12") and becomes_true(20s, () => tab.is_visible("Autumn"))
+
+  var untouched = first_herd()
+  pass_summer(edit untouched)
+  expect saved_herd(tab) == untouched
 }
