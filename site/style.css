@@ -25,6 +25,17 @@
 
 html, body { background: var(--night) }
 
+/* A control that gets the focus is scrolled clear of the bars that stay in the window. */
+html { scroll-padding-block: 3.5rem }
+
+@media (max-width: 760px) {
+  html {
+    --season-bar: 3.25rem;
+    --bars: calc(var(--season-bar) + 3rem);
+    scroll-padding-block: 0 calc(var(--bars) + 24px);
+  }
+}
+
 h1, h2, h3 { margin: 0; font-family: var(--font-heading); font-weight: 500; letter-spacing: 0 }
 
 dialog.confirm h2 { margin-bottom: 16px }

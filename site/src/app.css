@@ -11,6 +11,6 @@ h1 em { font-size: 1.15rem; color: var(--foreground) }
 footer { display: flex; flex-wrap: wrap; align-items: center; justify-content: space-between; gap: 12px; margin-top: 16px }
 
 @media (max-width: 760px) {
-  .page { padding: 0 10px 76px }
+  .page { padding: 0 10px calc(var(--bars) + 24px) }
   header { gap: 0 20px }
 }

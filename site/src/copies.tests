@@ -312,7 +312,7 @@ test "on a phone, the Tab key goes through the three buttons, and each is in ful
   tab.resize(360, 740)
   for screen in Screen.all {
     tab.click(screen.label)
-    floor = if screen == :herd { tab.bounding_box(css(".season-bar")).y } else { 740.0 }
+    floor = if screen == :herd { tab.bounding_box(css(".take-back")).y } else { 740.0 }
     tab.focus("Download a copy")
     for label in ["Download a copy", "Open a copy…", "New herd…"] {
       box = tab.bounding_box(label)

@@ -85,9 +85,12 @@ pub fn choice(made: Choice) -> Text {
       other = stood[id].care.companion else panic("a parting that counts has parted a pair")
       "{stood[id].name}’s parting from {stood[other].name}"
     }
-    :plan_pasture(id, part, some(pasture)) => "{stood[id].name}’s plan for the {pasture.label} in weeks {weeks(part)}"
-    :plan_pasture(id, part, none) => "Clearing {stood[id].name}’s planned pasture in weeks {weeks(part)}"
-    :plan_lick(id, part, some(lick)) => "{stood[id].name}’s plan for {lick_name(lick)} in weeks {weeks(part)}"
+    :plan_pasture(id, part, some(pasture)) =>
+      "{stood[id].name}’s plan for the {pasture.label} in weeks {weeks(part)}"
+    :plan_pasture(id, part, none) =>
+      "Clearing {stood[id].name}’s planned pasture in weeks {weeks(part)}"
+    :plan_lick(id, part, some(lick)) =>
+      "{stood[id].name}’s plan for {lick_name(lick)} in weeks {weeks(part)}"
     :plan_lick(id, part, none) => "Clearing {stood[id].name}’s planned lick in weeks {weeks(part)}"
     :rename(id, name) => "{stood[id].name}’s renaming to {name}"
     :release(id) => "Letting {stood[id].name} go"

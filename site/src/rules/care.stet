@@ -25,7 +25,9 @@ pub data Standing { name: Name, care: Care, is_home: Bool }
 Care is Json
 Member is Json
 
-pub fn Member.standing(self) -> Standing { Standing { name: @name, care: @care, is_home: @is_home } }
+pub fn Member.standing(self) -> Standing {
+  Standing { name: @name, care: @care, is_home: @is_home }
+}
 
 // Companions have each other, are both at home and graze in the same pasture.
 pub fn are_in_pairs(members: [Member]) -> Bool {

@@ -86,7 +86,4 @@ select.lost { border: 1px dashed; background-color: var(--night); color: #a9b4dc
   .pair { display: block }
 
   select { font-size: 0.75rem }
-
-  /* A control that gets the focus is scrolled clear of the season's bar. */
-  select, .who button { scroll-margin-bottom: 76px }
 }

@@ -1,6 +1,8 @@
 import json
 import test_tabs { BrowserTab, becomes_true, css, wait }
-import ../pages { choose_file, download, first_visit, is_on, open_with, play_to_winter, saved_herd, totals, weights }
+import ../pages {
+  choose_file, download, first_visit, is_on, open_with, play_to_winter, saved_herd, totals, weights,
+}
 import ../rules/plan { Entry, Plan }
 import ../rules/samples { first_herd, ilta, paju, pass_year, ruska, take_turn, trio }
 
@@ -123,7 +125,7 @@ test "on a phone, the Tab key goes through a plan, each field is in full view, a
   set_time_limit(120s)
   tab = open_with(trio())
   tab.resize(360, 740)
-  floor = tab.bounding_box(css(".season-bar")).y
+  floor = tab.bounding_box(css(".take-back")).y
   tab.focus("Biera’s pasture in weeks 1–4")
   for weeks in ["1–4", "5–8", "9–12"] {
     for field in ["pasture", "lick"] {

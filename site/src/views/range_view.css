@@ -1,6 +1,6 @@
 .range { position: relative; margin-bottom: 12px; overflow: hidden; border-radius: var(--radius) }
 
-canvas { height: clamp(200px, min(23vw, 100vh - 510px), 340px); touch-action: pan-y }
+canvas { height: clamp(200px, min(23vw, 100vh - 550px), 340px); touch-action: pan-y }
 .can-grab { cursor: grab }
 .grabbing { cursor: grabbing }
 

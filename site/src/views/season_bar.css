@@ -11,7 +11,8 @@
     position: fixed;
     inset: auto 0 0;
     z-index: 2;
-    padding: 8px 12px;
+    height: var(--season-bar);
+    padding: 0 12px;
     border-top: 1px solid var(--line);
     background: var(--night);
   }

@@ -1,13 +1,14 @@
 import test_tabs { BrowserTab, becomes_true, css, wait }
-import ../pages { first_visit, is_on, play_to_winter, saved_herd, totals, weights }
-import ../rules/samples { first_herd, paju, pass_summer, take_turn }
+import ../pages { first_visit, is_on, open_with, play_to_winter, saved_herd, totals, weights }
+import ../rules/care { Name }
+import ../rules/samples { first_herd, paju, pass_summer, take_turn, trio }
 
 with test_tabs
 
 // What the page says that it would take back. It names something just when the button is enabled.
 fn named(tab: BrowserTab) -> Text? {
   said = tab.texts(css(".take-back p")).join("")
-  is_empty = said == "No choice to take back"
+  is_empty = said.starts_with("None to take back.")
   expect tab.is_disabled("Take back") == is_empty
   if is_empty { none } else { said }
 }
@@ -180,4 +181,46 @@ test "a running summer goes on through a press, which takes back none of its wee
   var untouched = first_herd()
   pass_summer(edit untouched)
   expect saved_herd(tab) == untouched
+}
+
+test "the keyboard takes choices back, and then goes on to the plans" {
+  tab = open_with(trio())
+  tab.click("Kelp shore")
+  tab.click("Salt")
+  tab.focus("Companion")
+  tab.press("tab")
+  tab.press("enter")
+  expect tab.is_focused("Take back") and named(tab) == "Aila’s move to the Kelp shore"
+  tab.press("space")
+  expect saved_herd(tab) == trio() and tab.is_focused(css(".take-back p"))
+  tab.press("tab")
+  expect tab.is_focused(css(".plans"))
+}
+
+test "the button and its words are in view from the pastures and the plans, and cover neither" {
+  set_time_limit(120s)
+  (width, height) = each((320, 640), (360, 740), (800, 600), (1280, 720))
+  name: Name = "Wwwwwwwwwwwwwwww"
+  var herd = first_herd()
+  herd.rename(paju, name)
+  tab = open_with(herd)
+  tab.resize(width, height)
+  floor = if width <= 760 { tab.bounding_box(css(".season-bar")).y } else { F64(height) }
+  for control in ["Kelp shore", "Companion", "Routa’s lick in weeks 9–12", "Pick {name}"] {
+    tab.type("{name}’s pasture in weeks 9–12", "Birch wood")
+    tab.focus(control)
+    (box, bar) = (tab.bounding_box(control), tab.bounding_box(css(".take-back")))
+    expect box.y + box.height <= bar.y or box.y >= bar.y + bar.height
+    for part in tab.bounding_boxes(css(".take-back > *")) {
+      expect part.x >= 0.0 and part.x + part.width <= F64(width)
+      expect part.y >= 0.0 and part.y + part.height <= floor
+    }
+
+    expect tab.bounding_box("Take back").height >= 32.0
+
+    // The page doesn't jump as the focus moves. A row above may get shorter, by a part of a pixel
+    // more than the browser makes up for.
+    tab.click("Take back")
+    expect named(tab) is none and (tab.bounding_box(control).y - box.y).abs() < 1.0
+  }
 }
