@@ -501,6 +501,9 @@ pub fn Herd.can_release(self, id: Id) -> Bool {
 
 pub fn Herd.release(edit self, id: Id) {
   claim if old @can_release(id) { not @is_home(id) }
+  claim every at, before in old @members {
+    @members[at].is_home == before.is_home or (at == id and before.is_home and @season == :winter)
+  }
 
   if @can_release(id) { care.send_off(edit @members, id) }
 }

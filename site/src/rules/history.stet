@@ -1,7 +1,7 @@
 // The keeper's latest choices, which can be taken back. They're never saved.
 import ./care { Standing }
 import ./herd { Herd }
-import ./steps { Step }
+import ./steps { Step, is_choice }
 
 const most_remembered = 10
 
@@ -25,8 +25,57 @@ pub fn History.latest(self, herd: Herd) -> Choice? {
   if @is_about(herd) { @choices.last() } else { none }
 }
 
+spec fn after(herd: Herd, step: Step) -> Herd {
+  var changed = herd
+  steps.apply(edit changed, step)
+  changed
+}
+
 // Takes a step, and returns the history that follows it.
 pub fn History.take_step(self, edit herd: Herd, step: Step) -> History {
+  // Remembering changes nothing that a step does, and only the latest choice is ever taken back.
+  claim if step is :take_back(without) and @latest(old herd)?.without != without {
+    herd == old herd
+  } else {
+    herd == after(old herd, step)
+  }
+
+  // A choice becomes the latest, unless it changed nothing.
+  claim if is_choice(step) {
+    result.latest(herd)
+      == (if herd == old herd {
+        @latest(herd)
+      } else {
+        Choice { step, without: old herd.standings() }
+      })
+  }
+
+  // The ten newest are kept in order, and taking one back uncovers the one before it.
+  spec had = if @is_about(old herd) { @choices } else { [] }
+  claim result.choices.is_empty() or result.is_about(herd)
+  claim if is_choice(step) {
+    all = if herd == old herd {
+      had
+    } else {
+      had + [Choice { step, without: old herd.standings() }]
+    }
+
+    result.choices == all[max(0, all.size - 10)..]
+  }
+
+  claim if step is :take_back(without) {
+    result.choices == (if had.last()?.without == without { had[..had.size - 1] } else { had })
+  }
+
+  // After a week, or the fall of the antlers, the latest choice is the same one or there's none.
+  // Taking it back then gives the herd that there would have been without it.
+  claim if step is :pass_week | :shed and result.latest(herd) is some(carried) {
+    @latest(old herd) is some(choice)
+      and carried.step == choice.step
+      and after(herd, :take_back(carried.without))
+        == after(after(old herd, :take_back(choice.without)), step)
+  }
+
   var choices: List<Choice> = if @is_about(herd) { @choices } else { [] }
   match step {
     :pass_week | :shed => {

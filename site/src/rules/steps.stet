@@ -48,6 +48,18 @@ pub fn Scene.undoes(self, earlier: Scene) -> Bool {
     or not @wall.sheds.starts_with(earlier.wall.sheds)
 }
 
+pub spec fn is_choice(step: Step) -> Bool {
+  step is not :pass_week | :shed | :begin_spring | :take_back(_)
+}
+
+// The same luck, date, wall and animals, however those stand.
+spec fn have_grown_alike(herd: Herd, other: Herd) -> Bool {
+  (herd.seed, herd.year, herd.season) == (other.seed, other.year, other.season)
+    and herd.wall == other.wall
+    and herd.members.size == other.members.size
+    and every id, member in other.members { herd.members[id].animal == member.animal }
+}
+
 spec fn edits_plan_of(step: Step, id: Id) -> Bool {
   step is :plan_pasture(named, _, _) | :plan_lick(named, _, _) and named == id
 }
@@ -94,6 +106,10 @@ pub fn apply(edit herd: Herd, step: Step) {
   claim if step is :take_back(standings) {
     if old herd.can_restore(standings) { herd.standings() == standings } else { herd == old herd }
   }
+
+  // Any choice can be taken straight back, and neither changes more than how the animals stand.
+  claim if is_choice(step) { herd.can_restore(old herd.standings()) }
+  claim if is_choice(step) or step is :take_back(_) { have_grown_alike(herd, old herd) }
 
   // Any other step changes no lick, pasture, name or plan but the one that it names, or a
   // companion's pasture. Only a step that begins a part of the summer brings in what's planned.
@@ -142,5 +158,18 @@ pub fn apply(edit herd: Herd, step: Step) {
     :rename(id, name) => herd.rename(id, name)
     :release(id) => herd.release(id)
     :take_back(standings) => herd.restore(standings)
+  }
+}
+
+// So a choice that's taken straight back leaves the very same herd. No code calls this.
+pub fn leaves_no_trace(edit herd: Herd, step: Step) {
+  proved require is_choice(step)
+  claim herd == old herd
+
+  standings = herd.standings()
+  apply(edit herd, step)
+  apply(edit herd, :take_back(standings))
+  prove every id, before in old herd.members {
+    herd.standings()[id] == before.standing() and herd.members[id] == before
   }
 }
