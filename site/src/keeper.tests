@@ -345,3 +345,17 @@ test "choices that couldn't be saved can be taken back, and that's saved once th
   tab.click("Take back")
   expect saved_herd(tab) == trio()
 }
+
+test "a tab that couldn't save takes back its choices without writing over another tab's herd" {
+  tab = open_with(trio())
+  tab.set_storage_full(true)
+  for choice in ["Chalk", "Ash"] { tab.click(choice) }
+  tab.set_storage_full(false)
+  tab.store(:local, "herd", json.encode(two_winters()))
+  tab.click("Take back")
+  expect tab.is_checked("Chalk") and saved_herd(tab) == two_winters()
+
+  // With nothing left unsaved, it follows the other tab again.
+  tab.click("Take back")
+  expect tab.is_visible("Year 2") and saved_herd(tab) == two_winters()
+}
