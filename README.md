@@ -84,7 +84,19 @@ lost.**
   is left alone, and every other pair stays together. Otherwise a pair parts only when the keeper
   parts it or one of them leaves. No choice changes the date or an antler, and only letting an
   animal go changes who's at home. An edit to a plan changes that one entry, and nothing else
-  changes a plan.
+  changes a plan. All this is apart from taking a choice back, which is next.
+
+**A choice that's taken straight back leaves no trace, and it's the one that the page named.**
+- Proved: a choice that's taken straight back leaves the very same herd, luck and all. The ten
+  newest choices that changed something are kept in order, and only the latest can be taken back,
+  from the very herd that it left. Taking back sends no animal off, and doesn't touch the date, the
+  wall, an antler or a bump. As time passes, the latest choice is never swapped for another.
+- Checked as each week passes and as the antlers drop: a choice is only kept if taking it back would
+  give the herd that there would have been without it.
+- Checked at every press, and tested: the latest choice is still the one that was on the screen.
+- Only tested: the words that name a choice, and that spring, a copy and a new herd forget the
+  choices. That every choice which could outlast a week does, and that several can then be taken
+  back, are compared with a model that plays the year again without them.
 
 **A plan does only what the keeper could have done by hand at that moment, and grows the same
 antlers, with the same knocks. Blank plans change nothing.**
@@ -113,8 +125,9 @@ forecast. A forecast changes nothing, and never gives away a knock that hasn't h
   60%, however they're grouped by earlier bumps, date, animal, lick, kind or cause.
 
 It's also proved that the herd is never empty, that spring sends off just those who have grown their
-set at age 9, and that companions have each other and share a pasture. Only a renaming changes a
-name, and never to one that's like another animal's. That a newcomer's isn't is only tested.
+set at age 9, and that companions have each other and share a pasture. Only a renaming, or taking
+one back, changes a name, and a renaming never gives one that's like another animal's. That a
+newcomer's isn't is only tested.
 
 ### Where the proofs stop
 
@@ -172,9 +185,11 @@ The result is saved like any choice. A reload forgets them, and there's no redo.
   A renaming, a plan that nothing has yet grown by, or a choice made in autumn outlasts it.
 - Spring settles every choice, since the newcomers' names, plans and pastures come from them. So an
   animal that was let go can only be brought back in the same winter.
-- **New herd** and **Open a copy** forget the choices. None can be taken back once another tab has
-  changed the herd either, since that would erase its work. A press that comes before this tab has
-  heard of the change is dropped, and the page says so.
+- **New herd** and **Open a copy** forget the choices. None can be taken back from a herd that
+  another tab has changed since, as that would erase its work. A press that comes before this tab
+  has heard of the change is dropped, and the page says so.
+- The button lies between the pastures and the plans, and stays at the window's edge when that's out
+  of view. On a phone it's just over the season's bar. A press doesn't pause the summer.
 
 ## What was decided where the brief is silent
 
@@ -219,7 +234,7 @@ The result is saved like any choice. A reload forgets them, and there's no redo.
 
 | In site/src | What it has |
 |-|-|
-| rules/ | The herd's rules and their claims, with no vars or views. Start at herd.stet. steps.stet has all that the page can do to a herd. plan.stet and care.stet have the plans, and forecast.stet what will come of them. |
+| rules/ | The herd's rules and their claims, with no vars or views. Start at herd.stet. steps.stet has all that the page can do to a herd. plan.stet and care.stet have the plans, and forecast.stet what will come of them. history.stet has the choices that can be taken back. |
 | art/ | The drawing. shape.stet turns an antler's grams into lines. |
 | views/ | The screens and their panels, each with its styles. |
 | keeper.stet, playback.stet, bench.stet, screens.stet | The page's state: the saved herd, the passing of time, what's being compared and which screen is showing. |
@@ -231,4 +246,6 @@ The page uses Stet's look, icons, tabs, dialog, toasts, tooltips, data_table and
 uploads, whose queue it has no use for. On a phone, the plans' table has cards of its own, since
 data_table's put each cell on a line, and the three parts read better side by side. It leaves out
 extra/zoomable, because the wall only scrolls one way and the bench already enlarges a pair, and
-extra/tree_view, because a calf has two parents and so has no one place in a tree.
+extra/tree_view, because a calf has two parents and so has no one place in a tree. It leaves out
+extra/undo too, which can't name its latest step or carry one past a week, and would bring back a
+whole earlier herd, date and all.
