@@ -26,6 +26,9 @@ The page is written in Stet, whose pages are experimental. It has only been trie
 
 ## The rules that it keeps
 
+A *step* is one of your choices, taking one back, or moving on a week or a season. A *set* is the
+pair of antlers that an animal grows in one year, and a *bump* is a knock that it remembers.
+
 **Growing tips share only the minerals left after the animal's own needs are met.**
 - Proved: each set starts from nothing, and grows for twelve weeks. In each of them, an animal's two
   antlers together gain exactly what it ate less what it needed, or nothing if it needed more. Its
@@ -44,7 +47,7 @@ The page is written in Stet, whose pages are experimental. It has only been trie
   the very same calves and wanderers in spring. No other animal's bumps change what a week does to
   one: what it eats, needs and grows, or whether and how it's knocked.
 - Proved: a calf's parents are a cow and a bull who were companions, aged 2 to 8, and not found to
-  be close kin. Each of its habits is within a step of one of theirs.
+  be close kin. Each of its habits is within one level of a parent's, on a scale of 1 to 9.
 - Only tested: that over whole lives, the calves of parents with old bumps grow just the same
   antlers as those of unhurt ones. Also how often knocks happen, that calves take after both
   parents, and that a quirk shows in the drawing. Who counts as close kin, and that a pair who may
@@ -55,9 +58,9 @@ The page is written in Stet, whose pages are experimental. It has only been trie
   that animal, side and year, and nothing else goes up with them. A set is on the wall before spring
   replaces it or its animal leaves. No two antlers share a label. No step that the page can take
   changes, moves or removes an antler on the wall, and looking one up by its label finds that one.
-- Proved: only three functions write to the browser's storage: the one that takes a step, and those
-  for **New herd** and **Open a copy**, which discard the herd together with its wall. The page
-  calls for those two, or for letting an animal go, only after a yes.
+- Proved: the page only writes to the browser's storage for a step, for **New herd** and for **Open
+  a copy**. Those last two discard the herd together with its wall. They only happen after a yes,
+  and so does letting an animal go.
 - Checked before every save, and tested: a step or a yes acts only on the herd that was on the
   screen, whatever another tab has saved since. A saved herd that can't be read isn't written over,
   except after a yes to **New herd** or **Open a copy**.
@@ -71,32 +74,34 @@ antlers.**
 
 **No antler leaves the wall without a yes to a question that told the truth about what would be
 lost.**
-- Proved: the antlers that a wall lacks are just those that don't hang on it unchanged, under the
-  same animal, side and year. A herd is replaced only after a yes to the question that was worded
-  for that very copy, or for a new herd, and for what was then found to be at stake.
-- Checked at every yes, and tested: the same antlers are still at stake, on the screen and in the
-  browser's save. If they aren't, the yes is dropped.
-- Only tested: finding what's at stake, and the question's words and figures.
+- Proved: a herd is replaced only after a yes to the question about that very copy, or about a new
+  herd. When two walls are compared, an antler counts as lost just if the copy doesn't have it
+  unchanged, under the same animal, side and year.
+- Checked at every yes, and tested: the antlers on the screen and in the browser's save are still
+  those that the question was about. If they aren't, the yes is dropped.
+- Only tested: that the right walls are compared, and the question's words and figures.
 
 **A choice changes only what it names, apart from companions parting and walking together.**
-- Proved: a choice of a lick or a name changes only the animal that it's for. A move takes an animal
-  and its companion, and nobody else. A new companion walks over, whoever was with either of the two
-  is left alone, and every other pair stays together. Otherwise a pair parts only when the keeper
-  parts it or one of them leaves. No choice changes the date or an antler, and only letting an
-  animal go changes who's at home. An edit to a plan changes that one entry, and nothing else
-  changes a plan. All this is apart from taking a choice back, which is next.
+- Proved: a lick or a name goes only to the animal that it's for. A move takes an animal and its
+  companion, and nobody else. A new companion walks over, any earlier companion of either loses its
+  partner, and every other pair stays together. Otherwise a pair parts only when the keeper parts it
+  or one of them leaves. No choice changes the date or an antler, and only letting an animal go
+  changes who's at home. An edit to a plan changes no other entry, though it may act at once. Only
+  an edit, or taking one back, changes a plan.
+- Pastures and licks are shared, so a choice for one animal can still change what others will grow.
 
 **A choice that's taken straight back leaves no trace, and it's the one that the page named.**
-- Proved: a choice that's taken straight back leaves the very same herd, luck and all. The ten
-  newest choices that changed something are kept in order, and only the latest can be taken back,
-  from the very herd that it left. Taking back sends no animal off, and doesn't touch the date, the
-  wall, an antler or a bump. As time passes, the latest choice is never swapped for another.
+- Proved: a choice that's taken straight back leaves the very same herd, luck and all. Until time
+  moves on or another tab changes the herd, the ten newest choices that changed something are kept
+  in order. Only the latest can be taken back. That sends no animal off, and doesn't touch the date,
+  the wall, an antler or a bump. After a week, or when the antlers drop, the latest choice is still
+  the same one, or there's none.
 - Checked as each week passes and as the antlers drop: a choice is only kept if taking it back would
   give the herd that there would have been without it.
 - Checked at every press, and tested: the latest choice is still the one that was on the screen.
 - Only tested: the words that name a choice, and that spring, a copy and a new herd forget the
-  choices. That every choice which could outlast a week does, and that several can then be taken
-  back, are compared with a model that plays the year again without them.
+  choices. Also which choices outlast a week, and that several can then be taken back, against a
+  model that plays the year again without them.
 
 **A plan does only what the keeper could have done by hand at that moment, and grows the same
 antlers, with the same knocks. Blank plans change nothing.**
@@ -104,8 +109,8 @@ antlers, with the same knocks. Blank plans change nothing.**
   that's planned for it or its companion, the elder's first. A blank, or the plan of an animal that
   has left, does nothing. The only other time that a plan acts is when an entry is set for the part
   under way, which makes that one choice unless it's overruled. No plan pairs or parts two animals.
-  A pasture is found to be overruled just when the animal wouldn't get it. A calf starts with its
-  mother's plan, and a wanderer with a blank one.
+  A planned pasture counts as overruled just when the companion's plan would take the animal
+  elsewhere. A calf starts with its mother's plan, and a wanderer with a blank one.
 - Only tested, against a model of a keeper who makes each choice by hand: that the antlers and the
   knocks are then the same, over many years. Also that a reload or a copy makes no plan act again.
 
@@ -119,29 +124,31 @@ forecast. A forecast changes nothing, and never gives away a knock that hasn't h
   at a forecast saves nothing.
 
 **Every knock is as likely on the left as on the right, whatever came before.**
-- Proved: a knock's side is an even toss of a generator that depends only on the herd's seed, the
-  date and the animal's number. No earlier bump, antler or choice can change it.
+- Proved: a knock's side is a coin toss that depends only on the herd's luck, the date and which
+  animal it is. No earlier bump, antler or choice can change it.
 - Only tested: that those tosses come out even. Of some 27,000 knocks, each side gets from 40% to
   60%, however they're grouped by earlier bumps, date, animal, lick, kind or cause.
 
 It's also proved that the herd is never empty, that spring sends off just those who have grown their
 set at age 9, and that companions have each other and share a pasture. Only a renaming, or taking
-one back, changes a name, and a renaming never gives one that's like another animal's. That a
-newcomer's isn't is only tested.
+one back, changes a name. A renaming never gives a name that another animal has, in capitals or
+small letters, but two names can still look alike, as when one has an invisible character. That a
+newcomer gets an unused name is only tested.
 
 ### Where the proofs stop
 
-- **A saved herd is checked as it's read,** against all that's proved of a herd at rest. So one is
-  refused if the set of this winter, or the last of an animal that has left, isn't on its wall, if
-  its antlers don't match its date, or if it names a parent or a branch that isn't there. So is one
-  with a field that this version doesn't know. Other edits aren't noticed, such as another name, a
-  few more grams on a tip, or an earlier pair cut out of the wall.
+- **A saved herd is checked as it's read, but not every edit shows.** It's refused if its wall lacks
+  this winter's sets or the last set of an animal that has left, if its antlers don't match its
+  date, if it names a parent or a branch that isn't there, or if it has a field that this version
+  doesn't know. Other edits aren't noticed, such as another name, a few more grams on a tip, or an
+  earlier pair cut out of the wall.
 - **Nothing is proved about panics.** A step that panics saves nothing. A test damages a save in
   some 6,000 ways, and each has to be refused, or else be a herd whose figures and shapes can be
   worked out and whose year can be played.
 - **The proofs are about the rules, and about which calls the page makes.** They trust Stet's
-  storage and its experimental model of a page. The few lines of keeper.stet that hand a step to the
-  rules are only tested, and so is that each button takes the step that it names.
+  storage and its experimental model of a page. It's only tested that each button takes the step
+  that it names, that keeper.stet hands that step to the rules, and that the result is saved.
+  Clearing the browser's storage erases the wall with no question.
 - **All that the page draws and says is only tested,** by page tests that read back its figures and
   lists, and sample its canvases. So are the limit of six animals, and when a wanderer comes.
 
@@ -200,7 +207,7 @@ The result is saved like any choice. A reload forgets them, and there's no redo.
   sooner. Bone takes a tint from the pasture that fed it.
 - A cow and a bull who are companions when spring comes have a calf, if both are aged 2 to 8, they
   aren't close kin, and the herd has fewer than six. Each of the calf's five habits comes from one
-  parent, give or take a step.
+  parent, give or take a level.
 - An animal leaves for the wild herd after its set at age 9, and you can let one go in any winter. A
   wanderer joins a herd that has fewer than four, or only one sex, if there's room.
 - Left and right are the animal's own, so its left antler is on your right.
