@@ -1,7 +1,8 @@
 // Going through a list by keyboard.
+import random
 import test_tabs { BrowserTab, css }
-import ../pages { first_visit, is_on, saved_herd, weights }
-import ../rules/samples { first_herd, paju, routa }
+import ../pages { first_visit, is_on, open_with, saved_herd, weights }
+import ../rules/samples { first_herd, paju, routa, trio }
 
 with test_tabs
 
@@ -50,4 +51,51 @@ test "each companion that's chosen directly is a choice, and acts at once" {
   expect is_on(tab, "Ruska", "Birch wood", "Salt") and tab.value("Companion") == "-1"
   for _ in 0..2 { tab.click("Take back") }
   expect weights(tab) == first_weights and tab.is_disabled("Take back")
+}
+
+const focused_list = ":is(select, input[type=radio]):focus"
+
+// The words of the entry that the focused list shows.
+fn on_show(tab: BrowserTab) -> Text {
+  if tab.count(css("select:focus")) == 0 { return tab.name_of(css(":focus")) }
+  tab.texts(css("select:focus option:checked")).join("")
+}
+
+// The Tab key finds the lists, so this covers any that's added to the screen.
+test "in every list, keys choose just the entry that they end on, as choosing it directly does" {
+  set_time_limit(5m)
+  var rng = random.new(1), herd = trio(), lists = 0, choices = 0
+  herd.set_companion(1, 2)
+  tab = open_with(herd)
+  tab.set_frame_rate(1)
+  keys = ["down", "down", "down", "up", "right", "left", "home", "end", "b", "s"]
+  tab.focus("Aila")
+  while not tab.is_focused("Download a copy") {
+    if tab.count(css(focused_list)) == 0 {
+      tab.press("tab")
+      continue
+    }
+
+    lists += 1
+    (name, began) = (tab.name_of(css(":focus")), on_show(tab))
+    is_select = tab.count(css("select:focus")) == 1
+    for _ in 0..4 { tab.press(keys[rng.below(keys.size)]) }
+    reached = on_show(tab)
+    tab.press("tab")
+    if reached == began {
+      expect saved_herd(tab) == herd and tab.is_disabled("Take back")
+      continue
+    }
+
+    choices += 1
+    by_keys = saved_herd(tab)
+    tab.click("Take back")
+    expect saved_herd(tab) == herd and tab.is_disabled("Take back")
+    if is_select { tab.type(name, reached) } else { tab.click(reached) }
+    expect saved_herd(tab) == by_keys and by_keys != herd
+    tab.click("Take back")
+    tab.press_in(if is_select { name } else { began }, "tab")
+  }
+
+  expect lists == 21 and 10 <= choices < lists
 }
