@@ -88,6 +88,7 @@ lost.**
   or one of them leaves. No choice changes the date or an antler, and only letting an animal go
   changes who's at home. An edit to a plan changes no other entry, though it may act at once. Only
   an edit, or taking one back, changes a plan.
+- Only tested, on every list of the herd's screen: that keys choose just the entry that they end on.
 - Pastures and licks are shared, so a choice for one animal can still change what others will grow.
 
 **A choice that's taken straight back leaves no trace, and it's the one that the page named.**
@@ -175,8 +176,19 @@ can be edited in any season, and stay from year to year.
 - An overruled pasture is marked in every season, even in a winter after which the elder will leave.
 - A calf is born where its mother spent the winter, and then follows its own copy of her plan. So it
   stays behind if she only moves because of her companion's plan.
-- A plan's fields are the browser's own lists. Where the arrow keys change a closed list, each press
-  is an edit, and for the part under way it acts at once. Opening the list first avoids that.
+
+## Choosing by keyboard
+
+**An entry that you reach by keys acts when you leave the list, or press Enter.** Until then it's
+marked "Not chosen yet", and Escape drops it. That goes for the pastures, the licks, the companion
+and each field of a plan.
+
+- It's one choice, and entries that are only passed do nothing, even while the summer is running.
+  Ending on the entry that's already chosen changes nothing.
+- Choosing by mouse or touch, or picking from a list that's been opened, acts at once. A press on the
+  list drops an entry that was waiting.
+- A press anywhere else leaves the list, so the entry acts first. If the press is on **Take back**,
+  that's then the choice that goes.
 
 ## Taking back a choice
 
@@ -243,7 +255,7 @@ The result is saved like any choice. A reload forgets them, and there's no redo.
 |-|-|
 | rules/ | The herd's rules and their claims, with no vars or views. Start at herd.stet. steps.stet has all that the page can do to a herd. plan.stet and care.stet have the plans, and forecast.stet what will come of them. history.stet has the choices that can be taken back. |
 | art/ | The drawing. shape.stet turns an antler's grams into lines. |
-| views/ | The screens and their panels, each with its styles. |
+| views/ | The screens and their panels, each with its styles. Any list of choices goes in choice_list.stet's wrapper, which makes keys wait. |
 | keeper.stet, playback.stet, bench.stet, screens.stet | The page's state: the saved herd, the passing of time, what's being compared and which screen is showing. |
 | saves.stet, damage.tests, golden/ | Which saves and copies are read and which are refused, and one from the first version. |
 | stakes.stet, copies.tests | What replacing the herd would cost, and the tests of downloading and opening a copy. |
@@ -255,4 +267,5 @@ data_table's put each cell on a line, and the three parts read better side by si
 extra/zoomable, because the wall only scrolls one way and the bench already enlarges a pair, and
 extra/tree_view, because a calf has two parents and so has no one place in a tree. It leaves out
 extra/undo too, which can't name its latest step or carry one past a week, and would bring back a
-whole earlier herd, date and all.
+whole earlier herd, date and all. The lists are the browser's own, and not the Select of
+widgets/menus, where Tab closes the list without choosing.

@@ -5,39 +5,46 @@ import ../rules/plan { Part }
 import ../rules/reindeer { Id }
 import ../rules/spring
 import ../words
+import ./choice_list { ChoiceList, choice_list }
 
 pub view CarePanel(id: Id) {
   live care = keeper.herd.members[id].care
+  live pastures = choice_list(@care.pasture, on.choose: keeper.move(id, value))
+  live licks = choice_list(@care.lick, on.choose: keeper.set_lick(id, value))
 
   <section class="panel care">
-    <fieldset class="pastures">
-      <legend>"Pasture " <small>"More than two animals crowd it."</small></legend>
-      for pasture in Pasture.all {
-        <Choice
-          group="pasture"
-          label={pasture.label}
-          note={words.pasture_note(pasture)}
-          is_chosen={@care.pasture == pasture}
-          on.choose={keeper.move(id, pasture)}
-        >
-          <ForageBars pasture={pasture}/>
-        </Choice>
-      }
-    </fieldset>
-    <fieldset class="licks">
-      <legend>
-        "Mineral lick " <small>"Its users share {grazing.lick_grams} g a week."</small>
-      </legend>
-      for lick in Lick.all {
-        <Choice
-          group="lick"
-          label={lick.label}
-          note={lick.effect}
-          is_chosen={@care.lick == lick}
-          on.choose={keeper.set_lick(id, lick)}
-        />
-      }
-    </fieldset>
+    <ChoiceList list={@pastures}>
+      <fieldset class="pastures">
+        <legend>"Pasture " <small>"More than two animals crowd it."</small></legend>
+        for pasture in Pasture.all {
+          <Choice
+            group="pasture"
+            label={pasture.label}
+            note={words.pasture_note(pasture)}
+            is_chosen={@pastures.shown == pasture}
+            on.choose={@pastures.reach(pasture)}
+          >
+            <ForageBars pasture={pasture}/>
+          </Choice>
+        }
+      </fieldset>
+    </ChoiceList>
+    <ChoiceList list={@licks}>
+      <fieldset class="licks">
+        <legend>
+          "Mineral lick " <small>"Its users share {grazing.lick_grams} g a week."</small>
+        </legend>
+        for lick in Lick.all {
+          <Choice
+            group="lick"
+            label={lick.label}
+            note={lick.effect}
+            is_chosen={@licks.shown == lick}
+            on.choose={@licks.reach(lick)}
+          />
+        }
+      </fieldset>
+    </ChoiceList>
     <CompanionField id={id}/>
   </section>
 }
@@ -68,25 +75,28 @@ view ForageBars(pasture: Pasture) {
 }
 
 view CompanionField(id: Id) {
-  live companion = keeper.herd.members[id].care.companion
+  live companions =
+    choice_list(keeper.herd.members[id].care.companion, on.choose: keeper.set_companion(id, value))
   live outlook = spring.outlook(keeper.herd.members, id)
 
   <div class="companion">
-    <label>
-      "Companion"
-      <select
-        value={@companion.map(other => Int(other)) else -1}
-        on.change={keeper.set_companion(id, Size.of(value))}
-      >
-        <option value="-1">"Nobody"</option>
-        for other in keeper.herd.at_home() if other != id {
-          member = keeper.herd.members[other]
-          <option value="{other}">
-            "{member.name} ({member.animal.nature.temper.name} {member.animal.nature.sex.name})"
-          </option>
-        }
-      </select>
-    </label>
+    <ChoiceList list={@companions}>
+      <label>
+        "Companion"
+        <select
+          value={@companions.shown.map(other => Int(other)) else -1}
+          on.change={@companions.reach(Size.of(value))}
+        >
+          <option value="-1">"Nobody"</option>
+          for other in keeper.herd.at_home() if other != id {
+            member = keeper.herd.members[other]
+            <option value="{other}">
+              "{member.name} ({member.animal.nature.temper.name} {member.animal.nature.sex.name})"
+            </option>
+          }
+        </select>
+      </label>
+    </ChoiceList>
     <p class="hint">{words.company(keeper.herd.companion_temper(id))}</p>
     <p class="hint" class.expecting={@outlook == :calf}>{words.outlook(@outlook)}</p>
   </div>

@@ -7,6 +7,7 @@ header { grid-column: 1 / -1; display: flex; flex-wrap: wrap; align-items: basel
 .plans :global(table) { width: 100%; table-layout: fixed }
 .plans :global(th) { background: var(--panel) }
 .plans :global(:is(th, td)) { padding-inline: 6px; vertical-align: top; white-space: normal }
+.plans :global(td:has(.waiting)) { overflow: visible }
 .plans :global(th:first-child) { width: 7.5em }
 .plans :global(th:nth-child(n + 5)) { width: 7.4em }
 
@@ -18,10 +19,12 @@ header { grid-column: 1 / -1; display: flex; flex-wrap: wrap; align-items: basel
 /* The two fields are side by side where there's room, and otherwise one over the other. */
 .entry { display: flex; flex-wrap: wrap; gap: 4px }
 .entry p { flex: 1 0 100%; margin: 0; font-size: 0.8rem; line-height: 1.3 }
+.entry :global(.choice-list) { flex: 1 1 6.4em; width: 0; font-size: 0.8rem }
+.entry :global(.choice-list:first-child) { flex-basis: 8.2em }
 
 select {
-  flex: 1 1 6.4em;
-  width: 0;
+  display: block;
+  width: 100%;
   min-width: 0;
   margin: 0;
   padding-inline: 6px 18px;
@@ -29,10 +32,9 @@ select {
   border-radius: 8px;
   background-color: #3a2f22;
   background-position-x: right 9px, right 5px;
-  font-size: 0.8rem;
+  font-size: inherit;
 }
 
-select:first-child { flex-basis: 8.2em }
 select.blank { border-color: var(--line); background-color: var(--night); color: var(--muted-foreground) }
 select.lost { border: 1px dashed; background-color: var(--night); color: #a9b4dc; text-decoration: line-through }
 
@@ -85,5 +87,5 @@ select.lost { border: 1px dashed; background-color: var(--night); color: #a9b4dc
   .who { display: flex; flex-wrap: wrap; align-items: baseline; gap: 0 8px }
   .pair { display: block }
 
-  select { font-size: 0.75rem }
+  .entry :global(.choice-list) { font-size: 0.75rem }
 }

@@ -10,6 +10,7 @@ import ../rules/herd { Herd }
 import ../rules/plan { Part }
 import ../rules/reindeer { Id }
 import ../words
+import ./choice_list { ChoiceList, choice_list }
 import ./forecast_figure { ForecastFigure }
 
 data Line { id: Id, name: Text }
@@ -95,27 +96,33 @@ view PartCell(id: Id, part: Part) {
   live name = keeper.herd.members[id].name
   live entry = keeper.herd.members[id].care.plan.entry(part)
   live winner = care.overruled_by(keeper.herd.members, id, part)
+  live pastures = choice_list(@entry.pasture, on.choose: keeper.plan_pasture(id, part, value))
+  live licks = choice_list(@entry.lick, on.choose: keeper.plan_lick(id, part, value))
 
   <div class="entry">
-    <select
-      aria-label="{@name}’s pasture in weeks {words.weeks(part)}"
-      class.blank={@entry.pasture is none}
-      class.lost={@winner is not none}
-      value={@entry.pasture}
-      on.change={keeper.plan_pasture(id, part, value)}
-    >
-      <option value="">"Keep pasture"</option>
-      for pasture in Pasture.all { <option value={pasture.name}>{pasture.label}</option> }
-    </select>
-    <select
-      aria-label="{@name}’s lick in weeks {words.weeks(part)}"
-      class.blank={@entry.lick is none}
-      value={@entry.lick}
-      on.change={keeper.plan_lick(id, part, value)}
-    >
-      <option value="">"Keep lick"</option>
-      for lick in Lick.all { <option value={lick.name}>{lick.label}</option> }
-    </select>
+    <ChoiceList list={@pastures}>
+      <select
+        aria-label="{@name}’s pasture in weeks {words.weeks(part)}"
+        class.blank={@pastures.shown is none}
+        class.lost={@winner is not none and not @pastures.is_waiting}
+        value={@pastures.shown}
+        on.change={@pastures.reach(value)}
+      >
+        <option value="">"Keep pasture"</option>
+        for pasture in Pasture.all { <option value={pasture.name}>{pasture.label}</option> }
+      </select>
+    </ChoiceList>
+    <ChoiceList list={@licks}>
+      <select
+        aria-label="{@name}’s lick in weeks {words.weeks(part)}"
+        class.blank={@licks.shown is none}
+        value={@licks.shown}
+        on.change={@licks.reach(value)}
+      >
+        <option value="">"Keep lick"</option>
+        for lick in Lick.all { <option value={lick.name}>{lick.label}</option> }
+      </select>
+    </ChoiceList>
     if @winner is some(other) {
       <p class="overruled">"Overruled by {keeper.herd.members[other].name}"</p>
     }
