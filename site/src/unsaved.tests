@@ -1,6 +1,10 @@
 // Playing on after a save has failed.
+import json
+import random
 import test_tabs { BrowserTab, becomes_true, css }
-import ./pages { first_visit, play_to_winter, saved_herd }
+import ./pages { choose_herd, first_visit, play_to_winter, saved_herd }
+import ./rules/herd { Herd }
+import ./rules/samples { first_herd, trio }
 
 with test_tabs
 
@@ -49,4 +53,79 @@ test "a tab that leaves another's save alone gives that as its reason" {
   tab.click("One week")
   expect tab.is_visible("Week 11 of 12") and saved_herd(tab) == theirs
   expect theirs.season == :summer(7) and blames_another_tab(tab)
+}
+
+// How a herd that isn't saved can come to be on the screen.
+type Start = first_step | later_step | copy_over_herd | copy_over_unreadable | copy_over_other_tab
+
+// Leaves the storage full, and returns the herd on the screen.
+fn fail_to_save(tab: BrowserTab, start: Start) -> Herd {
+  tab.set_storage_full(false)
+  tab.store(:local, "herd", match start {
+    :first_step => none
+    :copy_over_unreadable => Text("damaged")
+    else => json.encode(trio())
+  })
+
+  tab.reload()
+  tab.set_storage_full(true)
+  if start is :first_step | :later_step | :copy_over_other_tab { tab.click("One week") }
+  if start is :first_step | :later_step {
+    var herd = if start == :first_step { first_herd() } else { trio() }
+    herd.pass_week()
+    return herd
+  }
+
+  if start == :copy_over_other_tab { tab.store(:local, "herd", json.encode(trio(seed: 3))) }
+  choose_herd(tab, trio(seed: 2))
+  tab.click("Open the copy")
+  trio(seed: 2)
+}
+
+type Mishap = cleared | other_herd | other_unreadable
+
+test "whatever befalls the storage, a step saves just when it can, and the warning says why not" {
+  set_time_limit(5m)
+  start = each(Start.all)
+  var rng = random.new(Int(start)), others = 10, rescues = 0, refusals = 0
+  tab = first_visit()
+  for _ in 0..6 {
+    var shown = fail_to_save(tab, start), is_theirs = false
+    for _ in 0..4 {
+      for _ in 0..rng.below(3) {
+        mishap = [Mishap.cleared, :cleared, :other_herd, :other_unreadable][rng.below(4)]
+        is_heard = rng.chance(0.7)
+        others += 1
+        is_theirs = mishap != :cleared
+        saved: Text? = match mishap {
+          :cleared => none
+          :other_herd => json.encode(trio(seed: u32(others)))
+          :other_unreadable => "from version {others}"
+        }
+
+        tab.store(:local, "herd", saved, is_heard: is_heard)
+        if is_heard {
+          expect if is_theirs { blames_another_tab(tab) } else { blames_storage(tab) }
+        }
+      }
+
+      is_full = rng.chance(0.4)
+      before = tab.stored(:local, "herd")
+      tab.set_storage_full(is_full)
+      tab.click("One week")
+      shown.pass_week()
+      if not is_full and not is_theirs {
+        expect saved_herd(tab) == shown and warning(tab) == ""
+        expect tab.stored_keys(:local) == ["herd"]
+        if before is none { rescues += 1 }
+        break
+      }
+
+      expect tab.stored(:local, "herd") == before
+      expect if is_theirs { blames_another_tab(tab) } else { blames_storage(tab) }
+      if is_theirs and not is_full { refusals += 1 }
+    }
+  }
+
+  expect rescues > 0 and refusals > 0
 }
