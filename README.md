@@ -64,7 +64,8 @@ pair of antlers that an animal grows in one year, and a *bump* is a knock that i
 - Checked before every save, and tested: a step or a yes acts only on the herd that was on the
   screen, whatever another tab has saved since. A saved herd that can't be read isn't written over,
   except after a yes to **New herd** or **Open a copy**.
-- Only tested: that a save from the page's first version is still read.
+- Only tested: that a save from the page's first version is still read. Also that after a failed
+  save, a step saves just when there's room and no other tab's change, and the warning's reason.
 
 **A copy opens as exactly the herd that was downloaded, and the same choices then grow the same
 antlers.**
@@ -227,8 +228,11 @@ The result is saved like any choice. A reload forgets them, and there's no redo.
   browser that's killed can lose its last minute of saves, and of two tabs that save within a few
   milliseconds, one may lose its change. The herd grows by about 15 KB a year, which leaves room for
   some 300 years. **Download a copy** is the safeguard.
-- If a save fails you can play on, under a warning that stays until one works. The first visit's
-  herd is saved at your first step.
+- If a save fails you can play on, under a warning that stays until one works. Once there's room,
+  the next step saves the herd on the screen, even if the storage has been cleared. But if another
+  tab has saved a change meanwhile, no step writes over that. The warning then says so, and that
+  **Download a copy** keeps this herd.
+- The first visit's herd is saved at your first step.
 - A copy has the herd on the screen, saved or not, in a file such as herd-year-5.json. Downloading
   it changes nothing.
 - A herd opens from a file, which is read just as a save is. Choosing one pauses the summer, and any
@@ -258,7 +262,7 @@ The result is saved like any choice. A reload forgets them, and there's no redo.
 | views/ | The screens and their panels, each with its styles. Any list of choices goes in choice_list.stet's wrapper, which makes keys wait. |
 | keeper.stet, playback.stet, bench.stet, screens.stet | The page's state: the saved herd, the passing of time, what's being compared and which screen is showing. |
 | saves.stet, damage.tests, golden/ | Which saves and copies are read and which are refused, and one from the first version. |
-| stakes.stet, copies.tests | What replacing the herd would cost, and the tests of downloading and opening a copy. |
+| stakes.stet, copies.tests, unsaved.tests | What replacing the herd would cost, and the tests of downloading and opening a copy, and of failed saves. |
 | words.stet | How the herd's facts are worded. |
 
 The page uses Stet's look, icons, tabs, dialog, toasts, tooltips, data_table and the file button of

@@ -105,7 +105,13 @@ view Page() {
     if keeper.is_unsaved {
       <div class="alert warning unsaved" role="alert">
         <strong>"Your latest changes aren’t saved."</strong>
-        <p>"This browser’s storage is full or turned off, so they’ll be lost when you leave."</p>
+        <p>
+          if keeper.is_overtaken {
+            "Another tab has saved a change, which this one won’t write over. Download a copy keeps this herd."
+          } else {
+            "This browser’s storage was full or turned off. They’ll be lost unless a later step can be saved."
+          }
+        </p>
       </div>
     }
     <main key={(keeper.herd.seed, keeper.replacements)}>

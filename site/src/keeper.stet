@@ -28,13 +28,19 @@ live saved = storage.slot(
 )
 
 // A copy that has been opened in place of an unreadable save, and hasn't yet been written over it.
-data Waiting { herd: Herd, unreadable: Text }
+var waiting: Herd? = none
 
-var waiting: Waiting? = none
-
-pub live herd = @waiting?.herd else @saved.value
+pub live herd = @waiting else @saved.value
 pub live is_unreadable = @saved.is_unreadable and @waiting is none
 pub live is_unsaved = @saved.has_failed or @waiting is not none
+
+// While the herd is unsaved, this is the one save that it may be written over.
+var replaceable: Text? = none
+
+// Whether the herd is unsaved, and another tab has saved something else in that one's place.
+pub var is_overtaken = false
+
+live other_tabs = storage.watch(save_key, on.outside_change: check_for_other_save())
 
 // While the save can't be read, `herd` is only a stand-in, and there's no scene.
 pub live scene: Scene? = if @is_unreadable { none } else { Scene.of(@herd) }
@@ -118,14 +124,18 @@ fn change(step: Step, take seen: Scene?) -> Bool {
     return false
   }
 
-  so_far = @history
+  // A slot takes a save that has been cleared for another tab's change, and would never save again.
+  if @is_unsaved and @replaceable is not none and saved_text() is none { save_afresh(@herd) }
+
+  (so_far, was_unsaved) = (@history, @is_unsaved)
   if edit @waiting is some(waiting) {
-    @history = so_far.take_step(edit waiting.herd, step)
+    @history = so_far.take_step(edit waiting, step)
     save_waiting()
   } else {
     @history = @saved.change(herd => so_far.take_step(edit herd, step))
   }
 
+  if not was_unsaved { note_replaceable() }
   true
 }
 
@@ -133,7 +143,27 @@ fn change(step: Step, take seen: Scene?) -> Bool {
 pub fn saved_text() -> Text? { Storage.get(:local, save_key) }
 
 // Takes in whatever another tab has saved that this one hasn't heard of.
-pub fn catch_up() { @saved.read_again() }
+pub fn catch_up() {
+  @saved.read_again()
+  check_for_other_save()
+}
+
+fn check_for_other_save() {
+  @is_overtaken = @is_unsaved and saved_text() is some(text) and @replaceable != text
+}
+
+// This tab has just tried to write over the save, as it had a right to.
+fn note_replaceable() {
+  @replaceable = if @is_unsaved { saved_text() } else { none }
+  @is_overtaken = false
+}
+
+// Writes over whatever is saved.
+fn save_afresh(take kept: Herd) {
+  @waiting = none
+  @saved.set(kept)
+  note_replaceable()
+}
 
 pub fn stake() -> Stake { Stake.of(@scene, saved_text()) }
 
@@ -148,9 +178,8 @@ pub fn start_over(told: Stake) {
 
   // A slot won't write over text that it can't read unless it can keep a copy, which may not fit.
   if told.unreadable is not none and Storage.set(:local, save_key, none) { @saved.read_again() }
-  @waiting = none
   @history = History()
-  @saved.set(founding.founded(u32(Random.below(1_000_000_000))))
+  save_afresh(founding.founded(u32(Random.below(1_000_000_000))))
 }
 
 // This replaces the herd and its wall with a copy's, for good. Returns whether it did.
@@ -161,8 +190,14 @@ pub fn open_copy(opened: Herd, told: Stake) -> Bool {
     return false
   }
 
-  @waiting = told.unreadable.map(unreadable => Waiting { herd: opened, unreadable })
-  if @waiting is none { @saved.set(opened) } else { save_waiting() }
+  if told.unreadable is none {
+    save_afresh(opened)
+  } else {
+    @waiting = opened
+    note_replaceable()
+    save_waiting()
+  }
+
   @history = History()
   @replacements += 1
   @last_scene = @scene
@@ -172,9 +207,8 @@ pub fn open_copy(opened: Herd, told: Stake) -> Bool {
 // This goes around the slot, which would keep the unreadable text too. It's a single write, so that
 // text is still there if the herd doesn't fit.
 fn save_waiting() {
-  Waiting { herd: opened, unreadable } = @waiting else return
-  if Storage.set_if_unchanged(:local, save_key, unreadable, saves.write_herd(opened)) {
-    @saved.set(opened)
-    @waiting = none
+  opened = @waiting else return
+  if Storage.set_if_unchanged(:local, save_key, @replaceable, saves.write_herd(opened)) {
+    save_afresh(opened)
   }
 }

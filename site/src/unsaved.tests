@@ -2,7 +2,7 @@
 import json
 import random
 import test_tabs { BrowserTab, becomes_true, css }
-import ./pages { choose_herd, first_visit, play_to_winter, saved_herd }
+import ./pages { choose_herd, first_visit, open_with, play_to_winter, saved_herd }
 import ./rules/herd { Herd }
 import ./rules/samples { first_herd, trio }
 
@@ -82,50 +82,50 @@ fn fail_to_save(tab: BrowserTab, start: Start) -> Herd {
   trio(seed: 2)
 }
 
-type Mishap = cleared | other_herd | other_unreadable
+type Mishap = nothing | cleared | other_herd | other_unreadable
 
 test "whatever befalls the storage, a step saves just when it can, and the warning says why not" {
   set_time_limit(5m)
   start = each(Start.all)
-  var rng = random.new(Int(start)), others = 10, rescues = 0, refusals = 0
+  var rng = random.new(Int(start))
   tab = first_visit()
-  for _ in 0..6 {
+  for (first, second) in Mishap.all.flat_map(one => Mishap.all.map(other => (one, other))) {
     var shown = fail_to_save(tab, start), is_theirs = false
-    for _ in 0..4 {
-      for _ in 0..rng.below(3) {
-        mishap = [Mishap.cleared, :cleared, :other_herd, :other_unreadable][rng.below(4)]
-        is_heard = rng.chance(0.7)
-        others += 1
-        is_theirs = mishap != :cleared
+    for (mishap, is_full) in [(first, true), (second, false), (Mishap.cleared, false)] {
+      if mishap != :nothing {
         saved: Text? = match mishap {
-          :cleared => none
-          :other_herd => json.encode(trio(seed: u32(others)))
-          :other_unreadable => "from version {others}"
+          :other_herd => json.encode(trio(seed: 4))
+          :other_unreadable => Text("from a later version")
+          else => none
         }
 
+        is_heard = rng.chance(0.5)
+        is_theirs = saved is not none
         tab.store(:local, "herd", saved, is_heard: is_heard)
         if is_heard {
           expect if is_theirs { blames_another_tab(tab) } else { blames_storage(tab) }
         }
       }
 
-      is_full = rng.chance(0.4)
       before = tab.stored(:local, "herd")
       tab.set_storage_full(is_full)
       tab.click("One week")
       shown.pass_week()
-      if not is_full and not is_theirs {
-        expect saved_herd(tab) == shown and warning(tab) == ""
-        expect tab.stored_keys(:local) == ["herd"]
-        if before is none { rescues += 1 }
-        break
-      }
-
+      if not is_full and not is_theirs { break }
       expect tab.stored(:local, "herd") == before
       expect if is_theirs { blames_another_tab(tab) } else { blames_storage(tab) }
-      if is_theirs and not is_full { refusals += 1 }
     }
-  }
 
-  expect rescues > 0 and refusals > 0
+    expect saved_herd(tab) == shown and warning(tab) == "" and tab.stored_keys(:local) == ["herd"]
+  }
+}
+
+test "taking back the one unsaved choice saves the herd too, once the storage has been cleared" {
+  tab = open_with(trio())
+  tab.set_storage_full(true)
+  tab.click("Chalk")
+  tab.set_storage_full(false)
+  tab.store(:local, "herd", none)
+  tab.click("Take back")
+  expect saved_herd(tab) == trio() and warning(tab) == ""
 }
