@@ -1,7 +1,8 @@
-import test_tabs { BrowserTab, css }
-import ../pages { open_with, saved_herd, two_winters }
+import test_tabs { BrowserTab, becomes_true, css }
+import ../pages { first_visit, open_with, play_to_winter, saved_herd, two_winters }
 import ../rules/care { Care }
-import ../rules/samples { trio }
+import ../rules/reindeer { Parents }
+import ../rules/samples { ilta, paju, routa, ruska, trio }
 
 with test_tabs
 
@@ -80,5 +81,27 @@ test "pairing Paju with Ruska changes no lick, and moves nobody but Ruska" {
     ("Ruska", Care { pasture: :fell, lick: :salt, companion: 0 }),
     ("Hilla", Care { pasture: :shore, lick: :chalk }),
     ("Routa", Care { pasture: :fell, lick: :ash }),
+  ]
+}
+
+// What's said beside the Companion list about calves that there's no room for.
+fn crowded_out(tab: BrowserTab) -> List<Text> { tab.texts(css(".companion p", showing: "no room")) }
+
+test "the pair whose calf a new pair has taken the room of is named, until there's room for both" {
+  set_time_limit(120s)
+  tab = first_visit()
+  tab.click("Paju")
+  expect crowded_out(tab).is_empty()
+  tab.type("Companion", "Routa (playful bull)")
+  expect crowded_out(tab) == ["There’s no room for Ilta and Ruska’s calf."]
+
+  play_to_winter(tab)
+  for press in ["Hilla", "Let Hilla go", "Let go"] { tab.click(press) }
+  expect crowded_out(tab).is_empty()
+  expect becomes_true(20s, () => tab.attribute("Wait for spring", "aria-disabled") != "true")
+  tab.click("Wait for spring")
+  expect saved_herd(tab).members[6..].map(calf => (calf.name, calf.animal.nature.parents)) == [
+    ("Kuura", Parents { mother: paju, father: routa }),
+    ("Pihka", Parents { mother: ilta, father: ruska }),
   ]
 }
