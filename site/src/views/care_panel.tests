@@ -1,8 +1,11 @@
+import json
+import random
 import test_tabs { BrowserTab, becomes_true, css }
 import ../pages { first_visit, open_with, play_to_winter, saved_herd, two_winters }
-import ../rules/care { Care }
-import ../rules/reindeer { Parents }
-import ../rules/samples { ilta, paju, routa, ruska, trio }
+import ../rules/care { Care, Name }
+import ../rules/herd { Herd }
+import ../rules/reindeer { Id, Parents }
+import ../rules/samples { ilta, member, paju, routa, ruska, take_turn, trio }
 
 with test_tabs
 
@@ -104,4 +107,45 @@ test "the pair whose calf a new pair has taken the room of is named, until there
     ("Kuura", Parents { mother: paju, father: routa }),
     ("Pihka", Parents { mother: ilta, father: ruska }),
   ]
+}
+
+// Whether spring would bring a cow a calf, if those in `leaving` were let go first.
+fn would_calve(take herd: Herd, cow: Id, leaving: [Id]) -> Bool {
+  take_turn(edit herd, :winter)
+  for id in leaving { herd.release(id) }
+  herd.begin_spring()
+  herd.is_nursing(cow)
+}
+
+test "whoever is picked, just the pairs are named that would have a calf if they were alone" {
+  set_time_limit(5m)
+  names: List<Name> = ["Aila", "Biera", "Cuoika", "Dure", "Elle", "Filpa"]
+  var rng = random.new(1), counts = Set<Int>()
+  tab = open_with(trio())
+  for round in 0..16 {
+    var herd = Herd(1, List.filled_by(6 - round % 3, id => {
+      age = [1, 2, 4, 4, 4, 8, 8, 9][rng.below(8)]
+      member(names[id], if id % 2 == 0 { :cow } else { :bull }, :fell, age: age)
+    }))
+
+    ids = herd.at_home()
+    bulls = rng.sample(ids.filter(id => id % 2 == 1), ids.size / 2)
+    for at, bull in bulls { herd.set_companion(2 * at, bull) }
+    lost = ids.filter_map(cow => {
+      bull = try herd.members[cow].care.companion
+      others = ids.filter(id => id != cow and id != bull)
+      is_lost = would_calve(herd, cow, others) and not would_calve(herd, cow, [])
+      if is_lost { "There’s no room for {names[cow]} and {names[bull]}’s calf." } else { none }
+    })
+
+    counts.add(lost.size)
+    tab.store(:local, "herd", json.encode(herd))
+    tab.reload()
+    for id in ids {
+      tab.click(names[id])
+      expect crowded_out(tab) == lost
+    }
+  }
+
+  expect [0, 1, 2].all(count => counts.has(count))
 }
