@@ -50,8 +50,13 @@ pair of antlers that an animal grows in one year, and a *bump* is a knock that i
   be close kin. Each of its habits is within one level of a parent's, on a scale of 1 to 9.
 - Only tested: that over whole lives, the calves of parents with old bumps grow just the same
   antlers as those of unhurt ones. Also how often knocks happen, that calves take after both
-  parents, and that a quirk shows in the drawing. Who counts as close kin, and that a pair who may
-  have a calf gets one, are compared with a plain model.
+  parents, and that a quirk shows in the drawing. Who counts as close kin is compared with a plain
+  model.
+
+**No calf is lost without a word.**
+- Proved: a cow and a bull who may have a calf either get one if spring comes now, or are on the
+  list of pairs that have no room, and never both. No other pair is on that list.
+- Only tested: how much room there is, which pair comes first, and that the page shows the list.
 
 **Each shed antler is saved unchanged under exactly one animal, side and year.**
 - Proved: when winter comes, both antlers of every animal at home go on the wall as they are, under
@@ -221,6 +226,9 @@ The result is saved like any choice. A reload forgets them, and there's no redo.
 - A cow and a bull who are companions when spring comes have a calf, if both are aged 2 to 8, they
   aren't close kin, and the herd has fewer than six. Each of the calf's five habits comes from one
   parent, give or take a level.
+- If there isn't room for every calf, the pair whose cow has been in the herd longest comes first.
+  That's the cow that's listed first, whenever the pair was made. Each pair that will go without is
+  named beside the Companion list, whichever animal is picked.
 - An animal leaves for the wild herd after its set at age 9, and you can let one go in any winter. A
   wanderer joins a herd that has fewer than four, or only one sex, if there's room.
 - Left and right are the animal's own, so its left antler is on your right.

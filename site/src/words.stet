@@ -6,7 +6,7 @@ import ./rules/grazing { Lick, Pasture, Temper, summer_weeks }
 import ./rules/herd { Herd, Season }
 import ./rules/history { Choice }
 import ./rules/plan { Part }
-import ./rules/reindeer { Id, Reindeer }
+import ./rules/reindeer { Id, Parents, Reindeer }
 import ./rules/spring { Outlook }
 import ./stakes { Stake }
 
@@ -114,13 +114,18 @@ pub table company(temper: Temper?) -> Str {
   some(:pushy)   => "Pushy company takes the best forage, and sometimes spars."
 }
 
-pub table outlook(found: Outlook) -> Str {
+// A pair that has no room is named by `no_room`, whichever animal is picked.
+pub table outlook(found: Outlook) -> Str? {
   :alone or :same_sex => "A cow and a bull who are companions can have a calf in spring."
   :close_kin          => "They’re too closely related to have a calf."
   :too_young          => "Both have to be two or older to have a calf."
   :leaving            => "They won’t have a calf, since this is the last year for one of them."
-  :no_room            => "There’s no room for their calf. In winter, you can let an animal go."
+  :no_room            => none
   :calf               => "If they stay together, they’ll have a calf in spring."
+}
+
+pub fn no_room(herd: Herd, pair: Parents) -> Text {
+  "There’s no room for {herd.members[pair.mother].name} and {herd.members[pair.father].name}’s calf."
 }
 
 pub fn grams(amount: Int) -> Text { "{amount.with_commas()} g" }

@@ -53,19 +53,42 @@ fn outlook_given_room(herd: [Profile], id: Id) -> Outlook {
   :calf
 }
 
+// The pairs that would have a calf if there were room for all, in the order that the cows joined.
+fn ready_pairs(herd: [Profile]) -> List<Parents> {
+  claim every parents: Parents { result.has(parents) == may_breed(parents, herd) }
+
+  var found = List<Parents>()
+  for mother, one in herd {
+    invariant every parents: Parents {
+      found.has(parents) == (parents.mother < mother and may_breed(parents, herd))
+    }
+
+    father = one.care.companion else continue
+    is_ready = one.nature.sex == :cow and outlook_given_room(herd, mother) == :calf
+    if is_ready { found.push(Parents { mother, father }) }
+  }
+
+  found
+}
+
 // If there isn't room for every pair's calf, the cows who have been here longest go first.
 fn expecting(herd: [Profile]) -> List<Parents> {
   claim every parents in result { may_breed(parents, herd) }
 
   room = most_at_home - herd.count(one => one.is_staying())
-  var found = List<Parents>()
-  for mother, one in herd {
-    father = one.care.companion else continue
-    is_ready = one.nature.sex == :cow and outlook_given_room(herd, mother) == :calf
-    if is_ready and found.size < room { found.push(Parents { mother, father }) }
+  var found = ready_pairs(herd)
+  found.truncate(max(0, room))
+  found
+}
+
+// The pairs that will have no calf, only for want of room.
+pub fn crowded_out(herd: [Profile]) -> List<Parents> {
+  claim every parents: Parents {
+    result.has(parents) == (may_breed(parents, herd) and not expecting(herd).has(parents))
   }
 
-  found
+  with_room = expecting(herd)
+  ready_pairs(herd).filter(parents => not with_room.has(parents))
 }
 
 // A cow and a bull who are companions, are both aged 2 to 8 and aren't close kin.
@@ -140,6 +163,12 @@ pub fn newcomers(herd: [Profile], year: Int, edit rng: Rng) -> List<Member> {
   claim result.size > 0 or any one in herd { one.is_staying() }
   claim every member in result { takes_after_its_parents(member.animal.nature, herd) }
 
+  // No calf is lost without a word. A pair that may breed either has one or is listed, not both.
+  claim every parents: Parents {
+    has_calf = any member in result { member.animal.nature.parents == parents }
+    if may_breed(parents, herd) { has_calf != crowded_out(herd).has(parents) }
+  }
+
   // A calf starts with its mother's plan, and a wanderer with a blank one.
   claim every member in result {
     member.care.plan
@@ -152,7 +181,10 @@ pub fn newcomers(herd: [Profile], year: Int, edit rng: Rng) -> List<Member> {
 
   var joining = List<Member>()
   var taken = Set.of(herd.map(one => one.name))
-  for parents in expecting(herd) {
+  for at, parents in expecting(herd) {
+    invariant joining.size == at
+      and every done in 0..at { joining[done].animal.nature.parents == expecting(herd)[done] }
+
     mother = herd[parents.mother]
     animal = reindeer.calf_of(mother.nature, herd[parents.father].nature, parents, year, rng.next())
     name = fresh_name(edit taken, edit rng)
@@ -164,6 +196,12 @@ pub fn newcomers(herd: [Profile], year: Int, edit rng: Rng) -> List<Member> {
     animal = reindeer.wanderer(sex, rng.between(2, 3), year, edit rng)
     name = fresh_name(edit taken, edit rng)
     joining.push(Member { name, animal, care: Care { pasture: :fell } })
+  }
+
+  prove every at, member in joining { member.animal.nature.parents == expecting(herd).get(at) }
+  prove every parents: Parents {
+    (any member in joining { member.animal.nature.parents == parents })
+      == expecting(herd).has(parents)
   }
 
   joining

@@ -36,5 +36,6 @@ legend, .companion label { margin: 0 0 4px; padding: 0; font: 500 1.1rem var(--f
 .companion select { flex: 1; min-width: 0; margin: 0; background-color: var(--night); font: 0.9rem var(--font-sans) }
 
 .expecting { color: var(--gold) }
+.no-room { color: var(--quirk) }
 
 legend small { margin-left: 6px; color: var(--muted-foreground); font: 0.76rem var(--font-sans) }

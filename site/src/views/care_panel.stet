@@ -78,6 +78,7 @@ view CompanionField(id: Id) {
   live companions =
     choice_list(keeper.herd.members[id].care.companion, on.choose: keeper.set_companion(id, value))
   live outlook = spring.outlook(keeper.herd.members, id)
+  live crowded_out = spring.crowded_out(spring.profiles(keeper.herd.members))
 
   <div class="companion">
     <ChoiceList list={@companions}>
@@ -98,6 +99,14 @@ view CompanionField(id: Id) {
       </label>
     </ChoiceList>
     <p class="hint">{words.company(keeper.herd.companion_temper(id))}</p>
-    <p class="hint" class.expecting={@outlook == :calf}>{words.outlook(@outlook)}</p>
+    if words.outlook(@outlook) is some(told) {
+      <p class="hint" class.expecting={@outlook == :calf}>{told}</p>
+    }
+    <div aria-live="polite">
+      for pair in @crowded_out key pair.mother {
+        <p class="hint no-room">{words.no_room(keeper.herd, pair)}</p>
+      }
+    </div>
+    if not @crowded_out.is_empty() { <p class="hint">"In winter, you can let an animal go."</p> }
   </div>
 }
