@@ -116,8 +116,7 @@ test "an animal that was let go comes back to her companion, and has their calf"
   tab.click("Take back")
   expect is_on(tab, "Ilta", "Birch wood", "No lick") and tab.value("Companion") == "3"
 
-  expect becomes_true(20s, () => tab.attribute("Wait for spring", "aria-disabled") != "true")
-  tab.click("Wait for spring")
+  wait_for_spring(tab)
   expect tab.has_text(css(".toast"), "Ilta has had a calf, Kuura.") and weights(tab)[1] == "620 g"
 }
 
@@ -223,4 +222,21 @@ test "the button and its words are in view from the pastures and the plans, and 
     tab.click("Take back")
     expect named(tab) is none and (tab.bounding_box(control).y - box.y).abs() < 1.0
   }
+}
+
+fn wait_for_spring(tab: BrowserTab) {
+  expect becomes_true(20s, () => tab.attribute("Wait for spring", "aria-disabled") != "true")
+  tab.click("Wait for spring")
+}
+
+test "letting an animal go says what makes it final, and spring doesn't blame the antlers" {
+  set_time_limit(120s)
+  tab = first_visit()
+  play_to_winter(tab)
+  tab.click("Ilta")
+  tab.click("Let Ilta go")
+  expect tab.has_text(css("dialog"), "spring or a reload makes it final")
+  tab.click("Let go")
+  wait_for_spring(tab)
+  expect named(tab) is none and tab.has_text(css(".take-back p"), "spring")
 }
