@@ -1,5 +1,8 @@
+import json
 import test_tabs { BrowserTab, becomes_true, css, wait }
-import ../pages { first_visit, is_on, open_with, play_to_winter, saved_herd, totals, weights }
+import ../pages {
+  choose_herd, first_visit, is_on, open_with, play_to_winter, saved_herd, totals, weights,
+}
 import ../rules/care { Name }
 import ../rules/samples { first_herd, paju, pass_summer, take_turn, trio }
 
@@ -239,4 +242,34 @@ test "letting an animal go says what makes it final, and spring doesn't blame th
   tab.click("Let go")
   wait_for_spring(tab)
   expect named(tab) is none and tab.has_text(css(".take-back p"), "spring")
+}
+
+table Ending | words: Str {
+  week       | "A week"
+  spring     | "spring"
+  reload     | "a reload"
+  other_tab  | "another tab"
+  copied     | "a copy"
+  new_herd   | "a new herd"
+}
+
+test "whatever has made a choice final is among the reasons that the page gives" {
+  set_time_limit(120s)
+  ending = each(Ending.all)
+  var herd = trio()
+  if ending == :spring { take_turn(edit herd, :winter) }
+  tab = open_with(herd)
+  tab.click("Chalk")
+  expect named(tab) == "Aila’s change to chalk"
+  match ending {
+    :week => tab.click("One week")
+    :spring => wait_for_spring(tab)
+    :reload => tab.reload()
+    :other_tab => tab.store(:local, "herd", json.encode(herd))
+    :copied => choose_herd(tab, herd)
+    :new_herd => tab.click("New herd…")
+  }
+
+  if ending is :copied | :new_herd { tab.click(css("dialog .danger")) }
+  expect named(tab) is none and tab.has_text(css(".take-back p"), ending.words)
 }
