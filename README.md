@@ -209,10 +209,13 @@ The result is saved like any choice. A reload forgets them, and there's no redo.
   before it. A move or a lick lasts until the next week passes, even while the summer is running.
   A renaming, a plan that nothing has yet grown by, or a choice made in autumn outlasts it.
 - Spring settles every choice, since the newcomers' names, plans and pastures come from them. So an
-  animal that was let go can only be brought back in the same winter.
+  animal that was let go can only be brought back in the same winter, and the question before it
+  goes says that spring or a reload makes that final.
 - **New herd** and **Open a copy** forget the choices. None can be taken back from a herd that
   another tab has changed since, as that would erase its work. A press that comes before this tab
   has heard of the change is dropped, and the page says so.
+- When there's nothing to take back, the page lists what can make a choice final, and doesn't say
+  which of those it was.
 - The button lies between the pastures and the plans, and stays at the window's edge when that's out
   of view. On a phone it's just over the season's bar. A press doesn't pause the summer.
 

@@ -56,7 +56,7 @@ action ask_to_release(id: Id) {
 
   seen = keeper.scene
   question = "Let {keeper.herd.members[id].name} go back to the wild herd?"
-  detail = "That makes room for a calf. Its antlers stay on the wall."
+  detail = "That makes room for a calf. Its antlers stay on the wall. You can take this back, but spring or a reload makes it final."
   if await dialog.confirm(question, detail: detail, accept: "Let go") { keeper.release(id, seen) }
 }
 

@@ -26,7 +26,7 @@ view Offer(named: Choice?) {
       if named is some(choice) {
         {words.choice(choice)}
       } else {
-        "None to take back. A choice is final once antlers grow from it."
+        "None to take back. A week, spring, a reload, another tab, a copy or a new herd can make a choice final."
       }
     </p>
   </div>

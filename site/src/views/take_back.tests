@@ -113,7 +113,9 @@ test "an animal that was let go comes back to her companion, and has their calf"
   play_to_winter(tab)
   tab.click("Ilta")
   tab.click("Let Ilta go")
-  expect tab.texts(css("dialog p")) == ["That makes room for a calf. Its antlers stay on the wall."]
+  expect tab.texts(css("dialog p")) == [
+    "That makes room for a calf. Its antlers stay on the wall. You can take this back, but spring or a reload makes it final.",
+  ]
   tab.click("Let go")
   expect tab.count(css(".roster button")) == 4 and named(tab) == "Letting Ilta go"
   tab.click("Take back")
