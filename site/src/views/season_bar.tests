@@ -1,5 +1,5 @@
 import json
-import test_tabs { BrowserTab, css, wait }
+import test_tabs { BrowserTab, css, open_blank_tab, wait }
 import ../pages { open_with, saved_herd }
 import ../rules/herd { Herd }
 import ../rules/samples { member, pass_summer, trio }
@@ -89,4 +89,13 @@ test "two tabs that end the same autumn hang its antlers once" {
   other.store(:local, "herd", json.encode(herd), is_heard: false)
   other.click("Wait for winter")
   expect saved_herd(one) == herd and date(other) == "Year 1, Winter"
+}
+
+test "on a touch screen 360 px wide, the button that runs the summer is in full view" {
+  tab = open_blank_tab()
+  tab.add_touch_screen()
+  tab.resize(360, 740)
+  tab.visit("/")
+  box = tab.bounding_box("Let them grow")
+  expect box.x + box.width <= 360.0
 }
