@@ -2,7 +2,7 @@ import json
 import test_tabs { BrowserTab, css, open_blank_tab, wait }
 import ../pages { open_with, saved_herd }
 import ../rules/herd { Herd }
-import ../rules/samples { member, pass_summer, trio }
+import ../rules/samples { member, pass_summer, pass_year, trio }
 
 with test_tabs
 
@@ -98,4 +98,47 @@ test "on a touch screen 360 px wide, the button that runs the summer is in full 
   tab.visit("/")
   box = tab.bounding_box("Let them grow")
   expect box.x + box.width <= 360.0
+}
+
+fn expect_bar_to_fit(tab: BrowserTab, least_height: F64) {
+  for width in [320, 340, 360, 375, 390, 416, 417, 480, 760, 761, 900, 1280] {
+    tab.resize(width, 640)
+    parts = tab.bounding_boxes(css(".date > *, .season-bar button"))
+    for at, part in parts {
+      expect part.x >= 0.0 and part.x + part.width <= F64(width)
+      expect part.y >= 0.0 and part.y + part.height <= 640.0
+      expect not parts[..at].any(other => other.overlaps(part))
+    }
+
+    expect parts.size == 4 and parts[2..].all(button => button.height >= least_height)
+    expect not tab.overflows_horizontally(css(".date, .season-bar button"))
+  }
+}
+
+test "from 320 px up, the date and the season's buttons are whole and in view all year" {
+  set_time_limit(5m)
+  is_touch = each(true, false)
+  least_height = if is_touch { 44.0 } else { 32.0 }
+  tab = open_blank_tab()
+  if is_touch { tab.add_touch_screen() }
+  tab.visit("/")
+  tab.set_frame_rate(2)
+  expect_bar_to_fit(tab, least_height)
+
+  var herd = trio()
+  for _ in 0..99 { pass_year(edit herd) }
+  for weeks in [9, 3, 0] {
+    for _ in 0..weeks { herd.pass_week() }
+    if weeks == 0 { herd.shed() }
+    tab.store(:local, "herd", json.encode(herd))
+    tab.reload()
+    expect_bar_to_fit(tab, least_height)
+    if herd.season is :summer(_) {
+      tab.click("Let them grow")
+      expect_bar_to_fit(tab, least_height)
+      tab.click("Pause")
+    }
+  }
+
+  expect date(tab) == "Year 100, Winter"
 }
