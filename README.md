@@ -234,6 +234,8 @@ The result is saved like any choice. A reload forgets them, and there's no redo.
   named beside the Companion list, whichever animal is picked.
 - An animal leaves for the wild herd after its set at age 9, and you can let one go in any winter. A
   wanderer joins a herd that has fewer than four, or only one sex, if there's room.
+- The date and the season's buttons fit screens from 320 px wide. Up to 416 px, those buttons have no
+  icons.
 - Left and right are the animal's own, so its left antler is on your right.
 - The herd stays in the browser's local storage, which has limits. Clearing the browser erases it. A
   browser that's killed can lose its last minute of saves, and of two tabs that save within a few

@@ -20,3 +20,9 @@
   .date { flex-direction: column; gap: 0; margin-right: auto; font-size: 0.8rem; line-height: 1.25 }
   .primary { min-width: 0 }
 }
+
+/* The narrowest screens have no room for the icons. If the words still don't fit, they wrap. */
+@media (max-width: 26rem) {
+  button { flex-shrink: 1; padding: 0 10px; font-size: 0.875rem; line-height: 1.1; white-space: normal }
+  button :global(svg) { display: none }
+}
