@@ -124,7 +124,7 @@ fn change(step: Step, take seen: Scene?) -> Bool {
     return false
   }
 
-  // A slot takes a save that has been cleared for another tab's change, and would never save again.
+  // After a failed save, a slot mistakes cleared storage for another tab's change.
   if @is_unsaved and @replaceable is not none and saved_text() is none { save_afresh(@herd) }
 
   (so_far, was_unsaved) = (@history, @is_unsaved)
@@ -194,8 +194,9 @@ pub fn open_copy(opened: Herd, told: Stake) -> Bool {
     save_afresh(opened)
   } else {
     @waiting = opened
-    note_replaceable()
+    @replaceable = told.unreadable
     save_waiting()
+    check_for_other_save()
   }
 
   @history = History()
