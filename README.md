@@ -191,8 +191,8 @@ and each field of a plan.
 
 - It's one choice, and entries that are only passed do nothing, even while the summer is running.
   Ending on the entry that's already chosen changes nothing.
-- Choosing by mouse or touch, or picking from a list that's been opened, acts at once. A press on the
-  list drops an entry that was waiting.
+- Choosing by mouse or touch, or picking from a list that's been opened, acts at once. A press on
+  the list drops an entry that was waiting.
 - A press anywhere else leaves the list, so the entry acts first. If the press is on **Take back**,
   that's then the choice that goes.
 
