@@ -1,6 +1,8 @@
 import json
 import test_tabs { css, open_tab, role, wait }
-import ./pages { open_with, open_with_text, saved_herd, two_winters }
+import ./pages {
+  open_with, open_with_text, roster, saved_herd, store_herd, store_text, stored_text, two_winters,
+}
 import ./rules/samples { pass_summer, trio }
 import ./saves { first_version }
 
@@ -42,7 +44,7 @@ test "an animal is let go only after a yes, and its antlers stay" {
 
   tab.click("Let Kid go")
   tab.click("Let go")
-  expect tab.texts(css(".roster strong")) == ["Aila", "Biera", "Cuoika"]
+  expect roster(tab) == ["Aila", "Biera", "Cuoika"]
   expect tab.texts(css(".portrait h2")) == ["Aila"] and saved_herd(tab).wall == herd.wall
 }
 
@@ -66,8 +68,8 @@ test "a saved herd that breaks the rules isn't loaded" {
   expect tab.count(role(:alert)) == 0
 
   // This files a right antler under the same label as its left.
-  saved = tab.stored(:local, "herd") else ""
-  tab.store(:local, "herd", saved.replace(`"side":"right"`, `"side":"left"`))
+  saved = stored_text(tab) else ""
+  store_text(tab, saved.replace(`"side":"right"`, `"side":"left"`))
   tab.reload()
   expect tab.is_visible(unreadable)
 }
@@ -83,7 +85,7 @@ test "the page opens the first version's save, but not one that would lose a set
     first_version.replace(`"mother":0`, `"mother":40`),
     first_version.replace(`"parent":0`, `"parent":40`),
   ] {
-    tab.store(:local, "herd", damaged)
+    store_text(tab, damaged)
     tab.reload()
     expect tab.is_visible(unreadable) and tab.count(role(:alert)) == 1
   }
@@ -96,7 +98,7 @@ test "a saved herd that can't be read is written over only after a yes" {
   tab.click("New herd…")
   tab.click("Cancel")
   tab.reload()
-  expect tab.stored(:local, "herd") == damaged
+  expect stored_text(tab) == damaged
 
   tab.click("New herd…")
   tab.click("Start over")
@@ -109,26 +111,26 @@ test "a saved herd that can't be read can be downloaded just as it is" {
   tab = open_with_text(damaged)
   tab.click("Download a copy")
   expect tab.downloads().map(file => (file.name, file.text())) == [("herd.json", damaged)]
-  expect tab.stored(:local, "herd") == damaged
+  expect stored_text(tab) == damaged
 }
 
 test "a tab that hasn't yet heard of an unreadable save doesn't write over it" {
   tab = open_with(trio())
-  tab.store(:local, "herd", "from a later version", is_heard: false)
+  store_text(tab, "from a later version", is_heard: false)
   tab.click("One week")
-  expect tab.stored(:local, "herd") == "from a later version" and tab.is_visible(unreadable)
+  expect stored_text(tab) == "from a later version" and tab.is_visible(unreadable)
 }
 
 test "a summer that's running doesn't write over a save that has become unreadable" {
   tab = open_with(trio())
   tab.click("Let them grow")
   wait(1s)
-  tab.store(:local, "herd", "")
+  store_text(tab, "")
   wait(5s)
-  expect tab.stored(:local, "herd") == "" and tab.is_visible(unreadable)
+  expect stored_text(tab) == "" and tab.is_visible(unreadable)
 
   // Once it's mended, the page goes on from there.
-  tab.store(:local, "herd", json.encode(two_winters()))
+  store_herd(tab, two_winters())
   wait(400ms)
   expect tab.is_visible("Year 2") and not tab.is_visible(unreadable)
 }
@@ -203,5 +205,5 @@ test "whatever was saved, a new herd is all that's left in the browser's storage
 test "a save with something that this version doesn't know isn't stripped of it" {
   later = json.encode(two_winters()).replace(`"antler":{`, `"antler":{"note":"Found by the tarn",`)
   tab = open_with_text(later)
-  expect tab.is_visible(unreadable) and tab.stored(:local, "herd") == later
+  expect tab.is_visible(unreadable) and stored_text(tab) == later
 }

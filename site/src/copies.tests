@@ -1,10 +1,10 @@
 // Keeping a copy of the herd in a file, and opening one.
 import json
 import random
-import test_tabs { BrowserTab, TestFile, css, open_tab, role, wait }
+import test_tabs { BrowserTab, TestFile, css, role, wait }
 import ./pages {
   choose_file, choose_herd, download, first_visit, open_with, open_with_text, play_to_winter,
-  saved_herd, two_winters,
+  question, rename, roster, saved_herd, say_yes, store_herd, store_text, stored_text, two_winters,
 }
 import ./rules/samples { Turn, first_herd, kept_for, take_turn, trio }
 import ./rules/herd { Herd }
@@ -15,8 +15,6 @@ with test_tabs
 
 const unsaved = "Your latest changes aren’t saved."
 const first_copy = "The copy is from year 5, and has 42 antlers on its wall."
-
-fn question(tab: BrowserTab) -> Text { tab.texts(css("dialog p")).join(" ") }
 
 fn herd_in(file: TestFile) -> Herd { read_herd(file.text()) else panic("it isn't a herd") }
 
@@ -38,7 +36,7 @@ test "a copy has all that was played while saves were failing" {
 
 test "a copy has the herd on the screen, and not one that another tab has just saved" {
   tab = open_with(two_winters())
-  tab.store(:local, "herd", json.encode(trio()), is_heard: false)
+  store_herd(tab, trio(), is_heard: false)
   file = download(tab)
   expect file.name == "herd-year-2.json" and herd_in(file) == two_winters()
   expect saved_herd(tab) == trio()
@@ -56,7 +54,7 @@ test "a first visit's herd can be taken to another browser, and grows the same a
 
   away.click("Open the copy")
   away.reload()
-  expect away.texts(css(".roster strong")) == ["Paju", "Ilta", "Ruska", "Hilla", "Routa"]
+  expect roster(away) == ["Paju", "Ilta", "Ruska", "Hilla", "Routa"]
   expect away.is_visible("Week 8 of 12")
   for tab in [home, away] { play_to_winter(tab) }
   expect saved_herd(away).wall.sheds.size == 52 and saved_herd(away) == saved_herd(home)
@@ -101,10 +99,7 @@ test "an older copy says what it would cost, and only a yes pays it" {
   tab = first_visit()
   file = download(tab)
   play_to_winter(tab)
-  tab.click("Paju")
-  tab.click("Rename Paju")
-  tab.type("Name", "Elle")
-  tab.click("Save")
+  rename(tab, "Paju", "Elle")
   winter = saved_herd(tab)
 
   choose_file(tab, file.body)
@@ -114,7 +109,7 @@ test "an older copy says what it would cost, and only a yes pays it" {
 
   choose_file(tab, file.body)
   tab.click("Open the copy")
-  expect antlers_saved(tab) == 42 and tab.texts(css(".roster strong"))[0] == "Paju"
+  expect antlers_saved(tab) == 42 and roster(tab)[0] == "Paju"
 }
 
 test "an antler is lost unless the copy has that very one under its label, whatever the names" {
@@ -141,7 +136,7 @@ test "an antler is lost unless the copy has that very one under its label, whate
 test "a file that isn't a herd is refused in a sentence, and changes nothing" {
   tab = open_with(two_winters())
   good = download(tab).text()
-  saved = tab.stored(:local, "herd")
+  saved = stored_text(tab)
   picture: List<u8> = [0x89, 'P', 'N', 'G', 13, 10, 0x1a, 10, 0, 0, 0, 13, 0xff]
   refused: List<List<u8>> = [
     [],
@@ -154,7 +149,7 @@ test "a file that isn't a herd is refused in a sentence, and changes nothing" {
   for contents in refused {
     choose_file(tab, contents)
     expect tab.has_text(css(".toast"), "That file couldn’t be read as a herd.")
-    expect tab.count(css("dialog")) == 0 and tab.stored(:local, "herd") == saved
+    expect tab.count(css("dialog")) == 0 and stored_text(tab) == saved
     tab.click("Dismiss")
   }
 }
@@ -181,7 +176,7 @@ test "a copy replaces an unreadable save only after a yes, and leaves none of it
   choose_herd(tab, first_herd())
   expect question(tab) == "{first_copy} The unreadable save will be erased."
   tab.click("Cancel")
-  expect tab.stored(:local, "herd") == damaged
+  expect stored_text(tab) == damaged
 
   choose_herd(tab, first_herd())
   tab.click("Open the copy")
@@ -209,7 +204,7 @@ test "a first visit saves even a copy of the herd that it starts with" {
 
 test "the question is about the latest save, even if this tab hadn't heard of it" {
   tab = open_with(trio())
-  tab.store(:local, "herd", json.encode(two_winters()), is_heard: false)
+  store_herd(tab, two_winters(), is_heard: false)
   choose_herd(tab, trio())
   expect question(tab).ends_with(" 14 antlers on the present wall would be lost.")
   tab.click("Open the copy")
@@ -252,7 +247,7 @@ test "a copy that can't be saved gets the usual warning, and the earlier save st
   choose_herd(tab, two_winters())
   tab.click("Open the copy")
   expect tab.is_visible(unsaved) and tab.is_visible("Year 2")
-  expect tab.stored(:local, "herd") == earlier and tab.stored_keys(:local) == ["herd"]
+  expect stored_text(tab) == earlier and tab.stored_keys(:local) == ["herd"]
   expect herd_in(download(tab)) == two_winters()
 
   // Once there's room, the next step saves it.
@@ -271,7 +266,7 @@ test "a copy that's too large for what room is left doesn't cost the earlier sav
   tab.click("Open the copy")
   tab.click("One week")
   expect tab.is_visible(unsaved) and tab.is_visible("Week 9 of 12")
-  expect tab.stored(:local, "herd") == earlier
+  expect stored_text(tab) == earlier
 
   tab.store(:local, "other", none)
   tab.click("One week")
@@ -286,9 +281,9 @@ test "a copy that couldn't be saved doesn't write over what another tab saves ne
   choose_herd(tab, first_herd())
   tab.click("Open the copy")
   tab.set_storage_full(false)
-  tab.store(:local, "herd", next)
+  store_text(tab, next)
   tab.click("One week")
-  expect tab.stored(:local, "herd") == next and tab.is_visible(unsaved)
+  expect stored_text(tab) == next and tab.is_visible(unsaved)
 }
 
 test "a copy that couldn't be saved over an unreadable save can itself be replaced" {
@@ -301,7 +296,7 @@ test "a copy that couldn't be saved over an unreadable save can itself be replac
   tab.set_storage_full(false)
   if is_new_herd { tab.click("New herd…") } else { choose_herd(tab, first_herd()) }
   expect question(tab).ends_with(" The unreadable save will be erased.")
-  tab.click(css("dialog .danger"))
+  say_yes(tab)
   expect saved_herd(tab).year == 5 and tab.stored_keys(:local) == ["herd"]
   expect tab.is_visible("Year 5") and not tab.is_visible(unsaved)
 }

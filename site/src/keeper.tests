@@ -1,7 +1,10 @@
 // What happens to the saved herd when another tab has changed it, or when it can't be saved.
 import json
-import test_tabs { BrowserTab, css, role, wait }
-import ./pages { choose_herd, open_with, open_with_text, saved_herd, two_winters }
+import test_tabs { BrowserTab, css, open_tab, role, wait }
+import ./pages {
+  choose_herd, open_with, open_with_text, saved_herd, store_herd, store_text, stored_text,
+  two_winters, type_name,
+}
 import ./rules/herd { Herd }
 import ./rules/samples { kept_for, pass_summer, pass_year, trio }
 
@@ -18,7 +21,7 @@ fn other_herd() -> Herd {
 test "a yes to letting an animal go doesn't send off one from another herd" {
   tab = open_with(two_winters())
   tab.click("Let Kid go")
-  tab.store(:local, "herd", json.encode(other_herd()))
+  store_herd(tab, other_herd())
   wait(400ms)
   tab.click("Let go")
   expect saved_herd(tab).at_home() == other_herd().at_home() and tab.is_visible(out_of_date)
@@ -27,7 +30,7 @@ test "a yes to letting an animal go doesn't send off one from another herd" {
 test "a yes to replacing an unreadable save doesn't erase a herd that has taken its place" {
   tab = open_with_text("damaged")
   tab.click("New herd…")
-  tab.store(:local, "herd", json.encode(two_winters()))
+  store_herd(tab, two_winters())
   wait(400ms)
   tab.click("Start over")
   expect saved_herd(tab).year == 2
@@ -39,7 +42,7 @@ test "spring doesn't look for an old herd's animals in a new one" {
   pass_summer(edit long_kept)
   long_kept.shed()
   tab = open_with(long_kept)
-  tab.store(:local, "herd", json.encode(founding.founded(5)), is_heard: false)
+  store_herd(tab, founding.founded(5), is_heard: false)
   tab.click("Wait for spring")
   expect tab.is_visible("Year 5")
 }
@@ -50,7 +53,7 @@ test "a tab that's a year behind doesn't end a winter that it hasn't shown" {
   later.begin_spring()
   pass_summer(edit later)
   later.shed()
-  tab.store(:local, "herd", json.encode(later), is_heard: false)
+  store_herd(tab, later, is_heard: false)
   tab.click("Wait for spring")
   expect saved_herd(tab) == later and tab.is_visible("Year 3")
 }
@@ -59,7 +62,7 @@ test "a choice made in another tab in the same week is kept along with this one'
   var both = trio()
   tab = open_with(both)
   both.set_lick(1, :salt)
-  tab.store(:local, "herd", json.encode(both), is_heard: false)
+  store_herd(tab, both, is_heard: false)
   tab.click("Kelp shore")
   both.move(0, :shore)
   expect saved_herd(tab) == both
@@ -69,7 +72,7 @@ test "two tabs that run the summer at once pass each week once" {
   set_time_limit(120s)
   var alone = trio()
   for _ in 0..6 { alone.pass_week() }
-  tabs = [open_with(alone), test_tabs.open_tab("/")]
+  tabs = [open_with(alone), open_tab("/")]
   for tab in tabs {
     tab.set_frame_rate(5)
     tab.click("Let them grow")
@@ -84,10 +87,9 @@ test "two tabs that run the summer at once pass each week once" {
 test "two tabs can't give one name to two animals" {
   var renamed = trio()
   tab = open_with(renamed)
-  tab.click("Rename Aila")
-  tab.type("Name", "Elle")
+  type_name(tab, "Aila", "Elle")
   renamed.rename(1, "Elle")
-  tab.store(:local, "herd", json.encode(renamed), is_heard: false)
+  store_herd(tab, renamed, is_heard: false)
   tab.click("Save")
   expect saved_herd(tab).members.map(it => it.name) == ["Aila", "Elle", "Cuoika"]
 }
@@ -107,7 +109,7 @@ test "a yes to a new herd doesn't erase antlers that have gone up since the ques
   tab = open_with(later)
   tab.click("New herd…")
   pass_year(edit later)
-  tab.store(:local, "herd", json.encode(later))
+  store_herd(tab, later)
   tab.click("Start over")
   expect saved_herd(tab).wall.sheds.size == 6 and tab.is_visible(out_of_date)
 }
@@ -118,7 +120,7 @@ test "a tab that can't save says what a new herd would erase of another tab's" {
   tab.set_storage_full(true)
   tab.click("Chalk")
   tab.set_storage_full(false)
-  tab.store(:local, "herd", json.encode(two_winters()))
+  store_herd(tab, two_winters())
   tab.click("New herd…")
   expect tab.has_text(
     css("dialog"),
@@ -142,7 +144,7 @@ test "a step isn't taken on a copy that has the same seed and date, but other an
     each((kept_for(1), kept_for(1, is_salted: true)), (with_calf_of(0), with_calf_of(2)))
   expect shown.at_home() == opened.at_home()
   tab = open_with(shown)
-  tab.store(:local, "herd", json.encode(opened), is_heard: false)
+  store_herd(tab, opened, is_heard: false)
   tab.click("Ash")
   expect saved_herd(tab) == opened and tab.is_visible(out_of_date)
 }
@@ -158,7 +160,7 @@ test "a running summer stops at a copy that another tab opens, but not at that t
   tab = open_with(with_calf_of(0))
   tab.click("Let them grow")
   wait(1s)
-  tab.store(:local, "herd", json.encode(opened))
+  store_herd(tab, opened)
   wait(4s)
   expect tab.is_visible("Pause") == goes_on and (saved_herd(tab) != opened) == goes_on
 }
@@ -198,8 +200,7 @@ fn begin(tab: BrowserTab, control: Control) -> Text {
     :planned_pasture => "Aila’s pasture in weeks 5–8"
     :planned_lick => "Aila’s lick in weeks 9–12"
     :rename => {
-      tab.click("Rename Aila")
-      tab.type("Name", "Elle")
+      type_name(tab, "Aila", "Elle")
       "Save"
     }
     :release => {
@@ -231,7 +232,7 @@ test "a control changes the herd that was on the screen, and no other" {
   for saved in [shown, ready_for(control, trio(seed: 2))] {
     tab = open_with(shown)
     last = begin(tab, control)
-    tab.store(:local, "herd", json.encode(saved), is_heard: false)
+    store_herd(tab, saved, is_heard: false)
     finish(tab, control, last)
     is_changed = saved_herd(tab) != saved
     expect is_changed == (saved == shown)
@@ -289,16 +290,16 @@ test "taking back doesn't erase what another tab has saved, even if this one had
   theirs = each(json.encode(salted), json.encode(later), json.encode(other_herd()), Text("damaged"))
   tab = open_with(trio())
   tab.click("Kelp shore")
-  tab.store(:local, "herd", theirs, is_heard: false)
+  store_text(tab, theirs, is_heard: false)
   tab.click("Take back")
-  expect tab.stored(:local, "herd") == theirs and tab.is_visible(out_of_date)
+  expect stored_text(tab) == theirs and tab.is_visible(out_of_date)
   expect tab.count(css(".take-back button:enabled")) == 0
 }
 
 test "of two tabs, each takes back only its own choices, and only those since the other's" {
   set_time_limit(120s)
   var expected = trio()
-  (tab, other) = (open_with(expected), test_tabs.open_tab("/"))
+  (tab, other) = (open_with(expected), open_tab("/"))
   other.set_frame_rate(5)
   tab.click("Kelp shore")
   other.click("Salt")
@@ -335,7 +336,7 @@ test "choices that couldn't be saved can be taken back, and that's saved once th
   choose_herd(tab, expected)
   tab.click("Open the copy")
   for choice in ["Kelp shore", "Salt", "Ash", "Take back"] { tab.click(choice) }
-  expect tab.is_checked("Salt") and tab.stored(:local, "herd") == earlier
+  expect tab.is_checked("Salt") and stored_text(tab) == earlier
   expect tab.count(role(:alert)) == 1
 
   tab.set_storage_full(false)
@@ -351,7 +352,7 @@ test "a tab that couldn't save takes back its choices without writing over anoth
   tab.set_storage_full(true)
   for choice in ["Chalk", "Ash"] { tab.click(choice) }
   tab.set_storage_full(false)
-  tab.store(:local, "herd", json.encode(two_winters()))
+  store_herd(tab, two_winters())
   tab.click("Take back")
   expect tab.is_checked("Chalk") and saved_herd(tab) == two_winters()
 

@@ -1,7 +1,7 @@
 // No antler goes without a yes to a question that told the truth, whatever another tab has saved.
 import json
 import test_tabs { BrowserTab, css }
-import ./pages { choose_herd, open_with }
+import ./pages { choose_herd, open_with, say_yes, store_herd, store_text, stored_text }
 import ./rules/samples { kept_for, trio }
 
 with test_tabs
@@ -21,7 +21,7 @@ fn other_saves() -> List<(Text, Text)> {
 
 // Puts `kept_for(1)` on the screen. After a failed save, a tab stops taking in other tabs' saves.
 fn start_again(tab: BrowserTab, has_failed: Bool) {
-  tab.store(:local, "herd", json.encode(kept_for(1)))
+  store_herd(tab, kept_for(1))
   tab.reload()
   tab.set_storage_full(has_failed)
   tab.click("Chalk")
@@ -34,8 +34,6 @@ fn ask(tab: BrowserTab, replacement: Replacement) {
   if replacement == :new_herd { tab.click("New herd…") } else { choose_herd(tab, trio()) }
 }
 
-fn say_yes(tab: BrowserTab) { tab.click(css("dialog .danger")) }
-
 test "a yes erases nothing that was saved after its question" {
   set_time_limit(5m)
   replacement = each(Replacement.all)
@@ -44,9 +42,9 @@ test "a yes erases nothing that was saved after its question" {
   for (saved, _) in other_saves() {
     start_again(tab, has_failed)
     ask(tab, replacement)
-    tab.store(:local, "herd", saved, is_heard: is_heard)
+    store_text(tab, saved, is_heard: is_heard)
     say_yes(tab)
-    is_kept = tab.stored(:local, "herd") == saved
+    is_kept = stored_text(tab) == saved
     expect is_kept and tab.has_text(css(".toasts"), "so that wasn’t done")
   }
 }
@@ -57,11 +55,11 @@ test "a question tells of whatever the save has that the screen doesn't, and a y
   tab = open_with(trio())
   for (saved, warning) in other_saves() {
     start_again(tab, true)
-    tab.store(:local, "herd", saved)
+    store_text(tab, saved)
     ask(tab, replacement)
     expect tab.has_text(css("dialog"), warning)
     say_yes(tab)
-    is_kept = tab.stored(:local, "herd") == saved
+    is_kept = stored_text(tab) == saved
     expect not is_kept and tab.stored_keys(:local) == ["herd"]
   }
 }

@@ -1,8 +1,11 @@
 // Playing on after a save has failed.
 import json
 import random
-import test_tabs { BrowserTab, becomes_true, css }
-import ./pages { choose_herd, first_visit, open_with, play_to_winter, saved_herd }
+import test_tabs { BrowserTab, css }
+import ./pages {
+  choose_herd, date, first_visit, open_with, play_to_winter, saved_herd, store_herd, store_text,
+  stored_text, wait_for_spring,
+}
 import ./rules/herd { Herd }
 import ./rules/samples { first_herd, trio }
 
@@ -30,13 +33,12 @@ test "once full storage has been cleared, the next step saves the herd on the sc
   expect blames_storage(tab)
 
   tab.set_storage_full(false)
-  tab.store(:local, "herd", none)
-  expect becomes_true(20s, () => tab.attribute("Wait for spring", "aria-disabled") != "true")
-  tab.click("Wait for spring")
+  store_text(tab, none)
+  wait_for_spring(tab)
   expect warning(tab) == ""
   for step in ["Kelp shore", "One week"] { tab.click(step) }
   tab.reload()
-  expect tab.texts(css(".date > *")) == ["Year 6", "Week 2 of 12"]
+  expect date(tab) == "Year 6, Week 2 of 12"
   expect saved_herd(tab).wall.sheds.size == 52
 }
 
@@ -61,7 +63,7 @@ type Start = first_step | later_step | copy_over_herd | copy_over_unreadable | c
 // Leaves the storage full, and returns the herd on the screen.
 fn fail_to_save(tab: BrowserTab, start: Start) -> Herd {
   tab.set_storage_full(false)
-  tab.store(:local, "herd", match start {
+  store_text(tab, match start {
     :first_step => none
     :copy_over_unreadable => Text("damaged")
     else => json.encode(trio())
@@ -76,7 +78,7 @@ fn fail_to_save(tab: BrowserTab, start: Start) -> Herd {
     return herd
   }
 
-  if start == :copy_over_other_tab { tab.store(:local, "herd", json.encode(trio(seed: 3))) }
+  if start == :copy_over_other_tab { store_herd(tab, trio(seed: 3)) }
   choose_herd(tab, trio(seed: 2))
   tab.click("Open the copy")
   trio(seed: 2)
@@ -101,18 +103,18 @@ test "whatever befalls the storage, a step saves just when it can, and the warni
 
         is_heard = rng.chance(0.5)
         is_theirs = saved is not none
-        tab.store(:local, "herd", saved, is_heard: is_heard)
+        store_text(tab, saved, is_heard: is_heard)
         if is_heard {
           expect if is_theirs { blames_another_tab(tab) } else { blames_storage(tab) }
         }
       }
 
-      before = tab.stored(:local, "herd")
+      before = stored_text(tab)
       tab.set_storage_full(is_full)
       tab.click("One week")
       shown.pass_week()
       if not is_full and not is_theirs { break }
-      expect tab.stored(:local, "herd") == before
+      expect stored_text(tab) == before
       expect if is_theirs { blames_another_tab(tab) } else { blames_storage(tab) }
     }
 
@@ -125,7 +127,7 @@ test "taking back the one unsaved choice saves the herd too, once the storage ha
   tab.set_storage_full(true)
   tab.click("Chalk")
   tab.set_storage_full(false)
-  tab.store(:local, "herd", none)
+  store_text(tab, none)
   tab.click("Take back")
   expect saved_herd(tab) == trio() and warning(tab) == ""
 }

@@ -1,6 +1,6 @@
 import test_tabs { BrowserTab, TestColor, css }
 import ../art/antlers { Rack, stain }
-import ../pages { open_with, two_winters }
+import ../pages { color_on_plaque, compared, open_with, two_winters }
 import ../rules/grazing { Pasture }
 import ../rules/herd { Herd }
 import ../rules/samples
@@ -12,8 +12,6 @@ fn open_wall(herd: Herd) -> BrowserTab {
   tab.click("The wall")
   tab
 }
-
-fn compared(tab: BrowserTab) -> List<Text> { tab.texts(css("article:not(.overlay) h3")) }
 
 test "the bench starts with a calf between its parents, and gives their figures" {
   tab = open_wall(two_winters())
@@ -70,9 +68,7 @@ fn color_on_beam(
   joint: Size,
 ) -> TestColor {
   at = shown[index].left.limbs[0].joints[joint].at
-  zoom = plaque.zoom_to_fit(shown)
-  scale = tab.bounding_box(css(picture)).width / 190.0
-  tab.color_at(css(picture), (95.0 + (5.0 + at.x) * zoom) * scale, (123.0 + at.y * zoom) * scale)
+  color_on_plaque(tab, picture, shown, :left, at)
 }
 
 fn first_sets(herd: Herd, animals: [Size]) -> List<Rack> {

@@ -1,7 +1,8 @@
-import json
 import random
-import test_tabs { BrowserTab, becomes_true, css }
-import ../pages { first_visit, open_with, play_to_winter, saved_herd, two_winters }
+import test_tabs { BrowserTab, css }
+import ../pages {
+  first_visit, open_with, play_to_winter, saved_herd, store_herd, two_winters, wait_for_spring,
+}
 import ../rules/care { Care, Name }
 import ../rules/herd { Herd }
 import ../rules/reindeer { Id, Parents }
@@ -72,8 +73,7 @@ test "the bars show each pasture's worth through the summer" {
 }
 
 test "pairing Paju with Ruska changes no lick, and moves nobody but Ruska" {
-  tab = test_tabs.open_tab("/")
-  tab.set_frame_rate(5)
+  tab = first_visit()
   tab.click("Paju")
   tab.type("Companion", "Ruska (calm bull)")
 
@@ -101,8 +101,7 @@ test "the pair whose calf a new pair has taken the room of is named, until there
   play_to_winter(tab)
   for press in ["Hilla", "Let Hilla go", "Let go"] { tab.click(press) }
   expect crowded_out(tab).is_empty()
-  expect becomes_true(20s, () => tab.attribute("Wait for spring", "aria-disabled") != "true")
-  tab.click("Wait for spring")
+  wait_for_spring(tab)
   expect saved_herd(tab).members[6..].map(calf => (calf.name, calf.animal.nature.parents)) == [
     ("Kuura", Parents { mother: paju, father: routa }),
     ("Pihka", Parents { mother: ilta, father: ruska }),
@@ -139,7 +138,7 @@ test "whoever is picked, just the pairs are named that would have a calf if they
     })
 
     counts.add(lost.size)
-    tab.store(:local, "herd", json.encode(herd))
+    store_herd(tab, herd)
     tab.reload()
     for id in ids {
       tab.click(names[id])

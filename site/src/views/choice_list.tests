@@ -1,8 +1,7 @@
 // Going through a list by keyboard.
-import json
 import random
 import test_tabs { BrowserTab, becomes_true, css }
-import ../pages { first_visit, is_on, open_with, saved_herd, weights }
+import ../pages { first_visit, is_on, open_with, saved_herd, store_herd, weights }
 import ../rules/grazing { Pasture }
 import ../rules/herd { Herd }
 import ../rules/samples { first_herd, paju, pass_summer, routa, trio }
@@ -192,7 +191,7 @@ test "ending on the entry that a plan already has doesn't make it act again" {
 test "a waiting entry doesn't act on a herd that another tab has put in this one's place" {
   tab = at_pajus_companion()
   tab.press("down")
-  tab.store(:local, "herd", json.encode(trio()))
+  store_herd(tab, trio())
   expect becomes_true(2s, () => tab.is_visible("Year 1"))
   tab.click(css("h1"))
   expect saved_herd(tab) == trio() and not tab.is_visible(not_yet)

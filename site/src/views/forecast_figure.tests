@@ -1,12 +1,15 @@
-import test_tabs { BrowserTab, TestColor, css }
+import test_tabs { BrowserTab, css }
 import ../art/point { Point }
 import ../art/shape { Mark }
-import ../pages { first_visit, open_with, play_to_winter }
+import ../pages { color_on_plaque, first_visit, open_with, play_to_winter }
+import ../rules/bumps { Side }
 import ../rules/herd { Herd }
 import ../rules/reindeer { Id }
 import ../rules/samples { first_herd, ilta, paju, pass_summer, pass_year, ruska }
 
 with test_tabs
+
+const picture = ".forecast canvas"
 
 // The pair that an animal really has in autumn.
 fn grown(take herd: Herd, id: Id) -> Rack {
@@ -14,25 +17,16 @@ fn grown(take herd: Herd, id: Id) -> Rack {
   Rack.of(herd.members[id].animal, 12.0)
 }
 
-// The drawing's color at a place on an antler. `side` is 1 for the left one, and -1 for the right.
-fn color_at(tab: BrowserTab, rack: Rack, side: F64, at: Point) -> TestColor {
-  picture = css(".forecast canvas")
-  zoom = plaque.zoom_to_fit([rack])
-  scale = tab.bounding_box(picture).width / 190.0
-  x = 95.0 + side * (5.0 + at.x) * zoom
-  tab.color_at(picture, x * scale, (123.0 + at.y * zoom) * scale)
-}
-
 // Whether there's bone all along the left beam of `rack`.
 fn has_beam(tab: BrowserTab, rack: Rack) -> Bool {
   beam = rack.left.limbs[0].joints
   every ninth in 1..=8 {
-    color_at(tab, rack, 1.0, beam[beam.size * ninth / 9].at).a == 255
+    color_on_plaque(tab, picture, [rack], :left, beam[beam.size * ninth / 9].at).a == 255
   }
 }
 
-fn has_ring(tab: BrowserTab, rack: Rack, side: F64, mark: Mark) -> Bool {
-  found = color_at(tab, rack, side, Point { x: mark.at.x + 8.0, y: mark.at.y })
+fn has_ring(tab: BrowserTab, rack: Rack, side: Side, mark: Mark) -> Bool {
+  found = color_on_plaque(tab, picture, [rack], side, Point { x: mark.at.x + 8.0, y: mark.at.y })
   found.a > 128 and Int(found.r) > Int(found.g) + 40
 }
 
@@ -67,9 +61,9 @@ test "the drawing has Ilta's two quirks, and her next only once she has been kno
   tab.click("Ilta")
   expect tab.texts(css(".forecast li")).map(quirk => quirk.contains("its right")) == [true, true]
   expect rack.right.marks.size == 2
-    and rack.right.marks.all(mark => has_ring(tab, rack, -1.0, mark))
-  expect not has_ring(tab, rack, 1.0, rack.left.marks[0])
+    and rack.right.marks.all(mark => has_ring(tab, rack, :right, mark))
+  expect not has_ring(tab, rack, :left, rack.left.marks[0])
 
   tab.click("One week")
-  expect tab.count(css(".forecast li")) == 3 and has_ring(tab, rack, 1.0, rack.left.marks[0])
+  expect tab.count(css(".forecast li")) == 3 and has_ring(tab, rack, :left, rack.left.marks[0])
 }

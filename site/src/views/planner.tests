@@ -1,7 +1,8 @@
 import json
 import test_tabs { BrowserTab, becomes_true, css, wait }
 import ../pages {
-  choose_file, download, first_visit, is_on, open_with, play_to_winter, saved_herd, totals, weights,
+  choose_file, download, first_visit, is_on, open_with, play_to_winter, saved_herd, store_herd,
+  totals, weights,
 }
 import ../rules/plan { Entry, Plan }
 import ../rules/samples { first_herd, ilta, paju, pass_year, ruska, take_turn, trio }
@@ -99,13 +100,13 @@ test "two tabs' edits of one entry are both kept, and one made for an earlier we
   var both = trio()
   tab = open_with(both)
   both.plan_lick(0, :late, :salt)
-  tab.store(:local, "herd", json.encode(both), is_heard: false)
+  store_herd(tab, both, is_heard: false)
   tab.type("Aila’s pasture in weeks 9–12", "Kelp shore")
   both.plan_pasture(0, :late, :shore)
   expect saved_herd(tab) == both and tab.value("Aila’s lick in weeks 9–12") == "salt"
 
   both.pass_week()
-  tab.store(:local, "herd", json.encode(both), is_heard: false)
+  store_herd(tab, both, is_heard: false)
   tab.type("Aila’s pasture in weeks 9–12", "High fell")
   expect saved_herd(tab) == both and tab.has_text(css(".toast"), "so that wasn’t done")
   expect tab.value("Aila’s pasture in weeks 9–12") == "shore"

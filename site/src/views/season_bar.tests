@@ -1,12 +1,9 @@
-import json
-import test_tabs { BrowserTab, css, open_blank_tab, wait }
-import ../pages { open_with, saved_herd }
+import test_tabs { BrowserTab, css, open_blank_tab, open_tab, wait }
+import ../pages { date, open_with, roster, saved_herd, store_herd }
 import ../rules/herd { Herd }
 import ../rules/samples { member, pass_summer, pass_year, trio }
 
 with test_tabs
-
-fn date(tab: BrowserTab) -> Text { tab.texts(css(".date > *")).join(", ") }
 
 test "a week passes at a press, and is still there after a reload" {
   tab = open_with(trio())
@@ -58,7 +55,7 @@ test "a double click ends one season only, and spring brings its news" {
   tab.double_click("Wait for spring")
   wait(2s)
   expect date(tab) == "Year 2, Week 1 of 12" and tab.is_visible("Let them grow")
-  names = tab.texts(css(".roster strong"))
+  names = roster(tab)
   expect names.size == 4 and names[..2] == ["Aila", "Biera"]
   expect tab.is_visible("Old has grown old, and gone back to the wild herd.")
   expect tab.is_visible("Aila has had a calf, {names[2]}.")
@@ -82,11 +79,11 @@ test "two tabs that end the same autumn hang its antlers once" {
   var herd = trio()
   pass_summer(edit herd)
   one = open_with(herd)
-  other = test_tabs.open_tab("/")
+  other = open_tab("/")
 
   // The second tab hasn't heard of the first one's winter when its own button is pressed.
   herd.shed()
-  other.store(:local, "herd", json.encode(herd), is_heard: false)
+  store_herd(other, herd, is_heard: false)
   other.click("Wait for winter")
   expect saved_herd(one) == herd and date(other) == "Year 1, Winter"
 }
@@ -130,7 +127,7 @@ test "from 320 px up, the date and the season's buttons are whole and in view al
   for weeks in [9, 3, 0] {
     for _ in 0..weeks { herd.pass_week() }
     if weeks == 0 { herd.shed() }
-    tab.store(:local, "herd", json.encode(herd))
+    store_herd(tab, herd)
     tab.reload()
     expect_bar_to_fit(tab, least_height)
     if herd.season is :summer(_) {

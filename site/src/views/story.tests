@@ -1,5 +1,5 @@
 import test_tabs { BrowserTab, css, role, wait }
-import ../pages { open_with, two_winters }
+import ../pages { compared, open_with, two_winters }
 import ../rules/founding
 import ../rules/herd { Herd }
 import ../rules/samples { member, pass_summer, trio }
@@ -32,8 +32,7 @@ test "a life gives the family and the year of leaving, and leads to the wall" {
   expect tab.texts(css(".life p"))
     == ["From the wild herd.", "Calves: Kid.", "Will leave for the wild herd after winter 6."]
   tab.click("2 pairs on the wall")
-  expect tab.texts(css("article:not(.overlay) h3"))
-    == ["Biera, winter 1 age 4", "Biera, winter 2 age 5"]
+  expect compared(tab) == ["Biera, winter 1 age 4", "Biera, winter 2 age 5"]
 }
 
 test "a bump is remembered by the animal that had it, and fades" {

@@ -1,7 +1,7 @@
-import json
-import test_tabs { BrowserTab, becomes_true, css, wait }
+import test_tabs { BrowserTab, becomes_true, css }
 import ../pages {
-  choose_herd, first_visit, is_on, open_with, play_to_winter, saved_herd, totals, weights,
+  choose_herd, first_visit, is_on, open_with, play_to_winter, question, rename, saved_herd, say_yes,
+  store_herd, totals, wait_for_spring, weights,
 }
 import ../rules/care { Name }
 import ../rules/samples { first_herd, paju, pass_summer, take_turn, trio }
@@ -19,13 +19,6 @@ fn named(tab: BrowserTab) -> Text? {
 fn move_paju_to_the_shore(tab: BrowserTab) {
   tab.click("Paju")
   tab.click("Kelp shore")
-}
-
-fn rename(tab: BrowserTab, from: Str, to: Str) {
-  tab.click(from)
-  tab.click("Rename {from}")
-  tab.type("Name", to)
-  tab.click("Save")
 }
 
 test "a move is named and taken back, and one that changed nothing doesn't count" {
@@ -113,9 +106,8 @@ test "an animal that was let go comes back to her companion, and has their calf"
   play_to_winter(tab)
   tab.click("Ilta")
   tab.click("Let Ilta go")
-  expect tab.texts(css("dialog p")) == [
-    "That makes room for a calf. Its antlers stay on the wall. You can take this back, but spring or a reload makes it final.",
-  ]
+  expect question(tab)
+    == "That makes room for a calf. Its antlers stay on the wall. You can take this back, but spring or a reload makes it final."
   tab.click("Let go")
   expect tab.count(css(".roster button")) == 4 and named(tab) == "Letting Ilta go"
   tab.click("Take back")
@@ -229,11 +221,6 @@ test "the button and its words are in view from the pastures and the plans, and 
   }
 }
 
-fn wait_for_spring(tab: BrowserTab) {
-  expect becomes_true(20s, () => tab.attribute("Wait for spring", "aria-disabled") != "true")
-  tab.click("Wait for spring")
-}
-
 test "letting an animal go says what makes it final, and spring doesn't blame the antlers" {
   set_time_limit(120s)
   tab = first_visit()
@@ -267,11 +254,11 @@ test "whatever has made a choice final is among the reasons that the page gives"
     :week => tab.click("One week")
     :spring => wait_for_spring(tab)
     :reload => tab.reload()
-    :other_tab => tab.store(:local, "herd", json.encode(herd))
+    :other_tab => store_herd(tab, herd)
     :copied => choose_herd(tab, herd)
     :new_herd => tab.click("New herd…")
   }
 
-  if ending is :copied | :new_herd { tab.click(css("dialog .danger")) }
+  if ending is :copied | :new_herd { say_yes(tab) }
   expect named(tab) is none and tab.has_text(css(".take-back p"), ending.words)
 }

@@ -1,6 +1,5 @@
-import json
 import test_tabs { BrowserTab, TestColor, becomes_true, css, wait }
-import ../pages { choose_herd, open_with, two_winters }
+import ../pages { choose_herd, open_with, store_herd, two_winters }
 import ../rules/samples { kept_for }
 
 with test_tabs
@@ -69,7 +68,7 @@ test "the wall is painted again when a copy has other antlers under the same lab
     choose_herd(tab, salted)
     tab.click("Open the copy")
   } else {
-    tab.store(:local, "herd", json.encode(salted))
+    store_herd(tab, salted)
   }
 
   after = colors(tab)
