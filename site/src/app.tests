@@ -1,7 +1,8 @@
 import json
-import test_tabs { css, open_tab, role, wait }
+import test_tabs { becomes_true, css, open_tab, role, wait }
 import ./pages {
-  open_with, open_with_text, roster, saved_herd, store_herd, store_text, stored_text, two_winters,
+  compared, first_visit, open_with, open_with_text, play_to_winter, roster, saved_herd, store_herd,
+  store_text, stored_text, totals, two_winters,
 }
 import ./rules/samples { pass_summer, trio }
 import ./saves { first_version }
@@ -206,4 +207,27 @@ test "a save with something that this version doesn't know isn't stripped of it"
   later = json.encode(two_winters()).replace(`"antler":{`, `"antler":{"note":"Found by the tarn",`)
   tab = open_with_text(later)
   expect tab.is_visible(unreadable) and stored_text(tab) == later
+}
+
+test "Paju's summer on the shore goes from its forecast to the wall and the ledger" {
+  set_time_limit(120s)
+  tab = first_visit()
+  tab.click("Paju")
+  expect totals(tab)[0] == "1,320 g 20 points 0%" and tab.is_checked("High fell")
+  tab.click("Kelp shore")
+  expect totals(tab)[0] == "1,510 g 22 points 10%"
+
+  tab.click("Let them grow")
+  expect becomes_true(20s, () => tab.is_visible("Autumn"))
+  play_to_winter(tab)
+  tab.click("See them on the wall")
+  expect tab.count(css(".plaque")) == 26
+  expect compared(tab) == ["Paju, winter 3 age 5", "Paju, winter 4 age 6", "Paju, winter 5 age 7"]
+  figures = tab.texts(css(".figures"))
+  expect figures[0].starts_with("980 g · ") and figures[1].starts_with("1,740 g · ")
+  expect figures[2] == "1,510 g · 22 points · 77 cm beam"
+
+  tab.click("The ledger")
+  lines = tab.texts(css("tbody td")).chunks(8).filter(line => line[..2] == ["Paju", "5"])
+  expect lines.map(line => line[2..6].join(" ")) == ["left 7 755 11", "right 7 755 11"]
 }

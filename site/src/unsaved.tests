@@ -3,8 +3,8 @@ import json
 import random
 import test_tabs { BrowserTab, css }
 import ./pages {
-  choose_herd, date, first_visit, open_with, play_to_winter, saved_herd, store_herd, store_text,
-  stored_text, wait_for_spring,
+  choose_file, choose_herd, date, download, first_visit, is_on, open_with, open_with_text,
+  play_to_winter, saved_herd, say_yes, store_herd, store_text, stored_text, wait_for_spring,
 }
 import ./rules/herd { Herd }
 import ./rules/samples { first_herd, trio }
@@ -130,4 +130,35 @@ test "taking back the one unsaved choice saves the herd too, once the storage ha
   store_text(tab, none)
   tab.click("Take back")
   expect saved_herd(tab) == trio() and warning(tab) == ""
+}
+
+test "a tab that another has overtaken saves its herd by opening a copy of it" {
+  set_time_limit(120s)
+  tab = first_visit()
+  tab.click("Chalk")
+  other = first_visit()
+  tab.set_storage_full(true)
+  tab.click("One week")
+  tab.set_storage_full(false)
+  other.click("Kelp shore")
+  expect blames_another_tab(tab)
+
+  choose_file(tab, download(tab).body)
+  say_yes(tab)
+  expect warning(tab) == "" and date(other) == "Year 5, Week 9 of 12"
+  expect is_on(other, "Ruska", "Birch wood", "Chalk") and other.is_disabled("Take back")
+}
+
+test "a new herd erases an unreadable save even if it can't be saved itself" {
+  set_time_limit(120s)
+  tab = open_with_text("damaged")
+  tab.set_storage_full(true)
+  tab.click("New herd…")
+  say_yes(tab)
+  expect date(tab) == "Year 5, Week 8 of 12" and blames_storage(tab) and stored_text(tab) is none
+
+  tab.set_storage_full(false)
+  tab.click("One week")
+  expect warning(tab) == "" and tab.stored_keys(:local) == ["herd"]
+  expect saved_herd(tab).season == :summer(8) and stored_text(tab) == download(tab).text()
 }

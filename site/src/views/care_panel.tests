@@ -6,9 +6,11 @@ import ../pages {
 import ../rules/care { Care, Name }
 import ../rules/herd { Herd }
 import ../rules/reindeer { Id, Parents }
-import ../rules/samples { ilta, member, paju, routa, ruska, take_turn, trio }
+import ../rules/samples { first_herd, ilta, member, paju, pass_year, routa, ruska, take_turn, trio }
 
 with test_tabs
+
+const promise = "If they stay together, they’ll have a calf in spring."
 
 fn sums(tab: BrowserTab) -> Text { tab.texts(css(".sums dt, .sums dd")).join(" ") }
 
@@ -34,7 +36,7 @@ test "a companion follows to the pasture, keeps its own lick, and can be sent aw
   tab = open_with(trio())
   tab.click("Chalk")
   tab.type("Companion", "Biera (calm bull)")
-  expect tab.is_visible("If they stay together, they’ll have a calf in spring.")
+  expect tab.is_visible(promise)
   tab.click("Biera")
   expect tab.is_checked("Sedge mire")
     and tab.is_checked("No lick")
@@ -147,4 +149,46 @@ test "whoever is picked, just the pairs are named that would have a calf if they
   }
 
   expect [0, 1, 2].all(count => counts.has(count))
+}
+
+// All that's said of calves beside the Companion list, once an animal has been picked.
+fn of_calves(tab: BrowserTab, name: Str) -> List<Text> {
+  tab.click(name)
+  tab.texts(css(".companion p", showing: "calf"))
+}
+
+test "a pair with no room is named and isn't promised a calf, until the other pair parts" {
+  set_time_limit(120s)
+  no_room = "There’s no room for Hilla and Routa’s calf."
+  tab = first_visit()
+  tab.click("Hilla")
+  tab.type("Companion", "Routa (playful bull)")
+  expect of_calves(tab, "Hilla") == [no_room] and of_calves(tab, "Routa") == [no_room]
+  expect of_calves(tab, "Ilta") == [promise, no_room]
+  expect tab.is_visible("In winter, you can let an animal go.")
+
+  tab.type("Companion", "Nobody")
+  expect crowded_out(tab).is_empty() and not tab.is_visible("In winter, you can let an animal go.")
+  expect of_calves(tab, "Hilla") == [promise]
+  tab.click("Ilta")
+  tab.type("Companion", "Routa (playful bull)")
+  expect of_calves(tab, "Ilta") == ["They’re too closely related to have a calf."]
+}
+
+test "a full herd has room for no calf, until a year in which one of it will leave" {
+  set_time_limit(120s)
+  var herd = first_herd()
+  pass_year(edit herd)
+  tab = open_with(herd)
+  tab.click("Paju")
+  tab.type("Companion", "Routa (playful bull)")
+  expect of_calves(tab, "Paju")
+    == ["There’s no room for Paju and Routa’s calf.", "There’s no room for Ilta and Ruska’s calf."]
+
+  play_to_winter(tab)
+  wait_for_spring(tab)
+  expect tab.is_visible("Year 7") and saved_herd(tab).members.size == herd.members.size
+  expect of_calves(tab, "Paju")
+    == ["They won’t have a calf, since this is the last year for one of them."]
+  expect of_calves(tab, "Ilta") == [promise]
 }

@@ -196,3 +196,14 @@ test "a waiting entry doesn't act on a herd that another tab has put in this one
   tab.click(css("h1"))
   expect saved_herd(tab) == trio() and not tab.is_visible(not_yet)
 }
+
+test "a press on Take back makes a waiting entry act, and then takes back just that" {
+  tab = first_visit()
+  for press in ["Chalk", "Paju"] { tab.click(press) }
+  tab.focus("Companion")
+  press_all(tab, "down down down down")
+  tab.click("Take back")
+  expect tab.value("Companion") == "-1" and tab.is_visible("Ruska’s change to chalk")
+  expect weights(tab) == ["1,270 g", "1,400 g", "2,376 g", "1,310 g", "1,848 g"]
+  expect is_on(tab, "Ruska", "Birch wood", "Chalk")
+}

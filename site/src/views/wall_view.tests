@@ -1,5 +1,5 @@
 import test_tabs { BrowserTab, TestColor, becomes_true, css, wait }
-import ../pages { choose_herd, open_with, store_herd, two_winters }
+import ../pages { choose_herd, first_visit, open_with, store_herd, two_winters }
 import ../rules/samples { kept_for }
 
 with test_tabs
@@ -75,4 +75,21 @@ test "the wall is painted again when a copy has other antlers under the same lab
   tab.reload()
   tab.click("The wall")
   expect after != before and after == colors(tab)
+}
+
+test "the wall's order and family outlast a visit to the herd, and aren't saved" {
+  set_time_limit(120s)
+  tab = first_visit()
+  tab.click("The wall")
+  tab.click("By reindeer")
+  tab.type("Whose antlers", "Routa and close kin")
+  for _ in 0..2 {
+    expect tab.texts(css(".wall h3")) == ["Ilta", "Ruska", "Routa"]
+    expect tab.count(css(".plaque")) == 10
+    for screen in ["The herd", "The wall"] { tab.click(screen) }
+  }
+
+  tab.type("Whose antlers", "Everyone")
+  expect tab.texts(css(".wall h3")) == ["Paju", "Sumu", "Ilta", "Ruska", "Hilla", "Routa"]
+  expect tab.count(css(".plaque")) == 21 and tab.stored_keys(:local).is_empty()
 }
