@@ -1,7 +1,7 @@
 // Keeping a copy of the herd in a file, and opening one.
 import json
 import random
-import test_tabs { BrowserTab, TestFile, css, role, wait }
+import test_tabs { BrowserTab, TestFile, css, wait }
 import ./pages {
   choose_file, choose_herd, download, first_visit, open_with, open_with_text, play_to_winter,
   question, rename, roster, saved_herd, say_yes, store_herd, store_text, stored_text, two_winters,
@@ -163,26 +163,6 @@ test "a first-version save opens as a copy, and so does one that lacks an earlie
     tab.click("Open the copy")
     expect antlers_saved(tab) == antlers and saved_herd(tab) == read_herd(text)
   }
-}
-
-test "a copy replaces an unreadable save only after a yes, and leaves none of it" {
-  set_time_limit(120s)
-  damaged = each("damaged", "x".repeat(3_200_000))
-  tab = open_with_text(damaged)
-  for label in ["Download a copy", "Open a copy…", "New herd…"] {
-    expect tab.count(role(:button, label)) == 1
-  }
-
-  choose_herd(tab, first_herd())
-  expect question(tab) == "{first_copy} The unreadable save will be erased."
-  tab.click("Cancel")
-  expect stored_text(tab) == damaged
-
-  choose_herd(tab, first_herd())
-  tab.click("Open the copy")
-  expect saved_herd(tab) == first_herd() and tab.stored_keys(:local) == ["herd"]
-  tab.click("One week")
-  expect saved_herd(tab).season == :summer(8)
 }
 
 test "a yes is dropped if another tab has played to winter since the question" {

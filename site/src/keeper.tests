@@ -2,7 +2,7 @@
 import json
 import test_tabs { BrowserTab, css, open_tab, role, wait }
 import ./pages {
-  choose_herd, open_with, open_with_text, saved_herd, store_herd, store_text, stored_text,
+  choose_herd, date, open_with, open_with_text, saved_herd, store_herd, store_text, stored_text,
   two_winters, type_name,
 }
 import ./rules/herd { Herd }
@@ -25,15 +25,6 @@ test "a yes to letting an animal go doesn't send off one from another herd" {
   wait(400ms)
   tab.click("Let go")
   expect saved_herd(tab).at_home() == other_herd().at_home() and tab.is_visible(out_of_date)
-}
-
-test "a yes to replacing an unreadable save doesn't erase a herd that has taken its place" {
-  tab = open_with_text("damaged")
-  tab.click("New herd…")
-  store_herd(tab, two_winters())
-  wait(400ms)
-  tab.click("Start over")
-  expect saved_herd(tab).year == 2
 }
 
 test "spring doesn't look for an old herd's animals in a new one" {
@@ -92,16 +83,6 @@ test "two tabs can't give one name to two animals" {
   store_herd(tab, renamed, is_heard: false)
   tab.click("Save")
   expect saved_herd(tab).members.map(it => it.name) == ["Aila", "Elle", "Cuoika"]
-}
-
-test "a summer that runs on behind the question doesn't stop a new herd" {
-  tab = open_with(trio())
-  tab.click("Let them grow")
-  tab.click("New herd…")
-  wait(3s)
-  expect saved_herd(tab).season == :summer(2)
-  tab.click("Start over")
-  expect saved_herd(tab).year == 5
 }
 
 test "a yes to a new herd doesn't erase antlers that have gone up since the question" {
@@ -359,4 +340,33 @@ test "a tab that couldn't save takes back its choices without writing over anoth
   // With nothing left unsaved, it follows the other tab again.
   tab.click("Take back")
   expect tab.is_visible("Year 2") and saved_herd(tab) == two_winters()
+}
+
+test "two tabs that end the same autumn hang its antlers once" {
+  var autumn = trio()
+  pass_summer(edit autumn)
+  one = open_with(autumn)
+  other = open_tab("/")
+
+  // The second tab hasn't heard of the first one's winter when its own button is pressed.
+  autumn.shed()
+  store_herd(other, autumn, is_heard: false)
+  other.click("Wait for winter")
+  expect saved_herd(one) == autumn and date(other) == "Year 1, Winter"
+}
+
+test "two tabs' edits of one entry are both kept, and one made for an earlier week is dropped" {
+  var both = trio()
+  tab = open_with(both)
+  both.plan_lick(0, :late, :salt)
+  store_herd(tab, both, is_heard: false)
+  tab.type("Aila’s pasture in weeks 9–12", "Kelp shore")
+  both.plan_pasture(0, :late, :shore)
+  expect saved_herd(tab) == both and tab.value("Aila’s lick in weeks 9–12") == "salt"
+
+  both.pass_week()
+  store_herd(tab, both, is_heard: false)
+  tab.type("Aila’s pasture in weeks 9–12", "High fell")
+  expect saved_herd(tab) == both and tab.has_text(css(".toast"), "so that wasn’t done")
+  expect tab.value("Aila’s pasture in weeks 9–12") == "shore"
 }

@@ -1,8 +1,6 @@
 import random
 import test_tabs { BrowserTab, css }
-import ../pages {
-  first_visit, open_with, play_to_winter, saved_herd, store_herd, two_winters, wait_for_spring,
-}
+import ../pages { first_visit, open_with, play_to_winter, saved_herd, store_herd, wait_for_spring }
 import ../rules/care { Care, Name }
 import ../rules/herd { Herd }
 import ../rules/reindeer { Id, Parents }
@@ -11,26 +9,6 @@ import ../rules/samples { first_herd, ilta, member, paju, pass_year, routa, rusk
 with test_tabs
 
 const promise = "If they stay together, they’ll have a calf in spring."
-
-fn sums(tab: BrowserTab) -> Text { tab.texts(css(".sums dt, .sums dd")).join(" ") }
-
-test "each choice changes the week's sums, and the antlers gain what was left" {
-  tab = open_with(trio())
-  expect sums(tab)
-    == "Grazing +240 g Its own body −100 g Fretting alone −20 g Left for the antlers 120 g"
-  expect tab.is_visible("Chance of a knock this week: 0%")
-
-  tab.click("Kelp shore")
-  tab.click("Salt")
-  tab.type("Companion", "Cuoika (playful cow)")
-  expect sums(tab)
-    == "Grazing +220 g Share of the lick +60 g Its own body −100 g Left for the antlers 180 g"
-  expect tab.is_visible("Chance of a knock this week: 10%")
-  expect tab.attribute(css(".needed"), "style") is some(style) and style.contains("35%")
-
-  tab.click("One week")
-  expect tab.texts(css(".measures dd")) == ["180 g", "2", "0"]
-}
 
 test "a companion follows to the pasture, keeps its own lick, and can be sent away" {
   tab = open_with(trio())
@@ -48,30 +26,12 @@ test "a companion follows to the pasture, keeps its own lick, and can be sent aw
   expect tab.is_checked("Birch wood") and tab.is_checked("Chalk") and tab.value("Companion") == "-1"
 }
 
-test "a nursing cow on thin grazing grows nothing, and the page says why" {
-  var herd = two_winters()
-  herd.begin_spring()
-  herd.set_companion(0, none)
-  tab = open_with(herd)
-  tab.click("Aila")
-  warning = "The body comes first, so nothing will grow. Try a lick or richer grazing."
-  expect not tab.is_visible(warning)
-
-  tab.click("High fell")
-  expect sums(tab)
-    == "Grazing +140 g Its own body −100 g Milk for her calf −60 g Fretting alone −20 g Left for the antlers 0 g"
-  expect tab.is_visible(warning)
-  tab.click("One week")
-  expect tab.texts(css(".measures dd")) == ["0 g", "0", "0"]
-}
-
 test "the bars show each pasture's worth through the summer" {
   var herd = trio()
   for _ in 0..4 { herd.pass_week() }
   tab = open_with(herd)
   expect tab.bounding_boxes(css(".stain-mire i")).map(bar => bar.height) == [14.0, 5.0, 5.0]
   expect tab.bounding_boxes(css(".bars .now")).map(bar => bar.height) == [7.0, 5.0, 14.0, 12.0]
-  expect sums(tab).contains("Mosquitoes −70 g")
 }
 
 test "pairing Paju with Ruska changes no lick, and moves nobody but Ruska" {

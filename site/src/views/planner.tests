@@ -1,8 +1,7 @@
 import json
 import test_tabs { BrowserTab, becomes_true, css, wait }
 import ../pages {
-  choose_file, download, first_visit, is_on, open_with, play_to_winter, saved_herd, store_herd,
-  totals, weights,
+  choose_file, download, first_visit, is_on, open_with, play_to_winter, saved_herd, totals, weights,
 }
 import ../rules/plan { Entry, Plan }
 import ../rules/samples { first_herd, ilta, paju, pass_year, ruska, take_turn, trio }
@@ -94,22 +93,6 @@ test "a winter's plan waits for spring, as the hint says, and a calf gets a copy
   expect saved_herd(tab).members[ilta].care.plan == Plan {}
   expect tab.value("Kuura’s pasture in weeks 1–4") == "mire"
   expect tab.value("Kuura’s lick in weeks 1–4") == "salt"
-}
-
-test "two tabs' edits of one entry are both kept, and one made for an earlier week is dropped" {
-  var both = trio()
-  tab = open_with(both)
-  both.plan_lick(0, :late, :salt)
-  store_herd(tab, both, is_heard: false)
-  tab.type("Aila’s pasture in weeks 9–12", "Kelp shore")
-  both.plan_pasture(0, :late, :shore)
-  expect saved_herd(tab) == both and tab.value("Aila’s lick in weeks 9–12") == "salt"
-
-  both.pass_week()
-  store_herd(tab, both, is_heard: false)
-  tab.type("Aila’s pasture in weeks 9–12", "High fell")
-  expect saved_herd(tab) == both and tab.has_text(css(".toast"), "so that wasn’t done")
-  expect tab.value("Aila’s pasture in weeks 9–12") == "shore"
 }
 
 test "a field keeps the focus while the summer runs on into the next part" {

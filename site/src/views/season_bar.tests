@@ -1,4 +1,4 @@
-import test_tabs { BrowserTab, css, open_blank_tab, open_tab, wait }
+import test_tabs { BrowserTab, css, open_blank_tab, wait }
 import ../pages { date, open_with, roster, saved_herd, store_herd }
 import ../rules/herd { Herd }
 import ../rules/samples { member, pass_summer, pass_year, trio }
@@ -73,19 +73,6 @@ test "a knock is announced in the week that it happens" {
   expect tab.is_visible(
     "Aila’s {bump.side.name} antler caught on a birch bough. It will have a {bump.kind.name}."
   )
-}
-
-test "two tabs that end the same autumn hang its antlers once" {
-  var herd = trio()
-  pass_summer(edit herd)
-  one = open_with(herd)
-  other = open_tab("/")
-
-  // The second tab hasn't heard of the first one's winter when its own button is pressed.
-  herd.shed()
-  store_herd(other, herd, is_heard: false)
-  other.click("Wait for winter")
-  expect saved_herd(one) == herd and date(other) == "Year 1, Winter"
 }
 
 test "on a touch screen 360 px wide, the button that runs the summer is in full view" {

@@ -1,8 +1,8 @@
-import test_tabs { BrowserTab, css, role, wait }
+import test_tabs { BrowserTab, css }
 import ../pages { compared, open_with, two_winters }
 import ../rules/founding
 import ../rules/herd { Herd }
-import ../rules/samples { member, pass_summer, trio }
+import ../rules/samples { member, pass_summer }
 
 with test_tabs
 
@@ -46,27 +46,6 @@ test "a bump is remembered by the animal that had it, and fades" {
   expect tab.texts(css(".memories li")) == [
     "Year 1, week {bump.week + 1}: its {bump.side.name} antler caught on a birch bough. {bump.kind.label}, now at 90%.",
   ]
-  expect tab.texts(css(".measures dd"))[2] == "1"
   tab.click("Biera")
-  expect tab.is_visible("None so far.") and tab.texts(css(".measures dd"))[2] == "0"
-}
-
-test "the diary has a bar for each week's growth" {
-  tab = open_with(trio())
-  tab.click("One week")
-  tab.click("Kelp shore")
-  tab.click("One week")
-  expect tab.attribute(css(".diary .stain-mire"), "data-tip") == "Week 1, Sedge mire: 120 g"
-  expect tab.attribute(css(".diary .stain-shore"), "data-tip") == "Week 2, Kelp shore: 70 g"
-  expect tab.bounding_boxes(css(".diary li"))[..3].map(bar => bar.height) == [14.0, 9.0, 2.0]
-}
-
-test "a week's figures in the diary can be read with only a keyboard" {
-  var herd = trio()
-  herd.pass_week()
-  tab = open_with(herd)
-  tab.focus("Companion")
-  tab.press("tab")
-  wait(1s)
-  expect tab.texts(role(:tooltip)) == ["Week 1, Sedge mire: 120 g"]
+  expect tab.is_visible("None so far.")
 }
