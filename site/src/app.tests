@@ -1,6 +1,6 @@
 // The page as a whole.
-import test_tabs { becomes_true, css, open_tab, role }
-import ./pages { compared, first_visit, open_with, play_to_winter, saved_herd, totals, two_winters }
+import test_tabs { becomes_true, css, open_tab }
+import ./pages { compared, first_visit, open_with, play_to_winter, totals, two_winters }
 import ./rules/samples { trio }
 
 with test_tabs
@@ -41,25 +41,6 @@ test "every screen fits a phone, even with the longest names" {
     tab.click(screen.label)
     expect not tab.overflows_horizontally(css("html"))
   }
-}
-
-test "when the browser's storage is full, the page says so and keeps what was saved" {
-  herd = two_winters()
-  tab = open_with(herd)
-  quiet = tab.count(role(:alert))
-  tab.set_storage_full(true)
-  tab.click("Wait for spring")
-  expect tab.count(role(:alert)) == quiet + 1 and saved_herd(tab) == herd
-}
-
-test "the page doesn't say that the herd is saved while its weeks are being lost" {
-  promise = "Your herd is saved in this browser."
-  tab = open_with(trio())
-  expect tab.has_text(css("footer"), promise)
-  tab.set_storage_full(true)
-  tab.click("One week")
-  tab.click("One week")
-  expect tab.count(role(:alert)) == 1 and not tab.has_text(css("footer"), promise)
 }
 
 test "Paju's summer on the shore goes from its forecast to the wall and the ledger" {

@@ -1,10 +1,10 @@
 // Keeping a copy of the herd in a file, and opening one.
 import json
 import random
-import test_tabs { BrowserTab, TestFile, css, wait }
+import test_tabs { BrowserTab, css, wait }
 import ./pages {
-  choose_file, choose_herd, download, first_visit, open_with, open_with_text, play_to_winter,
-  question, rename, roster, saved_herd, say_yes, store_herd, store_text, stored_text, two_winters,
+  choose_file, choose_herd, download, first_visit, herd_in, open_with, play_to_winter, question,
+  rename, roster, saved_herd, store_herd, stored_text, two_winters,
 }
 import ./rules/samples { Turn, first_herd, kept_for, take_turn, trio }
 import ./rules/herd { Herd }
@@ -13,25 +13,13 @@ import ./screens { Screen }
 
 with test_tabs
 
-const unsaved = "Your latest changes aren’t saved."
 const first_copy = "The copy is from year 5, and has 42 antlers on its wall."
-
-fn herd_in(file: TestFile) -> Herd { read_herd(file.text()) else panic("it isn't a herd") }
 
 test "a copy has the herd on the screen before the first step, and downloading saves nothing" {
   tab = first_visit()
   file = download(tab)
   expect file.name == "herd-year-5.json" and herd_in(file) == first_herd()
   expect tab.stored_keys(:local).is_empty() and tab.is_visible("Week 8 of 12")
-}
-
-test "a copy has all that was played while saves were failing" {
-  set_time_limit(120s)
-  tab = first_visit()
-  tab.set_storage_full(true)
-  play_to_winter(tab)
-  expect herd_in(download(tab)).wall.sheds.size == 52
-  expect tab.stored_keys(:local).is_empty() and tab.is_visible(unsaved)
 }
 
 test "a copy has the herd on the screen, and not one that another tab has just saved" {
@@ -165,30 +153,11 @@ test "a first-version save opens as a copy, and so does one that lacks an earlie
   }
 }
 
-test "a yes is dropped if another tab has played to winter since the question" {
-  set_time_limit(120s)
-  tab = first_visit()
-  choose_herd(tab, first_herd())
-  expect question(tab) == "{first_copy} No antler on the present wall would be lost."
-  play_to_winter(first_visit())
-  tab.click("Open the copy")
-  expect antlers_saved(tab) == 52 and tab.has_text(css(".toast"), "so that wasn’t done")
-}
-
 test "a first visit saves even a copy of the herd that it starts with" {
   tab = first_visit()
   choose_herd(tab, first_herd())
   tab.click("Open the copy")
   expect saved_herd(tab) == first_herd()
-}
-
-test "the question is about the latest save, even if this tab hadn't heard of it" {
-  tab = open_with(trio())
-  store_herd(tab, two_winters(), is_heard: false)
-  choose_herd(tab, trio())
-  expect question(tab).ends_with(" 14 antlers on the present wall would be lost.")
-  tab.click("Open the copy")
-  expect saved_herd(tab) == trio()
 }
 
 test "choosing a file pauses the summer, whatever comes of it" {
@@ -219,68 +188,6 @@ test "a yes clears the comparison, and a no leaves it" {
   }
 }
 
-test "a copy that can't be saved gets the usual warning, and the earlier save stays" {
-  set_time_limit(120s)
-  earlier = each(json.encode(trio()), "damaged", "x".repeat(3_200_000))
-  tab = open_with_text(earlier)
-  tab.set_storage_full(true)
-  choose_herd(tab, two_winters())
-  tab.click("Open the copy")
-  expect tab.is_visible(unsaved) and tab.is_visible("Year 2")
-  expect stored_text(tab) == earlier and tab.stored_keys(:local) == ["herd"]
-  expect herd_in(download(tab)) == two_winters()
-
-  // Once there's room, the next step saves it.
-  tab.set_storage_full(false)
-  tab.click("Wait for spring")
-  expect not tab.is_visible(unsaved) and saved_herd(tab).year == 3
-  expect tab.stored_keys(:local) == ["herd"]
-}
-
-test "a copy that's too large for what room is left doesn't cost the earlier save" {
-  set_time_limit(120s)
-  earlier = each(json.encode(trio()), "damaged")
-  tab = open_with_text(earlier)
-  tab.store(:local, "other", "x".repeat(5_200_000))
-  choose_herd(tab, first_herd())
-  tab.click("Open the copy")
-  tab.click("One week")
-  expect tab.is_visible(unsaved) and tab.is_visible("Week 9 of 12")
-  expect stored_text(tab) == earlier
-
-  tab.store(:local, "other", none)
-  tab.click("One week")
-  expect saved_herd(tab).season == :summer(9) and tab.stored_keys(:local) == ["herd"]
-}
-
-test "a copy that couldn't be saved doesn't write over what another tab saves next" {
-  set_time_limit(120s)
-  (earlier, next) = (each(json.encode(trio()), "damaged"), each(json.encode(kept_for(1)), "later"))
-  tab = open_with_text(earlier)
-  tab.set_storage_full(true)
-  choose_herd(tab, first_herd())
-  tab.click("Open the copy")
-  tab.set_storage_full(false)
-  store_text(tab, next)
-  tab.click("One week")
-  expect stored_text(tab) == next and tab.is_visible(unsaved)
-}
-
-test "a copy that couldn't be saved over an unreadable save can itself be replaced" {
-  set_time_limit(120s)
-  is_new_herd = each(false, true)
-  tab = open_with_text("damaged")
-  tab.set_storage_full(true)
-  choose_herd(tab, two_winters())
-  tab.click("Open the copy")
-  tab.set_storage_full(false)
-  if is_new_herd { tab.click("New herd…") } else { choose_herd(tab, first_herd()) }
-  expect question(tab).ends_with(" The unreadable save will be erased.")
-  say_yes(tab)
-  expect saved_herd(tab).year == 5 and tab.stored_keys(:local) == ["herd"]
-  expect tab.is_visible("Year 5") and not tab.is_visible(unsaved)
-}
-
 test "on a phone, the Tab key goes through the three buttons, and each is in full view" {
   set_time_limit(120s)
   tab = open_with(two_winters())
@@ -299,15 +206,4 @@ test "on a phone, the Tab key goes through the three buttons, and each is in ful
 
   tab.press_in("Download a copy", "enter")
   expect tab.downloads().size == 1
-}
-
-test "a copy of an unsaved herd is saved when it's opened, once there's room" {
-  tab = open_with(trio())
-  tab.set_storage_full(true)
-  tab.click("One week")
-  file = download(tab)
-  tab.set_storage_full(false)
-  choose_file(tab, file.body)
-  tab.click("Open the copy")
-  expect saved_herd(tab).season == :summer(1) and not tab.is_visible(unsaved)
 }

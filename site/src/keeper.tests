@@ -1,8 +1,9 @@
-// What happens to the saved herd when another tab has changed it, or when it can't be saved.
+// Each control takes its own step, on the herd that was on the screen, whatever other tabs save.
 import json
-import test_tabs { BrowserTab, css, open_tab, role, wait }
+import test_tabs { css, open_tab, wait }
+import ./controls { Control, begin, finish, ready_for }
 import ./pages {
-  choose_herd, date, open_with, open_with_text, saved_herd, store_herd, store_text, stored_text,
+  Replacement, ask_for, date, open_with, saved_herd, store_herd, store_text, stored_text,
   two_winters, type_name,
 }
 import ./rules/herd { Herd }
@@ -85,30 +86,6 @@ test "two tabs can't give one name to two animals" {
   expect saved_herd(tab).members.map(it => it.name) == ["Aila", "Elle", "Cuoika"]
 }
 
-test "a yes to a new herd doesn't erase antlers that have gone up since the question" {
-  var later = trio()
-  tab = open_with(later)
-  tab.click("New herd…")
-  pass_year(edit later)
-  store_herd(tab, later)
-  tab.click("Start over")
-  expect saved_herd(tab).wall.sheds.size == 6 and tab.is_visible(out_of_date)
-}
-
-// A tab whose save has failed goes on showing its own herd, whatever another tab saves.
-test "a tab that can't save says what a new herd would erase of another tab's" {
-  tab = open_with(trio())
-  tab.set_storage_full(true)
-  tab.click("Chalk")
-  tab.set_storage_full(false)
-  store_herd(tab, two_winters())
-  tab.click("New herd…")
-  expect tab.has_text(
-    css("dialog"),
-    "This browser’s save isn’t the herd on the screen, and 14 more antlers on its wall would be lost.",
-  )
-}
-
 // A herd in its second summer, whose animal 3 is Aila's calf, or else Cuoika's.
 fn with_calf_of(mother: Id) -> Herd {
   var kept = trio()
@@ -146,66 +123,6 @@ test "a running summer stops at a copy that another tab opens, but not at that t
   expect tab.is_visible("Pause") == goes_on and (saved_herd(tab) != opened) == goes_on
 }
 
-// Each way in which the keeper can change the herd.
-type Control =
-  | week
-  | run
-  | winter
-  | spring
-  | pasture
-  | lick
-  | companion
-  | planned_pasture
-  | planned_lick
-  | rename
-  | release
-  | new_herd
-
-// Brings a herd to the first date at which `control` can be used.
-fn ready_for(control: Control, take kept: Herd) -> Herd {
-  if control is :winter | :spring | :release { pass_summer(edit kept) }
-  if control is :spring | :release { kept.shed() }
-  kept
-}
-
-// Does all but the last press, and returns what's left to be pressed.
-fn begin(tab: BrowserTab, control: Control) -> Text {
-  match control {
-    :week => "One week"
-    :run => "Let them grow"
-    :winter => "Wait for winter"
-    :spring => "Wait for spring"
-    :pasture => "Kelp shore"
-    :lick => "Ash"
-    :companion => "Companion"
-    :planned_pasture => "Aila’s pasture in weeks 5–8"
-    :planned_lick => "Aila’s lick in weeks 9–12"
-    :rename => {
-      type_name(tab, "Aila", "Elle")
-      "Save"
-    }
-    :release => {
-      tab.click("Let Aila go")
-      "Let go"
-    }
-    :new_herd => {
-      tab.click("New herd…")
-      "Start over"
-    }
-  }
-}
-
-fn finish(tab: BrowserTab, control: Control, last: Str) {
-  match control {
-    :companion => tab.type(last, "Biera (calm bull)")
-    :planned_pasture => tab.type(last, "Birch wood")
-    :planned_lick => tab.type(last, "Salt")
-    else => tab.click(last)
-  }
-
-  if control == :run { wait(400ms) }
-}
-
 test "a control changes the herd that was on the screen, and no other" {
   set_time_limit(5m)
   control = each(Control.all)
@@ -219,24 +136,6 @@ test "a control changes the herd that was on the screen, and no other" {
     expect is_changed == (saved == shown)
     tab.close()
   }
-}
-
-test "whichever control's change isn't saved, there's a warning until it is" {
-  set_time_limit(5m)
-  control = each(Control.all)
-  shown = ready_for(control, trio())
-  tab = open_with(shown)
-  tab.set_storage_full(true)
-  tab.click("Chalk")
-  finish(tab, control, begin(tab, control))
-  expect saved_herd(tab) == shown
-  expect tab.texts(css("[role=alert] strong")) == ["Your latest changes aren’t saved."]
-  expect tab.count(css("[role=alert] button")) == 0
-
-  tab.set_storage_full(false)
-  tab.click("Sedge mire")
-  tab.click("High fell")
-  expect saved_herd(tab) != shown and tab.count(role(:alert)) == 0
 }
 
 test "a choice on the page takes its own step, and no other" {
@@ -296,50 +195,16 @@ test "of two tabs, each takes back only its own choices, and only those since th
 
 test "a new herd or a copy forgets the choices, even a copy of the very same herd" {
   set_time_limit(120s)
-  is_new_herd = each(false, true)
+  replacement = each(Replacement.all)
   tab = open_with(trio())
   tab.click("Kelp shore")
-  for answer in ["Cancel", if is_new_herd { "Start over" } else { "Open the copy" }] {
+  for answer in ["Cancel", if replacement == :new_herd { "Start over" } else { "Open the copy" }] {
     expect tab.is_enabled("Take back")
-    if is_new_herd { tab.click("New herd…") } else { choose_herd(tab, saved_herd(tab)) }
+    ask_for(tab, replacement, saved_herd(tab))
     tab.click(answer)
   }
 
   expect tab.is_disabled("Take back")
-}
-
-test "choices that couldn't be saved can be taken back, and that's saved once there's room" {
-  set_time_limit(120s)
-  earlier = each(json.encode(kept_for(1)), "damaged")
-  var expected = trio()
-  tab = open_with_text(earlier)
-  tab.set_storage_full(true)
-  choose_herd(tab, expected)
-  tab.click("Open the copy")
-  for choice in ["Kelp shore", "Salt", "Ash", "Take back"] { tab.click(choice) }
-  expect tab.is_checked("Salt") and stored_text(tab) == earlier
-  expect tab.count(role(:alert)) == 1
-
-  tab.set_storage_full(false)
-  tab.click("Take back")
-  expected.move(0, :shore)
-  expect saved_herd(tab) == expected and tab.count(role(:alert)) == 0
-  tab.click("Take back")
-  expect saved_herd(tab) == trio()
-}
-
-test "a tab that couldn't save takes back its choices without writing over another tab's herd" {
-  tab = open_with(trio())
-  tab.set_storage_full(true)
-  for choice in ["Chalk", "Ash"] { tab.click(choice) }
-  tab.set_storage_full(false)
-  store_herd(tab, two_winters())
-  tab.click("Take back")
-  expect tab.is_checked("Chalk") and saved_herd(tab) == two_winters()
-
-  // With nothing left unsaved, it follows the other tab again.
-  tab.click("Take back")
-  expect tab.is_visible("Year 2") and saved_herd(tab) == two_winters()
 }
 
 test "two tabs that end the same autumn hang its antlers once" {

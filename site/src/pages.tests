@@ -7,6 +7,7 @@ import ./art/point { Point }
 import ./rules/bumps { Side }
 import ./rules/herd { Herd }
 import ./rules/samples { pass_summer, trio }
+import ./saves { read_herd }
 
 pub fn first_visit(browser: Str = "tab") -> BrowserTab {
   tab = open_tab("/", browser: browser)
@@ -60,6 +61,8 @@ pub fn download(tab: BrowserTab) -> TestFile {
   tab.downloads().last() else panic("nothing was downloaded")
 }
 
+pub fn herd_in(file: TestFile) -> Herd { read_herd(file.text()) else panic("it isn't a herd") }
+
 pub fn choose_file(tab: BrowserTab, contents: [u8]) {
   tab.add_file("copy.json", "application/json", contents)
   tab.type(css("input[type=file]"), "copy.json")
@@ -90,6 +93,13 @@ pub fn type_name(tab: BrowserTab, from: Str, to: Str) {
 pub fn rename(tab: BrowserTab, from: Str, to: Str) {
   type_name(tab, from, to)
   tab.click("Save")
+}
+
+pub type Replacement = new_herd | opened_copy
+
+// Brings up the question about a new herd, or else about a copy of `copied`.
+pub fn ask_for(tab: BrowserTab, replacement: Replacement, copied: Herd) {
+  if replacement == :new_herd { tab.click("New herd…") } else { choose_herd(tab, copied) }
 }
 
 // What the open dialog says under its title.

@@ -1,15 +1,20 @@
-// Playing on after a save has failed.
+// A herd that couldn't be saved: the warning, and what steps, taking back and copies then do.
 import json
 import random
-import test_tabs { BrowserTab, css }
+import test_tabs { BrowserTab, css, role }
+import ./controls { Control, begin, finish, ready_for }
 import ./pages {
-  choose_file, choose_herd, date, download, first_visit, is_on, open_with, open_with_text,
-  play_to_winter, saved_herd, say_yes, store_herd, store_text, stored_text, wait_for_spring,
+  Replacement, ask_for, choose_file, choose_herd, date, download, first_visit, herd_in, is_on,
+  open_with, open_with_text, play_to_winter, question, saved_herd, say_yes, store_herd, store_text,
+  stored_text, two_winters, wait_for_spring,
 }
 import ./rules/herd { Herd }
-import ./rules/samples { first_herd, trio }
+import ./rules/samples { first_herd, kept_for, trio }
+import ./stakes { expect_yes_to_spare, other_saves }
 
 with test_tabs
+
+const unsaved = "Your latest changes aren’t saved."
 
 fn warning(tab: BrowserTab) -> Text { tab.texts(css(".unsaved p")).join("") }
 
@@ -22,6 +27,43 @@ fn blames_another_tab(tab: BrowserTab) -> Bool {
   said.contains("Another tab")
     and said.contains("Download a copy keeps this herd")
     and not said.contains("full")
+}
+
+test "when the browser's storage is full, the page says so and keeps what was saved" {
+  herd = two_winters()
+  tab = open_with(herd)
+  quiet = tab.count(role(:alert))
+  tab.set_storage_full(true)
+  tab.click("Wait for spring")
+  expect tab.count(role(:alert)) == quiet + 1 and saved_herd(tab) == herd
+}
+
+test "the page doesn't say that the herd is saved while its weeks are being lost" {
+  promise = "Your herd is saved in this browser."
+  tab = open_with(trio())
+  expect tab.has_text(css("footer"), promise)
+  tab.set_storage_full(true)
+  tab.click("One week")
+  tab.click("One week")
+  expect tab.count(role(:alert)) == 1 and not tab.has_text(css("footer"), promise)
+}
+
+test "whichever control's change isn't saved, there's a warning until it is" {
+  set_time_limit(5m)
+  control = each(Control.all)
+  shown = ready_for(control, trio())
+  tab = open_with(shown)
+  tab.set_storage_full(true)
+  tab.click("Chalk")
+  finish(tab, control, begin(tab, control))
+  expect saved_herd(tab) == shown
+  expect tab.texts(css("[role=alert] strong")) == ["Your latest changes aren’t saved."]
+  expect tab.count(css("[role=alert] button")) == 0
+
+  tab.set_storage_full(false)
+  tab.click("Sedge mire")
+  tab.click("High fell")
+  expect saved_herd(tab) != shown and tab.count(role(:alert)) == 0
 }
 
 test "once full storage has been cleared, the next step saves the herd on the screen" {
@@ -122,6 +164,40 @@ test "whatever befalls the storage, a step saves just when it can, and the warni
   }
 }
 
+test "choices that couldn't be saved can be taken back, and that's saved once there's room" {
+  set_time_limit(120s)
+  earlier = each(json.encode(kept_for(1)), "damaged")
+  var expected = trio()
+  tab = open_with_text(earlier)
+  tab.set_storage_full(true)
+  choose_herd(tab, expected)
+  tab.click("Open the copy")
+  for choice in ["Kelp shore", "Salt", "Ash", "Take back"] { tab.click(choice) }
+  expect tab.is_checked("Salt") and stored_text(tab) == earlier
+  expect tab.count(role(:alert)) == 1
+
+  tab.set_storage_full(false)
+  tab.click("Take back")
+  expected.move(0, :shore)
+  expect saved_herd(tab) == expected and tab.count(role(:alert)) == 0
+  tab.click("Take back")
+  expect saved_herd(tab) == trio()
+}
+
+test "a tab that couldn't save takes back its choices without writing over another tab's herd" {
+  tab = open_with(trio())
+  tab.set_storage_full(true)
+  for choice in ["Chalk", "Ash"] { tab.click(choice) }
+  tab.set_storage_full(false)
+  store_herd(tab, two_winters())
+  tab.click("Take back")
+  expect tab.is_checked("Chalk") and saved_herd(tab) == two_winters()
+
+  // With nothing left unsaved, it follows the other tab again.
+  tab.click("Take back")
+  expect tab.is_visible("Year 2") and saved_herd(tab) == two_winters()
+}
+
 test "taking back the one unsaved choice saves the herd too, once the storage has been cleared" {
   tab = open_with(trio())
   tab.set_storage_full(true)
@@ -130,6 +206,26 @@ test "taking back the one unsaved choice saves the herd too, once the storage ha
   store_text(tab, none)
   tab.click("Take back")
   expect saved_herd(tab) == trio() and warning(tab) == ""
+}
+
+test "a copy has all that was played while saves were failing" {
+  set_time_limit(120s)
+  tab = first_visit()
+  tab.set_storage_full(true)
+  play_to_winter(tab)
+  expect herd_in(download(tab)).wall.sheds.size == 52
+  expect tab.stored_keys(:local).is_empty() and tab.is_visible(unsaved)
+}
+
+test "a copy of an unsaved herd is saved when it's opened, once there's room" {
+  tab = open_with(trio())
+  tab.set_storage_full(true)
+  tab.click("One week")
+  file = download(tab)
+  tab.set_storage_full(false)
+  choose_file(tab, file.body)
+  tab.click("Open the copy")
+  expect saved_herd(tab).season == :summer(1) and not tab.is_visible(unsaved)
 }
 
 test "a tab that another has overtaken saves its herd by opening a copy of it" {
@@ -149,6 +245,68 @@ test "a tab that another has overtaken saves its herd by opening a copy of it" {
   expect is_on(other, "Ruska", "Birch wood", "Chalk") and other.is_disabled("Take back")
 }
 
+test "a copy that can't be saved gets the usual warning, and the earlier save stays" {
+  set_time_limit(120s)
+  earlier = each(json.encode(trio()), "damaged", "x".repeat(3_200_000))
+  tab = open_with_text(earlier)
+  tab.set_storage_full(true)
+  choose_herd(tab, two_winters())
+  tab.click("Open the copy")
+  expect tab.is_visible(unsaved) and tab.is_visible("Year 2")
+  expect stored_text(tab) == earlier and tab.stored_keys(:local) == ["herd"]
+  expect herd_in(download(tab)) == two_winters()
+
+  // Once there's room, the next step saves it.
+  tab.set_storage_full(false)
+  tab.click("Wait for spring")
+  expect not tab.is_visible(unsaved) and saved_herd(tab).year == 3
+  expect tab.stored_keys(:local) == ["herd"]
+}
+
+test "a copy that's too large for what room is left doesn't cost the earlier save" {
+  set_time_limit(120s)
+  earlier = each(json.encode(trio()), "damaged")
+  tab = open_with_text(earlier)
+  tab.store(:local, "other", "x".repeat(5_200_000))
+  choose_herd(tab, first_herd())
+  tab.click("Open the copy")
+  tab.click("One week")
+  expect tab.is_visible(unsaved) and tab.is_visible("Week 9 of 12")
+  expect stored_text(tab) == earlier
+
+  tab.store(:local, "other", none)
+  tab.click("One week")
+  expect saved_herd(tab).season == :summer(9) and tab.stored_keys(:local) == ["herd"]
+}
+
+test "a copy that couldn't be saved doesn't write over what another tab saves next" {
+  set_time_limit(120s)
+  (earlier, next) = (each(json.encode(trio()), "damaged"), each(json.encode(kept_for(1)), "later"))
+  tab = open_with_text(earlier)
+  tab.set_storage_full(true)
+  choose_herd(tab, first_herd())
+  tab.click("Open the copy")
+  tab.set_storage_full(false)
+  store_text(tab, next)
+  tab.click("One week")
+  expect stored_text(tab) == next and tab.is_visible(unsaved)
+}
+
+test "a copy that couldn't be saved over an unreadable save can itself be replaced" {
+  set_time_limit(120s)
+  replacement = each(Replacement.all)
+  tab = open_with_text("damaged")
+  tab.set_storage_full(true)
+  choose_herd(tab, two_winters())
+  tab.click("Open the copy")
+  tab.set_storage_full(false)
+  ask_for(tab, replacement, first_herd())
+  expect question(tab).ends_with(" The unreadable save will be erased.")
+  say_yes(tab)
+  expect saved_herd(tab).year == 5 and tab.stored_keys(:local) == ["herd"]
+  expect tab.is_visible("Year 5") and not tab.is_visible(unsaved)
+}
+
 test "a new herd erases an unreadable save even if it can't be saved itself" {
   set_time_limit(120s)
   tab = open_with_text("damaged")
@@ -161,4 +319,52 @@ test "a new herd erases an unreadable save even if it can't be saved itself" {
   tab.click("One week")
   expect warning(tab) == "" and tab.stored_keys(:local) == ["herd"]
   expect saved_herd(tab).season == :summer(8) and stored_text(tab) == download(tab).text()
+}
+
+// A tab whose save has failed goes on showing its own herd, whatever another tab saves.
+test "a tab that can't save says what a new herd would erase of another tab's" {
+  tab = open_with(trio())
+  tab.set_storage_full(true)
+  tab.click("Chalk")
+  tab.set_storage_full(false)
+  store_herd(tab, two_winters())
+  tab.click("New herd…")
+  expect tab.has_text(
+    css("dialog"),
+    "This browser’s save isn’t the herd on the screen, and 14 more antlers on its wall would be lost.",
+  )
+}
+
+// Puts `kept_for(1)` on the screen, unsaved, so that the tab stops taking in other tabs' saves.
+fn fail_once(tab: BrowserTab) {
+  store_herd(tab, kept_for(1))
+  tab.reload()
+  tab.set_storage_full(true)
+  tab.click("Chalk")
+  tab.set_storage_full(false)
+}
+
+test "a question tells of whatever the save has that the screen doesn't, and a yes then holds" {
+  set_time_limit(5m)
+  replacement = each(Replacement.all)
+  tab = open_with(trio())
+  for (saved, told) in other_saves() {
+    fail_once(tab)
+    store_text(tab, saved)
+    ask_for(tab, replacement, trio())
+    expect tab.has_text(css("dialog"), told)
+    say_yes(tab)
+    is_kept = stored_text(tab) == saved
+    expect not is_kept and tab.stored_keys(:local) == ["herd"]
+  }
+}
+
+test "in a tab that couldn't save, a yes erases nothing that was saved after its question" {
+  set_time_limit(5m)
+  replacement = each(Replacement.all)
+  tab = open_with(trio())
+  for (saved, _) in other_saves() {
+    fail_once(tab)
+    expect_yes_to_spare(tab, replacement, saved, true)
+  }
 }
