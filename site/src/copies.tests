@@ -6,8 +6,9 @@ import ./pages {
   choose_file, choose_herd, download, first_visit, herd_in, open_with, play_to_winter, question,
   rename, roster, saved_herd, store_herd, stored_text, two_winters,
 }
-import ./rules/samples { Turn, first_herd, kept_for, take_turn, trio }
+import ./rules/samples { first_herd, kept_for, steps_from, trio }
 import ./rules/herd { Herd }
+import ./rules/steps
 import ./saves { first_version, read_herd }
 import ./screens { Screen }
 
@@ -55,19 +56,8 @@ test "any herd's copy opens as just that herd, even if it couldn't be saved" {
   var rng = random.new(2 * seed + (if is_full { 1 } else { 0 }))
   var herd = trio(seed: u32.wrap(rng.next()))
   herd.rename(1, ["Download a copy", `Č"á\p🦌`, "null"][seed])
-  for _ in 0..12 {
-    (id, other) = (Size(rng.below(4)), Size(rng.below(4)))
-    turns: List<Turn> = [
-      :move(id, :birch),
-      :lick(id, :salt),
-      :pair(id, other),
-      :release(id),
-      :week,
-      :winter,
-      :year,
-    ]
-    take_turn(edit herd, turns[rng.below(turns.size)])
-  }
+  draws = List.filled_by(16, _ => u32.wrap(rng.next()))
+  for step in steps_from(draws, animals: 4) { steps.apply(edit herd, step) }
 
   home = open_with(herd)
   home.set_storage_full(is_full)

@@ -7,7 +7,7 @@ import ./art/antlers { Rack }
 import ./rules/forecast
 import ./rules/gallery
 import ./rules/herd { Herd }
-import ./rules/samples { pass_summer }
+import ./rules/samples { pass_year }
 import ./rules/spring
 import ./saves { first_version, read_herd }
 import ./words
@@ -111,9 +111,7 @@ test "a damaged save is refused, or else can be shown and played on" {
 
     look_at(herd)
     due = herd.wall.sheds.size + 2 * herd.at_home().size
-    pass_summer(edit herd)
-    herd.shed()
-    herd.begin_spring()
+    pass_year(edit herd)
     expect herd.wall.sheds.size == due and read_herd(json.encode(herd)) == herd
     played += 1
   }

@@ -7,15 +7,14 @@ import ./pages {
   two_winters, type_name,
 }
 import ./rules/herd { Herd }
-import ./rules/samples { kept_for, pass_summer, pass_year, trio }
+import ./rules/samples { kept_for, pass_summer, pass_to_winter, pass_year, trio }
 
 with test_tabs
 
 // A herd that another tab has started, and has brought to its first winter.
 fn other_herd() -> Herd {
   var other = founding.founded(5)
-  pass_summer(edit other)
-  other.shed()
+  pass_to_winter(edit other)
   other
 }
 
@@ -31,8 +30,7 @@ test "a yes to letting an animal go doesn't send off one from another herd" {
 test "spring doesn't look for an old herd's animals in a new one" {
   var long_kept = trio()
   for _ in 0..20 { pass_year(edit long_kept) }
-  pass_summer(edit long_kept)
-  long_kept.shed()
+  pass_to_winter(edit long_kept)
   tab = open_with(long_kept)
   store_herd(tab, founding.founded(5), is_heard: false)
   tab.click("Wait for spring")
@@ -43,8 +41,7 @@ test "a tab that's a year behind doesn't end a winter that it hasn't shown" {
   var later = two_winters()
   tab = open_with(later)
   later.begin_spring()
-  pass_summer(edit later)
-  later.shed()
+  pass_to_winter(edit later)
   store_herd(tab, later, is_heard: false)
   tab.click("Wait for spring")
   expect saved_herd(tab) == later and tab.is_visible("Year 3")
@@ -89,8 +86,7 @@ test "two tabs can't give one name to two animals" {
 // A herd in its second summer, whose animal 3 is Aila's calf, or else Cuoika's.
 fn with_calf_of(mother: Id) -> Herd {
   var kept = trio()
-  pass_summer(edit kept)
-  kept.shed()
+  pass_to_winter(edit kept)
   kept.set_companion(mother, 1)
   kept.begin_spring()
   kept

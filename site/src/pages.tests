@@ -6,7 +6,7 @@ import ./art/plaque
 import ./art/point { Point }
 import ./rules/bumps { Side }
 import ./rules/herd { Herd }
-import ./rules/samples { pass_summer, trio }
+import ./rules/samples { pass_to_winter, pass_year, trio }
 import ./saves { read_herd }
 
 pub fn first_visit(browser: Str = "tab") -> BrowserTab {
@@ -47,12 +47,9 @@ pub fn saved_herd(tab: BrowserTab) -> Herd {
 pub fn two_winters() -> Herd {
   var herd = trio()
   herd.set_companion(0, 1)
-  pass_summer(edit herd)
-  herd.shed()
-  herd.begin_spring()
+  pass_year(edit herd)
   herd.rename(3, "Kid")
-  pass_summer(edit herd)
-  herd.shed()
+  pass_to_winter(edit herd)
   herd
 }
 

@@ -1,9 +1,8 @@
-import ../rules/samples { pass_summer, trio }
+import ../rules/samples { pass_to_winter, trio }
 
 test "a pair is drawn from its own left and right antlers, on the head and on the wall" {
   var herd = trio()
-  pass_summer(edit herd)
-  herd.shed()
+  pass_to_winter(edit herd)
   biera = herd.members[1].animal
   expected = Rack { left: shape_of(biera.left), right: shape_of(biera.right) }
   expect expected.left != expected.right

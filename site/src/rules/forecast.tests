@@ -2,8 +2,8 @@ import json
 import random
 import ./founding
 import ./samples {
-  any_step, first_herd, hilla, ilta, kuura, member, paju, pass_summer, pass_year, routa, ruska,
-  take_turn,
+  any_step, first_herd, hilla, ilta, kuura, member, paju, pass_summer, pass_to_winter, pass_year,
+  routa, ruska,
 }
 import ./steps
 
@@ -89,7 +89,7 @@ test "a forecast has the quirks that an animal has, and not the one that it's ab
 
 test "a calf's forecast follows the plan that it has from its mother" {
   var herd = first_herd()
-  take_turn(edit herd, :winter)
+  pass_to_winter(edit herd)
   herd.plan_pasture(ilta, :early, :mire)
   herd.plan_lick(ilta, :early, :salt)
   herd.begin_spring()

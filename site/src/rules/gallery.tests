@@ -1,16 +1,12 @@
 import ./founding { founded }
-import ./samples
+import ./samples { pass_year }
 
 fn pair(animal: Id, year: Int) -> Pair { Pair { animal, year } }
 
 // In every new herd, 4 is the calf of 0 and 1 from year 2. In year 1, they were 3 and 6.
 test "parents are shown at the age that's nearest to their calf's" {
   var herd = founded(1)
-  for _ in 0..2 {
-    samples.pass_summer(edit herd)
-    herd.shed()
-    herd.begin_spring()
-  }
+  for _ in 0..2 { pass_year(edit herd) }
 
   expect with_parents(herd, pair(4, 6)) == [pair(0, 2), pair(4, 6), pair(1, 1)]
   expect with_parents(herd, pair(0, 3)) == [pair(0, 3)]

@@ -1,7 +1,8 @@
 import ./antler { Antler, Diet }
 import ./bumps { Side }
 import ./founding
-import ./samples { Turn, member, pass_summer, pass_year, take_turn, trio }
+import ./samples { member, pass_summer, pass_to_winter, pass_year, steps_from, trio }
+import ./steps
 
 fn weights(herd: Herd) -> List<Int> {
   herd.members.map(it => it.animal.left.weight() + it.animal.right.weight())
@@ -207,30 +208,32 @@ fn expect_fair_shares(antler: Antler, week: Int) {
   }
 }
 
-// Passes what's left of a summer, and compares each animal's weeks with the model's.
-fn follow_summer(edit herd: Herd) {
-  while herd.season is :summer(week) {
-    before = copy herd
-    herd.pass_week()
-    for id in before.at_home() {
-      (animal, own) = (herd.members[id].animal, before.members[id].care)
-      expect weights(herd)[id] - weights(before)[id] == modeled_gain(before, id, week)
-      expect animal.left.diary[week] == Diet { pasture: own.pasture, lick: own.lick }
-      expect_fair_shares(animal.left, week)
-      expect_fair_shares(animal.right, week)
-    }
+// Passes a week, and compares each animal's growth with the model's.
+fn follow_week(edit herd: Herd) {
+  before = copy herd
+  herd.pass_week()
+  :summer(week) = before.season else return
+  for id in before.at_home() {
+    (animal, own) = (herd.members[id].animal, before.members[id].care)
+    expect weights(herd)[id] - weights(before)[id] == modeled_gain(before, id, week)
+    expect animal.left.diary[week] == Diet { pasture: own.pasture, lick: own.lick }
+    expect_fair_shares(animal.left, week)
+    expect_fair_shares(animal.right, week)
   }
+}
+
+fn follow_summer(edit herd: Herd) {
+  while herd.season is :summer(_) { follow_week(edit herd) }
 }
 
 test "whatever the keeper does, antlers gain what a plain model leaves them" (
   seed: u32,
-  turns: List<Turn>,
+  draws: List<u32>,
 ) {
   // This herd has a bull who has left, and who mustn't count toward a pasture or a lick.
   var herd = founding.founded(seed)
-  for turn in turns {
-    if turn is :winter | :year { follow_summer(edit herd) }
-    take_turn(edit herd, turn)
+  for step in steps_from(draws) {
+    if step == :pass_week { follow_week(edit herd) } else { steps.apply(edit herd, step) }
   }
 
   follow_summer(edit herd)
@@ -253,7 +256,7 @@ test "antlers gain what the model leaves them at every age, on every pasture" {
 
 test "restoring how the animals stood undoes a pairing, a plan, a name and a release together" {
   var herd = samples.first_herd()
-  take_turn(edit herd, :winter)
+  pass_to_winter(edit herd)
   earlier = herd
   herd.set_companion(samples.hilla, samples.ruska)
   herd.plan_lick(samples.paju, :late, :salt)
@@ -265,7 +268,7 @@ test "restoring how the animals stood undoes a pairing, a plan, a name and a rel
 
 test "restoring sends nobody off, and brings nobody back from an earlier winter" {
   var herd = Herd(1, List.filled(5, member("Aila", :cow, :mire)) + [member("Biera", :bull, :fell)])
-  take_turn(edit herd, :winter)
+  pass_to_winter(edit herd)
   var with_all = copy herd
   herd.release(0)
   with_all.restore(herd.standings())
@@ -273,7 +276,7 @@ test "restoring sends nobody off, and brings nobody back from an earlier winter"
 
   herd.begin_spring()
   expect herd.members.size == 6 and not herd.can_restore(with_all.standings())
-  take_turn(edit herd, :winter)
+  pass_to_winter(edit herd)
   expect herd.members.size == 6 and not herd.can_restore(with_all.standings())
 }
 

@@ -1,5 +1,5 @@
 import random
-import ./samples { any_step, first_herd, hilla, ilta, paju, routa, ruska, take_turn }
+import ./samples { any_step, first_herd, hilla, ilta, paju, pass_to_winter, routa, ruska }
 
 // A herd, and the choices that one tab has made for it.
 data Keeper { herd: Herd = first_herd(), history: History = History() }
@@ -102,7 +102,7 @@ test "an autumn's choice can be taken back in winter, and a winter's can't in sp
   keeper.take_step(:set_companion(hilla, ruska))
   keeper.take_step(:shed)
   keeper.take_back()
-  take_turn(edit untouched, :winter)
+  pass_to_winter(edit untouched)
   expect keeper.herd == untouched
 
   keeper.take_step(:release(ilta))

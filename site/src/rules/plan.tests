@@ -4,7 +4,7 @@ import ./founding
 import ./herd { Herd }
 import ./reindeer { Id }
 import ./samples {
-  any_step, first_herd, hilla, ilta, kuura, member, paju, pass_year, ruska, take_turn,
+  any_step, first_herd, hilla, ilta, kuura, member, paju, pass_to_winter, pass_year, ruska,
 }
 import ./steps { Step }
 
@@ -75,7 +75,7 @@ test "of two companions of one age the first wins, and the same pasture overrule
 test "spring's plans act after the old have left, so a leaving elder overrules nobody" {
   var herd = Herd(1, [member("Old", :cow, :fell, age: 9), member("Biera", :bull, :fell)])
   herd.set_companion(0, 1)
-  take_turn(edit herd, :winter)
+  pass_to_winter(edit herd)
   herd.plan_pasture(0, :early, :birch)
   herd.plan_lick(0, :early, :salt)
   herd.plan_pasture(1, :early, :shore)
@@ -91,7 +91,7 @@ test "spring's plans act after the old have left, so a leaving elder overrules n
 
 test "a calf follows a copy of its mother's plan from its first week" {
   var herd = first_herd()
-  take_turn(edit herd, :winter)
+  pass_to_winter(edit herd)
   herd.plan_pasture(ilta, :early, :mire)
   herd.plan_lick(ilta, :early, :salt)
   herd.plan_lick(ruska, :late, :ash)

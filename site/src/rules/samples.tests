@@ -1,4 +1,4 @@
-// Small herds that the tests of several files start from.
+// Small herds that the tests of several files start from, and drawn steps to take with them.
 import random { Rng }
 import ./founding
 import ./grazing { Lick, Pasture, Sex, Temper, summer_weeks }
@@ -47,9 +47,13 @@ pub fn pass_summer(edit herd: Herd) {
   for _ in 0..summer_weeks { herd.pass_week() }
 }
 
-pub fn pass_year(edit herd: Herd) {
+pub fn pass_to_winter(edit herd: Herd) {
   pass_summer(edit herd)
   herd.shed()
+}
+
+pub fn pass_year(edit herd: Herd) {
+  pass_to_winter(edit herd)
   herd.begin_spring()
 }
 
@@ -61,53 +65,44 @@ pub fn kept_for(years: Int, is_salted: Bool = false) -> Herd {
   herd
 }
 
-pub type Slot = Size where it < 9
-
-// What a generated keeper does next.
-pub type Turn =
-  | move(Slot, Pasture)
-  | lick(Slot, Lick)
-  | pair(Slot, Slot)
-  | plan_pasture(Slot, Part, Pasture?)
-  | plan_lick(Slot, Part, Lick?)
-  | release(Slot)
-  | week
-  | winter
-  | year
-
-pub fn take_turn(edit herd: Herd, turn: Turn) {
-  match turn {
-    :move(id, pasture) => herd.move(id, pasture)
-    :lick(id, lick) => herd.set_lick(id, lick)
-    :pair(id, other) => herd.set_companion(id, other)
-    :plan_pasture(id, part, pasture) => herd.plan_pasture(id, part, pasture)
-    :plan_lick(id, part, lick) => herd.plan_lick(id, part, lick)
-    :release(id) => herd.release(id)
-    :week => herd.pass_week()
-    :winter => {
-      pass_summer(edit herd)
-      herd.shed()
-    }
-    :year => pass_year(edit herd)
-  }
+// One choice of each kind, for an animal among `ids`.
+fn any_choices(ids: [Id], edit rng: Rng) -> List<Step> {
+  (id, other) = (ids[rng.below(ids.size)], ids[rng.below(ids.size)])
+  part = Part.all[rng.below(3)]
+  [
+    :plan_pasture(id, part, Pasture.all.get(rng.below(5))),
+    :plan_lick(id, part, Lick.all.get(rng.below(5))),
+    :set_companion(id, if other == id { none } else { other }),
+    :move(id, Pasture.all[rng.below(4)]),
+    :set_lick(id, Lick.all[rng.below(4)]),
+    :release(id),
+  ]
 }
 
 // A step for the animals that are at home. Many are edits, so that plans fill up and meet.
 pub fn any_step(herd: Herd, edit rng: Rng) -> Step {
-  at_home = herd.at_home()
-  (id, other) = (at_home[rng.below(at_home.size)], at_home[rng.below(at_home.size)])
-  part = Part.all[rng.below(3)]
-  match rng.below(24) {
-    0..=5 => :plan_pasture(id, part, Pasture.all.get(rng.below(5)))
-    6..=8 => :plan_lick(id, part, Lick.all.get(rng.below(5)))
-    9 => :move(id, Pasture.all[rng.below(4)])
-    10 => :set_lick(id, Lick.all[rng.below(4)])
-    11..=12 => :set_companion(id, if other == id { none } else { other })
-    13 => :release(id)
-    else => match herd.season {
-      :summer(_) => :pass_week
-      :autumn => :shed
-      :winter => :begin_spring
-    }
+  onward: Step = match herd.season {
+    :summer(_) => :pass_week
+    :autumn => :shed
+    :winter => :begin_spring
   }
+
+  offered = any_choices(herd.at_home(), edit rng) + [onward]
+  offered[rng.weighted([6.0, 3.0, 2.0, 1.0, 1.0, 1.0, 10.0]) else panic("each has a weight")]
+}
+
+// Each number stands for a choice, a week, or the rest of a summer or a year. They know nothing of
+// the herd, so some steps come out of season, or are for an animal that isn't there.
+pub fn steps_from(draws: [u32], animals: Size = 9) -> List<Step> {
+  to_winter = List.filled(summer_weeks, Step.pass_week) + [Step.shed]
+  draws.flat_map(draw => {
+    var rng = random.new(draw)
+    choices = any_choices(List.filled_by(animals, id => Size(id)), edit rng)
+    match rng.below(9) {
+      6 => [Step.pass_week]
+      7 => to_winter
+      8 => to_winter + [Step.begin_spring]
+      kind => [choices[kind]]
+    }
+  })
 }

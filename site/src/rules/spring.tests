@@ -6,7 +6,8 @@ import ./grazing { Pasture }
 import ./habits { Habit, Habits }
 import ./herd { Herd }
 import ./reindeer { Reindeer }
-import ./samples { Slot, Turn, member, pass_summer, pass_year, take_turn, trio }
+import ./samples { member, pass_summer, pass_to_winter, pass_year, steps_from, trio }
+import ./steps
 
 fn outlook_of(first: Member, second: Member) -> Outlook {
   var herd = Herd(1, [first, second])
@@ -87,11 +88,11 @@ test wanderers_to {
 
 test "whatever the keeper does, the herd lives on and reads back as it was saved" (
   seed: u32,
-  turns: List<Turn>,
+  draws: List<u32>,
 ) {
   var herd = trio(seed: seed)
-  for turn in turns {
-    take_turn(edit herd, turn)
+  for step in steps_from(draws) {
+    steps.apply(edit herd, step)
     expect 1 <= herd.at_home().size <= most_at_home
   }
 
@@ -152,6 +153,7 @@ test "names aren't repeated, even in a century" {
   expect Set.of(herd.members.map(it => it.name)).size == herd.members.size
 }
 
+type Slot = Size where it < 9
 type Spelling = as_listed | small | capitals
 
 test "whatever the keeper calls them, no two animals' names can be mistaken" (
@@ -234,14 +236,14 @@ fn knocked(name: Name, sex: Sex, summers: Int) -> Member {
 
 test "the calves of knocked parents live the very same lives as those of unhurt ones" (
   seed: u32,
-  turns: List<Turn>,
+  draws: List<u32>,
 ) {
   herds = [0, 3].map(summers => {
     var herd = Herd(seed, [knocked("Aila", :cow, summers), knocked("Biera", :bull, summers)])
     herd.set_companion(0, 1)
     pass_year(edit herd)
-    for turn in turns { take_turn(edit herd, turn) }
-    take_turn(edit herd, :winter)
+    for step in steps_from(draws) { steps.apply(edit herd, step) }
+    pass_to_winter(edit herd)
     herd
   })
 

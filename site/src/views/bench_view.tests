@@ -3,7 +3,7 @@ import ../art/antlers { Rack, stain }
 import ../pages { color_on_plaque, compared, open_with, two_winters }
 import ../rules/grazing { Pasture }
 import ../rules/herd { Herd }
-import ../rules/samples
+import ../rules/samples { pass_to_winter }
 
 with test_tabs
 
@@ -44,8 +44,7 @@ test "pairs come and go from the bench, and a fourth replaces the first" {
 test "a quirk is listed in each later set, fainter, and not in the calf's" {
   var herd = Herd(2, [samples.member("Aila", :cow, :birch), samples.member("Biera", :bull, :fell)])
   for _ in 0..3 {
-    samples.pass_summer(edit herd)
-    herd.shed()
+    pass_to_winter(edit herd)
     herd.set_companion(1, 0)
     herd.begin_spring()
   }

@@ -4,7 +4,9 @@ import ../pages { first_visit, open_with, play_to_winter, saved_herd, store_herd
 import ../rules/care { Care, Name }
 import ../rules/herd { Herd }
 import ../rules/reindeer { Id, Parents }
-import ../rules/samples { first_herd, ilta, member, paju, pass_year, routa, ruska, take_turn, trio }
+import ../rules/samples {
+  first_herd, ilta, member, paju, pass_to_winter, pass_year, routa, ruska, trio,
+}
 
 with test_tabs
 
@@ -72,7 +74,7 @@ test "the pair whose calf a new pair has taken the room of is named, until there
 
 // Whether spring would bring a cow a calf, if those in `leaving` were let go first.
 fn would_calve(take herd: Herd, cow: Id, leaving: [Id]) -> Bool {
-  take_turn(edit herd, :winter)
+  pass_to_winter(edit herd)
   for id in leaving { herd.release(id) }
   herd.begin_spring()
   herd.is_nursing(cow)

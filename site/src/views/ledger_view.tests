@@ -1,6 +1,6 @@
 import test_tabs { css }
 import ../pages { open_with, two_winters }
-import ../rules/samples
+import ../rules/samples { pass_to_winter }
 
 with test_tabs
 
@@ -19,8 +19,7 @@ test "the ledger has one line for each animal, side and winter, with its figures
 
 test "a line gives its antler's points, beam and quirks" {
   var herd = Herd(2, [samples.member("Aila", :cow, :birch)])
-  samples.pass_summer(edit herd)
-  herd.shed()
+  pass_to_winter(edit herd)
   bump = herd.members[0].animal.bumps[0]
   antler = herd.members[0].animal.antler(bump.side)
   beam = 0.9 * F64(antler.branches[0].weight()).pow(0.76)

@@ -4,7 +4,7 @@ import ../pages {
   choose_file, download, first_visit, is_on, open_with, play_to_winter, saved_herd, totals, weights,
 }
 import ../rules/plan { Entry, Plan }
-import ../rules/samples { first_herd, ilta, paju, pass_year, ruska, take_turn, trio }
+import ../rules/samples { first_herd, ilta, paju, pass_to_winter, pass_year, ruska, trio }
 
 with test_tabs
 
@@ -77,7 +77,7 @@ test "a plan for the part under way acts at once, and no lick is a choice and no
 
 test "a winter's plan waits for spring, as the hint says, and a calf gets a copy of it" {
   var herd = first_herd()
-  take_turn(edit herd, :winter)
+  pass_to_winter(edit herd)
   tab = open_with(herd)
   expect tab.is_visible(
     "What you choose now takes effect in spring, but gives way to a plan for weeks 1–4."
@@ -202,7 +202,7 @@ test "a calf that will grow nothing is noticed at once, even in a copy from befo
 
 test "a warning names each barren part, and says so if the part has grown something already" {
   var herd = first_herd()
-  take_turn(edit herd, :winter)
+  pass_to_winter(edit herd)
   herd.plan_pasture(ilta, :early, :mire)
   herd.plan_lick(ilta, :early, :salt)
   herd.begin_spring()

@@ -2,7 +2,7 @@ import test_tabs { BrowserTab, css }
 import ../pages { compared, open_with, two_winters }
 import ../rules/founding
 import ../rules/herd { Herd }
-import ../rules/samples { member, pass_summer }
+import ../rules/samples { member, pass_year }
 
 with test_tabs
 
@@ -37,9 +37,7 @@ test "a life gives the family and the year of leaving, and leads to the wall" {
 
 test "a bump is remembered by the animal that had it, and fades" {
   var herd = Herd(2, [member("Aila", :cow, :birch), member("Biera", :bull, :fell)])
-  pass_summer(edit herd)
-  herd.shed()
-  herd.begin_spring()
+  pass_year(edit herd)
   bump = herd.members[0].animal.bumps[0]
   tab = open_with(herd)
   tab.click("Aila")

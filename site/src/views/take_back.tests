@@ -4,7 +4,7 @@ import ../pages {
   store_herd, totals, wait_for_spring, weights,
 }
 import ../rules/care { Name }
-import ../rules/samples { first_herd, paju, pass_summer, take_turn, trio }
+import ../rules/samples { first_herd, paju, pass_summer, pass_to_winter, trio }
 
 with test_tabs
 
@@ -85,7 +85,7 @@ test "three choices go back newest first, and the same pairs grow as without the
   expect saved_herd(tab).wall.sheds[42..].chunks(2).map(pair => pair.sum(it => it.antler.weight()))
     == [1320, 1400, 2576, 1360, 1848]
   var untouched = first_herd()
-  take_turn(edit untouched, :winter)
+  pass_to_winter(edit untouched)
   expect saved_herd(tab) == untouched
 }
 
@@ -246,7 +246,7 @@ test "whatever has made a choice final is among the reasons that the page gives"
   set_time_limit(120s)
   ending = each(Ending.all)
   var herd = trio()
-  if ending == :spring { take_turn(edit herd, :winter) }
+  if ending == :spring { pass_to_winter(edit herd) }
   tab = open_with(herd)
   tab.click("Chalk")
   expect named(tab) == "Aila’s change to chalk"
