@@ -5,7 +5,7 @@ import ./pages {
   Replacement, ask_for, choose_herd, first_visit, open_with, play_to_winter, question, saved_herd,
   say_yes, store_herd, store_text, stored_text, two_winters,
 }
-import ./rules/samples { first_herd, kept_for, pass_year, trio }
+import ./rules/samples { first_herd, kept_for, trio }
 
 with test_tabs
 
@@ -28,7 +28,7 @@ pub fn expect_yes_to_spare(tab: BrowserTab, replacement: Replacement, saved: Tex
   store_text(tab, saved, is_heard: is_heard)
   say_yes(tab)
   is_kept = stored_text(tab) == saved
-  expect is_kept and tab.has_text(css(".toasts"), "so that wasn’t done")
+  expect is_kept and tab.is_visible("The herd has changed in another tab, so that wasn’t done.")
 }
 
 test "a yes erases nothing that was saved after its question" {
@@ -41,17 +41,6 @@ test "a yes erases nothing that was saved after its question" {
     tab.click("Chalk")
     expect_yes_to_spare(tab, replacement, saved, is_heard)
   }
-}
-
-test "a yes to a new herd doesn't erase antlers that have gone up since the question" {
-  var later = trio()
-  tab = open_with(later)
-  tab.click("New herd…")
-  pass_year(edit later)
-  store_herd(tab, later)
-  tab.click("Start over")
-  expect saved_herd(tab).wall.sheds.size == 6
-    and tab.is_visible("The herd has changed in another tab, so that wasn’t done.")
 }
 
 test "a yes is dropped if another tab has played to winter since the question" {

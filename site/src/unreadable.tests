@@ -90,21 +90,22 @@ test "a saved herd that can't be read is written over only after a yes" {
   expect saved_herd(tab).year == 5
 }
 
-test "a new herd can replace an unreadable save of two hundred years" {
-  tab = open_with_text("x".repeat(3_200_000))
-  tab.click("New herd…")
-  tab.click("Start over")
-  expect not tab.is_visible(unreadable)
-  expect saved_herd(tab).year == 5
-}
-
 test "whatever was saved, a new herd is all that's left in the browser's storage" {
   set_time_limit(120s)
-  saved = each(first_version.trim(), "", first_version[..1000], first_version.repeat(100))
+
+  // The last is the size of two hundred years, so the storage has no room for a second copy.
+  saved = each(
+    first_version.trim(),
+    "",
+    first_version[..1000],
+    first_version.repeat(100),
+    "x".repeat(3_200_000),
+  )
   tab = open_with_text(saved)
   tab.click("New herd…")
   tab.click("Start over")
   expect tab.stored_keys(:local) == ["herd"] and saved_herd(tab).year == 5
+  expect not tab.is_visible(unreadable)
 }
 
 test "a yes to replacing an unreadable save doesn't erase a herd that has taken its place" {

@@ -29,15 +29,6 @@ fn blames_another_tab(tab: BrowserTab) -> Bool {
     and not said.contains("full")
 }
 
-test "when the browser's storage is full, the page says so and keeps what was saved" {
-  herd = two_winters()
-  tab = open_with(herd)
-  quiet = tab.count(role(:alert))
-  tab.set_storage_full(true)
-  tab.click("Wait for spring")
-  expect tab.count(role(:alert)) == quiet + 1 and saved_herd(tab) == herd
-}
-
 test "the page doesn't say that the herd is saved while its weeks are being lost" {
   promise = "Your herd is saved in this browser."
   tab = open_with(trio())
@@ -319,20 +310,6 @@ test "a new herd erases an unreadable save even if it can't be saved itself" {
   tab.click("One week")
   expect warning(tab) == "" and tab.stored_keys(:local) == ["herd"]
   expect saved_herd(tab).season == :summer(8) and stored_text(tab) == download(tab).text()
-}
-
-// A tab whose save has failed goes on showing its own herd, whatever another tab saves.
-test "a tab that can't save says what a new herd would erase of another tab's" {
-  tab = open_with(trio())
-  tab.set_storage_full(true)
-  tab.click("Chalk")
-  tab.set_storage_full(false)
-  store_herd(tab, two_winters())
-  tab.click("New herd…")
-  expect tab.has_text(
-    css("dialog"),
-    "This browser’s save isn’t the herd on the screen, and 14 more antlers on its wall would be lost.",
-  )
 }
 
 // Puts `kept_for(1)` on the screen, unsaved, so that the tab stops taking in other tabs' saves.

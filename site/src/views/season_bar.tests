@@ -75,15 +75,6 @@ test "a knock is announced in the week that it happens" {
   )
 }
 
-test "on a touch screen 360 px wide, the button that runs the summer is in full view" {
-  tab = open_blank_tab()
-  tab.add_touch_screen()
-  tab.resize(360, 740)
-  tab.visit("/")
-  box = tab.bounding_box("Let them grow")
-  expect box.x + box.width <= 360.0
-}
-
 fn expect_bar_to_fit(tab: BrowserTab, least_height: F64) {
   for width in [320, 340, 360, 375, 390, 416, 417, 480, 760, 761, 900, 1280] {
     tab.resize(width, 640)

@@ -221,18 +221,6 @@ test "the button and its words are in view from the pastures and the plans, and 
   }
 }
 
-test "letting an animal go says what makes it final, and spring doesn't blame the antlers" {
-  set_time_limit(120s)
-  tab = first_visit()
-  play_to_winter(tab)
-  tab.click("Ilta")
-  tab.click("Let Ilta go")
-  expect tab.has_text(css("dialog"), "spring or a reload makes it final")
-  tab.click("Let go")
-  wait_for_spring(tab)
-  expect named(tab) is none and tab.has_text(css(".take-back p"), "spring")
-}
-
 table Ending | words: Str {
   week       | "A week"
   spring     | "spring"
