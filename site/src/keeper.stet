@@ -2,7 +2,6 @@
 import storage
 import widgets/toasts
 import ./rules/care { Name }
-import ./rules/forecast { Forecast }
 import ./rules/founding
 import ./rules/grazing { Lick, Pasture }
 import ./rules/herd { Herd }
@@ -66,19 +65,6 @@ var history = History()
 
 // The choice that would be taken back, if there is one.
 pub live latest_choice = @history.latest(@herd)
-
-// The first look is at the bull with the finest antlers.
-var picked: Id = 3
-
-// The animal that's being tended. If the one that was picked has gone, another takes its place.
-pub live chosen: Id = if @herd.is_home(@picked) { @picked } else { @herd.at_home().first() else 0 }
-
-live forecasts = forecast.forecasts(@herd)
-
-// There's none in autumn or winter.
-pub fn forecast_for(id: Id) -> Forecast? { @forecasts.first_where(it => it.id == id) }
-
-pub fn choose(id: Id) { @picked = id }
 
 // Returns whether the week passed.
 pub fn pass_week() -> Bool { change(:pass_week, @scene) }

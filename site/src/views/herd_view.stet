@@ -6,6 +6,7 @@ import ../keeper
 import ../playback
 import ../rules/gallery
 import ../rules/reindeer { Id }
+import ../tending
 import ../words
 import ./care_panel { CarePanel }
 import ./minerals_panel { MineralsPanel }
@@ -22,12 +23,12 @@ pub view HerdView() {
   <div class="tending">
     <Roster/>
     <Portrait/>
-    <CarePanel id={keeper.chosen} key={keeper.chosen}/>
-    <MineralsPanel id={keeper.chosen}/>
+    <CarePanel id={tending.picked} key={tending.picked}/>
+    <MineralsPanel id={tending.picked}/>
   </div>
   <TakeBack/>
   <Planner/>
-  <Story id={keeper.chosen}/>
+  <Story id={tending.picked}/>
 }
 
 view Roster() {
@@ -39,8 +40,8 @@ view Roster() {
         class="plain"
         data-tip={warning}
         aria-label={member.name}
-        aria-pressed={id == keeper.chosen}
-        on.click={keeper.choose(id)}
+        aria-pressed={id == tending.picked}
+        on.click={tending.pick(id)}
       >
         <strong>{member.name}</strong>
         <small>{words.summary(member.animal)}</small>
@@ -54,7 +55,7 @@ view Roster() {
 
 // The plans may be below the fold, so the roster repeats their warnings.
 fn warning_for(id: Id) -> Text? {
-  told = try keeper.forecast_for(id)
+  told = try tending.forecast_for(id)
   warnings = told.barren_parts().map(part => "{words.barren(told, part)}.")
   if warnings.is_empty() { none } else { warnings.join(" ") }
 }
@@ -62,9 +63,9 @@ fn warning_for(id: Id) -> Text? {
 view Portrait() {
   var renaming: Id? = none
 
-  live member = keeper.herd.members[keeper.chosen]
+  live member = keeper.herd.members[tending.picked]
   live has_trace =
-    keeper.herd.season != :winter and not gallery.life(keeper.herd, keeper.chosen).is_empty()
+    keeper.herd.season != :winter and not gallery.life(keeper.herd, tending.picked).is_empty()
 
   <figure class="portrait">
     <canvas
@@ -77,7 +78,7 @@ view Portrait() {
       <button
         class="ghost icon small"
         aria-label="Rename {@member.name}"
-        on.click={@renaming = keeper.chosen}
+        on.click={@renaming = tending.picked}
       >
         <Icon name={icons.pencil}/>
       </button>
@@ -91,7 +92,7 @@ view Portrait() {
 
 fn keep_painting(canvas: HTMLCanvasElement) {
   loop {
-    portrait.paint(canvas, keeper.herd, keeper.chosen, playback.light)
+    portrait.paint(canvas, keeper.herd, tending.picked, playback.light)
     _ = await Window.next_frame()
   }
 }

@@ -9,6 +9,7 @@ import ../rules/grazing { Lick, Pasture }
 import ../rules/herd { Herd }
 import ../rules/plan { Part }
 import ../rules/reindeer { Id }
+import ../tending
 import ../words
 import ./choice_list { ChoiceList, choice_list }
 import ./forecast_figure { ForecastFigure }
@@ -49,7 +50,7 @@ pub view Planner() {
         }
       </p>
     </header>
-    if keeper.forecast_for(keeper.chosen) is some(told) {
+    if tending.forecast_for(tending.picked) is some(told) {
       <div class="drawn"><ForecastFigure told={told}/></div>
     }
     <data_table.Table table={@table} label="Plans and forecasts" cards={false} class="plans">
@@ -58,7 +59,7 @@ pub view Planner() {
           <PartCell id={line.id} part={part}/>
         } else if field == "name" {
           <NameCell id={line.id}/>
-        } else if keeper.forecast_for(line.id) is some(told) {
+        } else if tending.forecast_for(line.id) is some(told) {
           if field == "pair" {
             <p class="pair">
               <span class="grams">{words.grams(told.finished.weight())}</span>
@@ -81,8 +82,8 @@ view NameCell(id: Id) {
     <button
       class="plain"
       aria-label="Pick {@member.name}"
-      aria-pressed={id == keeper.chosen}
-      on.click={keeper.choose(id)}
+      aria-pressed={id == tending.picked}
+      on.click={tending.pick(id)}
     >
       {@member.name}
     </button>
@@ -126,7 +127,7 @@ view PartCell(id: Id, part: Part) {
     if @winner is some(other) {
       <p class="overruled">"Overruled by {keeper.herd.members[other].name}"</p>
     }
-    if keeper.forecast_for(id) is some(told) { <Gain told={told} part={part}/> }
+    if tending.forecast_for(id) is some(told) { <Gain told={told} part={part}/> }
   </div>
 }
 

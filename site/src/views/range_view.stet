@@ -8,6 +8,7 @@ import ../keeper
 import ../playback
 import ../rules/grazing { Pasture }
 import ../rules/reindeer { Id }
+import ../tending
 
 // A press on an animal. It becomes a drag once the pointer has moved a little way from `start`.
 data Hold { animal: Id, pointer: Int, start: Point, led_to: Point? = none }
@@ -32,7 +33,7 @@ pub view RangeView() {
       now = await Window.next_frame()
       move_walkers(min(now - last_frame, 250.0) / 1000.0)
       last_frame = now
-      panorama.paint(canvas, keeper.herd, @walkers, keeper.chosen, playback.light)
+      panorama.paint(canvas, keeper.herd, @walkers, tending.picked, playback.light)
     }
   }
 
@@ -52,7 +53,7 @@ pub view RangeView() {
   fn press(event: PointerEvent) {
     if event.button != 0 or @hold is not none { return }
     animal = animal_under(event) else return
-    keeper.choose(animal)
+    tending.pick(animal)
     @hold = Hold { animal, pointer: event.id, start: Point { x: event.x, y: event.y } }
   }
 
