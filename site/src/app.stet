@@ -9,6 +9,7 @@ import ./bench
 import ./keeper
 import ./playback
 import ./saves
+import ./saving
 import ./screens { Screen }
 import ./views/herd_view { HerdView }
 import ./views/ledger_view { LedgerView }
@@ -63,7 +64,7 @@ action ask_to_open(file: File) {
 
   // The summer may have been started again while the file was being read.
   playback.pause()
-  keeper.catch_up()
+  saving.catch_up()
   stake = keeper.stake()
   is_agreed = await dialog.confirm(
     "Replace your herd with this copy?",
@@ -77,9 +78,9 @@ action ask_to_open(file: File) {
 
 // A good herd is copied from the screen, since the browser may not have saved it.
 fn download_copy() {
-  if not keeper.is_unreadable {
+  if saving.status != :unreadable {
     Files.download(File([saves.write_herd(keeper.herd)], "herd-year-{keeper.herd.year}.json"))
-  } else if keeper.saved_text() is some(text) {
+  } else if saving.saved_text() is some(text) {
     Files.download(File([text], "herd.json"))
   }
 }
@@ -88,7 +89,7 @@ view Page() {
   <div class="page dark">
     <header>
       <h1>"Antlers " <em>"Under the Midnight Sun"</em></h1>
-      if not keeper.is_unreadable {
+      if saving.status != :unreadable {
         <tabs.Tabs
           id="screens"
           aria-label="Screens"
@@ -102,11 +103,11 @@ view Page() {
       }
     </header>
     // This can't be dismissed, since all that's done while it shows may be lost.
-    if keeper.is_unsaved {
+    if saving.is_unsaved {
       <div class="alert warning unsaved" role="alert">
         <strong>"Your latest changes aren’t saved."</strong>
         <p>
-          if keeper.is_overtaken {
+          if saving.status == :overtaken {
             "Another tab has saved a change, which this one won’t write over. Download a copy keeps this herd."
           } else {
             "This browser’s storage was full or turned off. They’ll be lost unless a later step can be saved."
@@ -115,7 +116,7 @@ view Page() {
       </div>
     }
     <main key={(keeper.herd.seed, keeper.replacements)}>
-      if keeper.is_unreadable {
+      if saving.status == :unreadable {
         <div class="alert warning" role="alert">
           <strong>"The saved herd couldn’t be read."</strong>
           <p>
@@ -135,7 +136,7 @@ view Page() {
     <footer>
       <p class="hint">
         "These reindeer and their ways are invented."
-        if not keeper.is_unsaved { " Your herd is saved in this browser." }
+        if not saving.is_unsaved { " Your herd is saved in this browser." }
       </p>
       <div class="row">
         <button on.click={download_copy()}>"Download a copy"</button>

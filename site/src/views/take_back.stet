@@ -3,6 +3,7 @@ import browser
 import icons { Icon }
 import ../keeper
 import ../rules/history { Choice }
+import ../saving
 import ../words
 
 pub view TakeBack() { <Offer named={keeper.latest_choice}/> }
@@ -17,7 +18,7 @@ view Offer(named: Choice?) {
     if keeper.latest_choice is none { Window.focus("latest-choice") }
   }
 
-  <div class="take-back" class.under-warning={keeper.is_unsaved}>
+  <div class="take-back" class.under-warning={saving.is_unsaved}>
     <button aria-describedby="latest-choice" disabled={named is none} on.click={press()}>
       <Icon name={icons.undo_2}/>
       "Take back"
