@@ -3,9 +3,11 @@ import ./antler { Diet }
 import ./care { Care, Member }
 import ./grazing { Week, summer_weeks }
 import ./herd { Herd, weeks_before }
+import ./knocks
 import ./minerals { Budget }
-import ./plan { Part, part_after }
+import ./plan { Part, as_planned, follow_plans, part_after }
 import ./reindeer { Id, Reindeer }
+import ./weekly
 
 part foresight
 
@@ -50,7 +52,7 @@ fn foresee(take members: List<Member>, year: Int, now: Week, id: Id) -> Forecast
   // The chance of getting through unhurt is exactly `unhurt` in `whole`.
   var unhurt = i128(1), whole = i128(1)
   for week in now..summer_weeks {
-    unhurt *= 100 - care.knock_risk(members, id)
+    unhurt *= 100 - knocks.risk_for(members, id)
     whole *= 100
     pass_unhurt(edit finished, edit members, year, week, id)
   }
@@ -65,13 +67,13 @@ fn pass_unhurt(edit animal: Reindeer, edit members: List<Member>, year: Int, wee
   require care.are_in_pairs(members) and id < members.size and animal.weeks_grown() == week
   claim animal.has_grazed(
     old animal,
-    care.budget(old members, year, id, week),
+    weekly.budget(old members, year, id, week),
     (old members)[id].care.diet(),
   )
   claim have_moved_on(members, old members, week)
 
-  animal.graze(care.budget(members, year, id, week), members[id].care.diet())
-  if part_after(week) is some(part) { care.follow_plans(edit members, part) }
+  animal.graze(weekly.budget(members, year, id, week), members[id].care.diet())
+  if part_after(week) is some(part) { follow_plans(edit members, part) }
 }
 
 // What the pair gains in a part, counting the weeks that it has already grown.

@@ -24,7 +24,7 @@ spec fn have_the_same_bone(animal: Reindeer, twin: Reindeer) -> Bool {
 // Knocks change nothing that an animal eats or needs.
 proof fn eat_alike(members: [Member], others: [Member], year: Int, id: Id, week: Week) {
   require are_kept_alike(members, others) and care.are_in_pairs(members) and id < members.size
-  claim care.budget(members, year, id, week) == care.budget(others, year, id, week)
+  claim weekly.budget(members, year, id, week) == weekly.budget(others, year, id, week)
 
   Care { pasture, lick, .. } = members[id].care
   prove members.count(it => it.is_home and it.care.pasture == pasture)
@@ -54,8 +54,8 @@ spec fn have_moved_on(later: [Member], members: [Member], week: Week) -> Bool {
     (after.animal.nature, after.animal.year) == (before.animal.nature, before.animal.year)
       and after.is_home == before.is_home
       and after.care == match week {
-        3 => care.as_planned(later, id, :high, before.care)
-        7 => care.as_planned(later, id, :late, before.care)
+        3 => as_planned(later, id, :high, before.care)
+        7 => as_planned(later, id, :late, before.care)
         else => before.care
       }
   }
@@ -112,7 +112,7 @@ pub fn comes_true(take herd: Herd, row: Size) -> Bool {
     prove have_moved_on(foreseen_later, foreseen, week)
     prove twin_later.has_grazed(
       twin,
-      care.budget(foreseen, year, id, week),
+      weekly.budget(foreseen, year, id, week),
       foreseen[id].care.diet(),
     )
     proof eat_alike(real, foreseen, year, id, week)
@@ -123,7 +123,7 @@ pub fn comes_true(take herd: Herd, row: Size) -> Bool {
       real[id].animal,
       twin_later,
       twin,
-      care.budget(real, year, id, week),
+      weekly.budget(real, year, id, week),
       real[id].care.diet(),
     )
     proof stay_alike(herd.members, real, foreseen_later, foreseen, week)

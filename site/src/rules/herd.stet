@@ -6,11 +6,15 @@ import unicode
 import ./bumps { quirks_from }
 import ./grazing { Lick, Pasture, Temper, Week, summer_weeks }
 import ./care { Care, Member, Name, Standing }
+import ./knocks
 import ./minerals { Budget }
-import ./plan { Entry, Part, part_after, part_of }
+import ./plan {
+  Entry, Part, as_planned, follow_plans, overruled_by, part_after, part_of, planned_pasture,
+}
 import ./reindeer { Id, Reindeer }
 import ./spring
 import ./wall { Label, Shed, Wall }
+import ./weekly
 
 part chance
 part inheritance
@@ -170,16 +174,16 @@ fn Herd.luck(self, week: Int, id: Id = 0) -> Rng {
 
 pub fn Herd.companion_temper(self, id: Id) -> Temper? { care.companion_temper(@members, id) }
 
-pub fn Herd.is_nursing(self, id: Id) -> Bool { care.is_nursing(@members, @year, id) }
+pub fn Herd.is_nursing(self, id: Id) -> Bool { weekly.is_nursing(@members, @year, id) }
 
 pub fn Herd.budget(self, id: Id, week: Week) -> Budget {
   // The body always needs something, so antlers never get all that's eaten.
   claim result.body > 0
 
-  care.budget(@members, @year, id, week)
+  weekly.budget(@members, @year, id, week)
 }
 
-pub fn Herd.knock_risk(self, id: Id) -> Int { care.knock_risk(@members, id) }
+pub fn Herd.knock_risk(self, id: Id) -> Int { knocks.risk_for(@members, id) }
 
 pub fn Herd.pass_week(edit self) {
   // Each animal's antlers gain just what its own budget has to spare, and only in summer.
@@ -212,7 +216,7 @@ pub fn Herd.pass_week(edit self) {
   // It falls on the side that the animal's luck for this week gives.
   claim every id, before in old @members {
     if old @season is :summer(week) and @members[id].animal.bumps != before.animal.bumps {
-      @members[id].animal.bumps.last()?.side == care.coin_toss(old @luck(week, id: id))
+      @members[id].animal.bumps.last()?.side == knocks.coin_toss(old @luck(week, id: id))
     }
   }
 
@@ -220,7 +224,8 @@ pub fn Herd.pass_week(edit self) {
   claim every id, before in old @members {
     if old @season is :summer(week) and before.is_home {
       @members[id].animal
-        == before.after_week(
+        == weekly.after_week(
+          before,
           week,
           old @budget(id, week),
           old @knock_risk(id),
@@ -233,8 +238,8 @@ pub fn Herd.pass_week(edit self) {
   claim every id, before in old @members {
     @members[id].is_home == before.is_home
       and @members[id].care == match old @season {
-        :summer(3) => care.as_planned(@members, id, :high, before.care)
-        :summer(7) => care.as_planned(@members, id, :late, before.care)
+        :summer(3) => as_planned(@members, id, :high, before.care)
+        :summer(7) => as_planned(@members, id, :late, before.care)
         else => before.care
       }
   }
@@ -259,13 +264,15 @@ pub fn Herd.pass_week(edit self) {
     invariant every at in 0..id {
       before = (old @members)[at]
       not before.is_home
-        or @members[at] == before.after_week(week, weeks[at].0, weeks[at].1, weeks[at].2)
+        or @members[at] == weekly.after_week(before, week, weeks[at].0, weeks[at].1, weeks[at].2)
     }
 
-    if @members[id].is_home { @members[id].live_through(week, budget, risk, luck) }
+    if @members[id].is_home {
+      weekly.live_through(edit @members[id], week, budget, risk, luck)
+    }
   }
 
-  if part_after(week) is some(part) { care.follow_plans(edit @members, part) }
+  if part_after(week) is some(part) { follow_plans(edit @members, part) }
   @season = if week + 1 < summer_weeks { :summer(week + 1) } else { :autumn }
 }
 
@@ -340,7 +347,7 @@ pub fn Herd.begin_spring(edit self) {
   claim if old @season == :winter {
     every id, before in old @members {
       had = Care { ..before.care, companion: @members[id].care.companion }
-      @members[id].care == care.as_planned(@members, id, :early, had)
+      @members[id].care == as_planned(@members, id, :early, had)
     }
   }
 
@@ -348,7 +355,7 @@ pub fn Herd.begin_spring(edit self) {
     (joining, _) = old @arrivals()
     @members.size == old @members.size + joining.size and every at, member in joining {
       id = old @members.size + at
-      @members[id] == Member { ..member, care: care.as_planned(@members, id, :early, member.care) }
+      @members[id] == Member { ..member, care: as_planned(@members, id, :early, member.care) }
     }
   }
 
@@ -361,7 +368,7 @@ pub fn Herd.begin_spring(edit self) {
   var rng = copy luck_left
   spring.renew(edit @members, @year + 1, edit rng)
   @members.append(joining)
-  care.follow_plans(edit @members, :early)
+  follow_plans(edit @members, :early)
   @year += 1
   @season = :summer(0)
 }
@@ -414,7 +421,7 @@ pub fn Herd.plan_pasture(edit self, id: Id, part: Part, planned: Pasture?) {
     if is_led
         and @is_under_way(part)
         and planned is some(pasture)
-        and care.planned_pasture(@members, id, part) == pasture {
+        and planned_pasture(@members, id, part) == pasture {
       @members[at].care.pasture == pasture
     } else {
       @members[at].care.pasture == before.care.pasture
@@ -423,7 +430,7 @@ pub fn Herd.plan_pasture(edit self, id: Id, part: Part, planned: Pasture?) {
 
   if not @is_home(id) { return }
   @members[id].care.plan.entry(part).pasture = planned
-  is_due = @is_under_way(part) and care.overruled_by(@members, id, part) is none
+  is_due = @is_under_way(part) and overruled_by(@members, id, part) is none
   if is_due and planned is some(pasture) { @move(id, pasture) }
 }
 
@@ -473,7 +480,7 @@ pub fn Herd.set_companion(edit self, id: Id, companion: Id?) {
   if not @is_home(id) { return }
   match companion {
     some(other) => if other != id and @is_home(other) { care.pair(edit @members, id, other) }
-    none => care.part(edit @members, id)
+    none => care.separate(edit @members, id)
   }
 }
 

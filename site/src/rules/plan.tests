@@ -1,8 +1,6 @@
 import random
-import ./care
 import ./founding
 import ./herd { Herd }
-import ./reindeer { Id }
 import ./samples {
   any_step, first_herd, hilla, ilta, kuura, member, paju, pass_to_winter, pass_year, ruska,
 }
@@ -52,7 +50,7 @@ test "the elder companion's pasture wins, though it's listed second, and each ke
   herd.plan_pasture(0, :early, :shore)
   herd.plan_lick(0, :early, :salt)
   expect diet(herd, 0) == (:mire, :salt) and diet(herd, 1) == (:mire, :bare)
-  expect [0, 1].map(id => care.overruled_by(herd.members, Size(id), :early)) == [1, none]
+  expect [0, 1].map(id => overruled_by(herd.members, Size(id), :early)) == [1, none]
 
   // Neither clearing the winner nor parting them moves her, but her plan counts next time.
   herd.plan_pasture(1, :early, none)
@@ -67,8 +65,8 @@ test "of two companions of one age the first wins, and the same pasture overrule
   herd.plan_pasture(ruska, :late, :shore)
   for (hers, mark) in [(some(Pasture.fell), some(ilta)), (:shore, none), (none, none)] {
     herd.plan_pasture(ilta, :late, hers)
-    expect care.overruled_by(herd.members, ruska, :late) == mark
-    expect care.overruled_by(herd.members, ilta, :late) is none
+    expect overruled_by(herd.members, ruska, :late) == mark
+    expect overruled_by(herd.members, ilta, :late) is none
   }
 }
 
@@ -161,8 +159,8 @@ fn ByHand.take_step(edit self, step: Step) {
 }
 
 // All that there is to a herd's animals, apart from their plans.
-fn unplanned(herd: Herd) -> List<care.Member> {
-  herd.members.map(it => care.Member { ..it, care: care.Care { ..it.care, plan: Plan {} } })
+fn unplanned(herd: Herd) -> List<Member> {
+  herd.members.map(it => Member { ..it, care: Care { ..it.care, plan: Plan {} } })
 }
 
 test "over many years, plans grow the same antlers and knocks as the same choices by hand" {
@@ -176,8 +174,7 @@ test "over many years, plans grow the same antlers and knocks as the same choice
       steps.apply(edit herd, step)
       by_hand.take_step(step)
       expect unplanned(herd) == by_hand.herd.members
-      overruled += herd.at_home()
-        .count(id => care.overruled_by(herd.members, id, :late) is not none)
+      overruled += herd.at_home().count(id => overruled_by(herd.members, id, :late) is not none)
     }
 
     expect herd.wall == by_hand.herd.wall

@@ -2,7 +2,7 @@
 import ./care { Care, Name, Standing }
 import ./grazing { Lick, Pasture }
 import ./herd { Herd, Season, weeks_before }
-import ./plan { Part }
+import ./plan { Part, planned_pasture }
 import ./reindeer { Id, Nature }
 import ./wall { Wall }
 
@@ -126,7 +126,7 @@ pub fn apply(edit herd: Herd, step: Step) {
         or (companion is some(other)
           and (leads(step, other, pasture) or step == :set_companion(other, id)))
         or (part_begun(herd, old herd.season) is some(part)
-          and care.planned_pasture(herd.members, id, part) == pasture))
+          and planned_pasture(herd.members, id, part) == pasture))
   }
 
   // Otherwise an animal's company only changes when someone's companion is chosen, or when one of a

@@ -3,11 +3,10 @@ import fields { Fields }
 import icons { Icon }
 import extra/data_table { Column, column }
 import ../keeper
-import ../rules/care
 import ../rules/forecast { Forecast }
 import ../rules/grazing { Lick, Pasture }
 import ../rules/herd { Herd }
-import ../rules/plan { Part }
+import ../rules/plan { Part, overruled_by }
 import ../rules/reindeer { Id }
 import ../tending
 import ../words
@@ -96,7 +95,7 @@ view NameCell(id: Id) {
 view PartCell(id: Id, part: Part) {
   live name = keeper.herd.members[id].name
   live entry = keeper.herd.members[id].care.plan.entry(part)
-  live winner = care.overruled_by(keeper.herd.members, id, part)
+  live winner = overruled_by(keeper.herd.members, id, part)
   live pastures = choice_list(@entry.pasture, on.choose: keeper.plan_pasture(id, part, value))
   live licks = choice_list(@entry.lick, on.choose: keeper.plan_lick(id, part, value))
 
