@@ -9,7 +9,7 @@ import ./plan { Part, as_planned, follow_plans, part_after }
 import ./reindeer { Id, Reindeer }
 import ./weekly
 
-part foresight
+part forecast_proofs
 
 pub data Forecast {
   id: Id,

@@ -16,8 +16,8 @@ import ./spring
 import ./wall { Label, Shed, Wall }
 import ./weekly
 
-part chance
-part inheritance
+part inheritance_proofs
+part knock_proofs
 
 // In summer, the number is the week that comes next.
 pub type Season = summer(Week) | autumn | winter

@@ -6,6 +6,8 @@ import ./plan { Part, planned_pasture }
 import ./reindeer { Id, Nature }
 import ./wall { Wall }
 
+part take_back_proofs
+
 pub type Step =
   | pass_week
   | shed
@@ -159,14 +161,4 @@ pub fn apply(edit herd: Herd, step: Step) {
     :release(id) => herd.release(id)
     :take_back(standings) => herd.restore(standings)
   }
-}
-
-// So a choice that's taken straight back leaves the very same herd. No code calls this.
-pub fn leaves_no_trace(edit herd: Herd, step: Step) {
-  proved require is_choice(step)
-  claim herd == old herd
-
-  standings = herd.standings()
-  apply(edit herd, step)
-  apply(edit herd, :take_back(standings))
 }
