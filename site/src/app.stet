@@ -31,7 +31,7 @@ claim before keeper.open_copy(opened, stake) {
 }
 
 claim before keeper.change(step, _) {
-  if step is :release(_) { dialog.confirm returned true }
+  if step is :choice(:release(_)) { dialog.confirm returned true }
 }
 
 // Nothing else writes to the browser's storage.

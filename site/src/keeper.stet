@@ -1,13 +1,10 @@
 // The only ways in which the page changes the herd. Each acts just on what the keeper had seen.
 import widgets/toasts
-import ./rules/care { Name }
 import ./rules/founding
-import ./rules/grazing { Lick, Pasture }
 import ./rules/herd { Herd }
-import ./rules/history { Choice, History }
-import ./rules/plan { Part }
+import ./rules/history { History, MadeChoice }
 import ./rules/reindeer { Id }
-import ./rules/steps { Scene, Step }
+import ./rules/steps { Choice, Scene, Step }
 import ./saving
 import ./stakes { Stake }
 
@@ -41,32 +38,20 @@ var history = History()
 pub live latest_choice = @history.latest(@herd)
 
 // Returns whether the week passed.
-pub fn pass_week() -> Bool { change(:pass_week, @scene) }
+pub fn pass_week() -> Bool { change(:time(:pass_week), @scene) }
 
-pub fn shed() { _ = change(:shed, @scene) }
+pub fn shed() { _ = change(:time(:shed), @scene) }
 
 // Returns whether spring came.
-pub fn begin_spring() -> Bool { change(:begin_spring, @scene) }
+pub fn begin_spring() -> Bool { change(:time(:begin_spring), @scene) }
 
-pub fn move(id: Id, pasture: Pasture) { _ = change(:move(id, pasture), @scene) }
-
-pub fn set_lick(id: Id, lick: Lick) { _ = change(:set_lick(id, lick), @scene) }
-
-pub fn set_companion(id: Id, other: Id?) { _ = change(:set_companion(id, other), @scene) }
-
-pub fn plan_pasture(id: Id, part: Part, pasture: Pasture?) {
-  _ = change(:plan_pasture(id, part, pasture), @scene)
-}
-
-pub fn plan_lick(id: Id, part: Part, lick: Lick?) { _ = change(:plan_lick(id, part, lick), @scene) }
-
-pub fn rename(id: Id, name: Name) { _ = change(:rename(id, name), @scene) }
+pub fn choose(choice: Choice) { _ = change(:choice(choice), @scene) }
 
 // `seen` is the scene in which the keeper was asked, which may be long before their yes.
-pub fn release(id: Id, seen: Scene?) { _ = change(:release(id), seen) }
+pub fn release(id: Id, seen: Scene?) { _ = change(:choice(:release(id)), seen) }
 
 // `named` is the choice that the page showed.
-pub fn take_back(named: Choice) {
+pub fn take_back(named: MadeChoice) {
   if is_still_so(() => @latest_choice == named) { _ = change(:take_back(named.without), @scene) }
 }
 

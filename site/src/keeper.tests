@@ -6,6 +6,7 @@ import ./pages {
   Replacement, ask_for, date, open_with, saved_herd, store_herd, store_text, stored_text,
   two_winters, type_name,
 }
+import ./rules/grazing { Lick }
 import ./rules/herd { Herd }
 import ./rules/samples { kept_for, pass_summer, pass_to_winter, pass_year, trio }
 
@@ -140,7 +141,7 @@ test "a choice on the page takes its own step, and no other" {
   expected.set_companion(0, 2)
   for id, lick in [Lick.salt, :chalk, :salt] { expected.set_lick(id, lick) }
   tab = open_with(expected)
-  choices: List<(Control, Step)> = [
+  choices: List<(Control, Choice)> = [
     (:pasture, :move(0, :shore)),
     (:lick, :set_lick(0, :ash)),
     (:planned_pasture, :plan_pasture(0, :high, :birch)),
@@ -149,9 +150,9 @@ test "a choice on the page takes its own step, and no other" {
     (:companion, :set_companion(0, 1)),
   ]
 
-  for (control, step) in choices {
+  for (control, choice) in choices {
     finish(tab, control, begin(tab, control))
-    steps.apply(edit expected, step)
+    steps.apply(edit expected, :choice(choice))
     expect saved_herd(tab) == expected
   }
 }

@@ -4,7 +4,7 @@ import ./rules/forecast { Forecast }
 import ./rules/gallery { Pair }
 import ./rules/grazing { Lick, Pasture, Temper, summer_weeks }
 import ./rules/herd { Herd, Season }
-import ./rules/history { Choice }
+import ./rules/history { MadeChoice }
 import ./rules/plan { Part }
 import ./rules/reindeer { Id, Parents, Reindeer }
 import ./rules/spring { Outlook }
@@ -75,9 +75,9 @@ fn arrival(herd: Herd, id: Id) -> Text {
 }
 
 // Such as "Paju’s move to the Kelp shore".
-pub fn choice(made: Choice) -> Text {
+pub fn choice(made: MadeChoice) -> Text {
   stood = made.without
-  match made.step {
+  match made.choice {
     :move(id, pasture) => "{stood[id].name}’s move to the {pasture.label}"
     :set_lick(id, lick) => "{stood[id].name}’s change to {lick_name(lick)}"
     :set_companion(id, some(other)) => "{stood[id].name}’s pairing with {stood[other].name}"
@@ -94,7 +94,6 @@ pub fn choice(made: Choice) -> Text {
     :plan_lick(id, part, none) => "Clearing {stood[id].name}’s planned lick in weeks {weeks(part)}"
     :rename(id, name) => "{stood[id].name}’s renaming to {name}"
     :release(id) => "Letting {stood[id].name} go"
-    :pass_week | :shed | :begin_spring | :take_back(_) => panic("that step isn't a choice")
   }
 }
 

@@ -119,7 +119,7 @@ test "whatever the keeper does, antlers gain what a plain model leaves them" (
   // This herd has a bull who has left, and who mustn't count toward a pasture or a lick.
   var herd = founding.founded(seed)
   for step in steps_from(draws) {
-    if step == :pass_week { follow_week(edit herd) } else { steps.apply(edit herd, step) }
+    if step == :time(:pass_week) { follow_week(edit herd) } else { steps.apply(edit herd, step) }
   }
 
   follow_summer(edit herd)

@@ -1,16 +1,16 @@
 // The keeper's latest choices, which can be taken back. They're never saved.
 import ./care { Standing }
 import ./herd { Herd }
-import ./steps { Step, is_choice }
+import ./steps { Choice, Step }
 
 const most_remembered = 10
 
 // `without` is how the animals would stand today if neither it nor any later choice had been made.
-pub data Choice { step: Step, without: List<Standing> }
+pub data MadeChoice { choice: Choice, without: List<Standing> }
 
 pub type History {
   // The newest is last.
-  choices: List<Choice> = [],
+  choices: List<MadeChoice> = [],
   // The herd as these choices left it. They say nothing about any other.
   left: Frozen<Herd>? = none,
 }
@@ -21,7 +21,7 @@ pub fn History.new() -> History { History {} }
 fn History.is_about(self, herd: Herd) -> Bool { @left is some(left) and left.value == herd }
 
 // The choice that would be taken back, if there is one.
-pub fn History.latest(self, herd: Herd) -> Choice? {
+pub fn History.latest(self, herd: Herd) -> MadeChoice? {
   if @is_about(herd) { @choices.last() } else { none }
 }
 
@@ -40,24 +40,15 @@ pub fn History.take_step(self, edit herd: Herd, step: Step) -> History {
     herd == after(old herd, step)
   }
 
-  // A choice becomes the latest, unless it changed nothing.
-  claim if is_choice(step) {
-    result.latest(herd)
-      == (if herd == old herd {
-        @latest(herd)
-      } else {
-        Choice { step, without: old herd.standings() }
-      })
-  }
-
-  // The ten newest are kept in order, and taking one back uncovers the one before it.
+  // A choice becomes the latest, unless it changed nothing. The ten newest are kept in order, and
+  // taking one back uncovers the one before it.
   spec had = if @is_about(old herd) { @choices } else { [] }
   claim result.choices.is_empty() or result.is_about(herd)
-  claim if is_choice(step) {
+  claim if step is :choice(choice) {
     all = if herd == old herd {
       had
     } else {
-      had + [Choice { step, without: old herd.standings() }]
+      had + [MadeChoice { choice, without: old herd.standings() }]
     }
 
     result.choices == all[max(0, all.size - 10)..]
@@ -67,35 +58,35 @@ pub fn History.take_step(self, edit herd: Herd, step: Step) -> History {
     result.choices == (if had.last()?.without == without { had[..had.size - 1] } else { had })
   }
 
-  // After a week, or the fall of the antlers, the latest choice is the same one or there's none.
-  // Taking it back then gives the herd that there would have been without it.
-  claim if step is :pass_week | :shed and result.latest(herd) is some(carried) {
-    @latest(old herd) is some(choice)
-      and carried.step == choice.step
+  // Once time has passed, the latest choice is the same one or there's none. Taking it back then
+  // gives the herd that there would have been without it.
+  claim if step is :time(_) and result.latest(herd) is some(carried) {
+    @latest(old herd) is some(made)
+      and carried.choice == made.choice
       and after(herd, :take_back(carried.without))
-        == after(after(old herd, :take_back(choice.without)), step)
+        == after(after(old herd, :take_back(made.without)), step)
   }
 
-  var choices: List<Choice> = if @is_about(herd) { @choices } else { [] }
+  var choices: List<MadeChoice> = if @is_about(herd) { @choices } else { [] }
   match step {
-    :pass_week | :shed => {
+    :choice(choice) => {
+      without = herd.standings()
       steps.apply(edit herd, step)
-      if @left is some(earlier) { choices = outlasting(choices, step, earlier.value, herd) }
+      if herd.standings() != without { choices.push(MadeChoice { choice, without }) }
+      if choices.size > most_remembered { _ = choices.remove(0) }
     }
     // The newcomers' names, plans and pastures come from the choices.
-    :begin_spring => {
+    :time(:begin_spring) => {
       steps.apply(edit herd, step)
       choices.clear()
+    }
+    :time(_) => {
+      steps.apply(edit herd, step)
+      if @left is some(earlier) { choices = outlasting(choices, step, earlier.value, herd) }
     }
     :take_back(without) => if choices.last()?.without == without {
       steps.apply(edit herd, step)
       _ = choices.pop()
-    }
-    else => {
-      without = herd.standings()
-      steps.apply(edit herd, step)
-      if herd.standings() != without { choices.push(Choice { step, without }) }
-      if choices.size > most_remembered { _ = choices.remove(0) }
     }
   }
 
@@ -103,10 +94,10 @@ pub fn History.take_step(self, edit herd: Herd, step: Step) -> History {
 }
 
 // Time has passed. That settles the newest choice that anything has grown from, and all before it.
-fn outlasting(choices: [Choice], step: Step, earlier: Herd, now: Herd) -> List<Choice> {
-  var kept = List<Choice>()
-  for choice in reverse choices {
-    carried = choice.carried_past(step, earlier, now) else break
+fn outlasting(choices: [MadeChoice], step: Step, earlier: Herd, now: Herd) -> List<MadeChoice> {
+  var kept = List<MadeChoice>()
+  for made in reverse choices {
+    carried = made.carried_past(step, earlier, now) else break
     kept.insert(0, carried)
   }
 
@@ -114,7 +105,7 @@ fn outlasting(choices: [Choice], step: Step, earlier: Herd, now: Herd) -> List<C
 }
 
 // The choice as it's to be taken back after `step`, or none if that would leave a trace of it.
-fn Choice.carried_past(self, step: Step, earlier: Herd, now: Herd) -> Choice? {
+fn MadeChoice.carried_past(self, step: Step, earlier: Herd, now: Herd) -> MadeChoice? {
   var never_made = copy earlier
   never_made.restore(@without)
   steps.apply(edit never_made, step)
@@ -122,5 +113,5 @@ fn Choice.carried_past(self, step: Step, earlier: Herd, now: Herd) -> Choice? {
   without = never_made.standings()
   var taken_back = copy now
   taken_back.restore(without)
-  if taken_back == never_made { Choice { step: @step, without } } else { none }
+  if taken_back == never_made { MadeChoice { choice: @choice, without } } else { none }
 }

@@ -6,7 +6,9 @@ data Keeper { herd: Herd = first_herd(), history: History = History() }
 
 fn Keeper.take_step(edit self, step: Step) { @history = @history.take_step(edit @herd, step) }
 
-fn Keeper.named(self) -> Step? { @history.latest(@herd)?.step }
+fn Keeper.choose(edit self, choice: Choice) { @take_step(:choice(choice)) }
+
+fn Keeper.named(self) -> Choice? { @history.latest(@herd)?.choice }
 
 fn Keeper.take_back(edit self) {
   choice = @history.latest(@herd) else panic("there's nothing to take back")
@@ -15,16 +17,16 @@ fn Keeper.take_back(edit self) {
 
 test "choices are taken back newest first, and one that changed nothing doesn't count" {
   var keeper = Keeper {}
-  keeper.take_step(:set_companion(hilla, ruska))
+  keeper.choose(:set_companion(hilla, ruska))
   paired = keeper.herd
-  keeper.take_step(:rename(routa, "Tuisku"))
-  idle: List<Step> = [
+  keeper.choose(:rename(routa, "Tuisku"))
+  idle: List<Choice> = [
     :move(paju, :fell),
     :rename(paju, "Ilta"),
     :release(paju),
     :plan_lick(paju, :high, none),
   ]
-  for step in idle { keeper.take_step(step) }
+  for choice in idle { keeper.choose(choice) }
 
   expect keeper.named() == :rename(routa, "Tuisku")
   keeper.take_back()
@@ -35,47 +37,47 @@ test "choices are taken back newest first, and one that changed nothing doesn't 
 
 test "only the last ten choices are remembered" {
   var keeper = Keeper {}
-  for count in 1..=12 { keeper.take_step(:rename(paju, "Paju {count}")) }
+  for count in 1..=12 { keeper.choose(:rename(paju, "Paju {count}")) }
   for _ in 0..10 { keeper.take_back() }
   expect keeper.herd.members[paju].name == "Paju 2" and keeper.named() is none
 }
 
 test "a choice that isn't the latest isn't taken back" {
   var keeper = Keeper {}
-  keeper.take_step(:move(paju, :shore))
-  keeper.take_step(:set_lick(paju, :ash))
+  keeper.choose(:move(paju, :shore))
+  keeper.choose(:set_lick(paju, :ash))
   both = keeper.herd
   keeper.take_step(:take_back(first_herd().standings()))
   expect keeper.herd == both and keeper.named() == :set_lick(paju, :ash)
 }
 
 test "what someone else has done to the herd is never taken back" {
-  theirs: Step = each(:set_lick(routa, :salt), :pass_week)
+  theirs: Step = each(:choice(:set_lick(routa, :salt)), :time(:pass_week))
   var keeper = Keeper {}
-  keeper.take_step(:move(paju, :shore))
+  keeper.choose(:move(paju, :shore))
   steps.apply(edit keeper.herd, theirs)
   shared = keeper.herd
   expect keeper.named() is none
   keeper.take_step(:take_back(first_herd().standings()))
   expect keeper.herd == shared
 
-  keeper.take_step(:move(hilla, :mire))
+  keeper.choose(:move(hilla, :mire))
   keeper.take_back()
   expect keeper.herd == shared and keeper.named() is none
 }
 
 test "a choice stays once a week has grown from it, and so do those before it" {
-  grown_from: Step = each(
+  grown_from: Choice = each(
     :move(paju, :shore),
     :set_lick(paju, :ash),
     :set_companion(ruska, none),
     :plan_pasture(paju, :high, :mire),
   )
   var keeper = Keeper {}
-  keeper.take_step(:rename(hilla, "Elle"))
-  keeper.take_step(grown_from)
-  keeper.take_step(:rename(routa, "Tuisku"))
-  keeper.take_step(:pass_week)
+  keeper.choose(:rename(hilla, "Elle"))
+  keeper.choose(grown_from)
+  keeper.choose(:rename(routa, "Tuisku"))
+  keeper.take_step(:time(:pass_week))
   keeper.take_back()
   expect keeper.named() is none and keeper.herd.season == :summer(8)
   expect [hilla, routa].map(id => keeper.herd.members[id].name) == ["Elle", "Routa"]
@@ -83,12 +85,12 @@ test "a choice stays once a week has grown from it, and so do those before it" {
 
 test "a plan that has just acted goes back with its move, until a week has grown by it" {
   var keeper = Keeper {}, untouched = first_herd()
-  keeper.take_step(:plan_pasture(paju, :late, :shore))
-  keeper.take_step(:pass_week)
+  keeper.choose(:plan_pasture(paju, :late, :shore))
+  keeper.take_step(:time(:pass_week))
   expect keeper.herd.members[paju].care.pasture == :shore
 
   var later = copy keeper
-  later.take_step(:pass_week)
+  later.take_step(:time(:pass_week))
   expect later.named() is none
 
   keeper.take_back()
@@ -99,14 +101,14 @@ test "a plan that has just acted goes back with its move, until a week has grown
 test "an autumn's choice can be taken back in winter, and a winter's can't in spring" {
   var keeper = Keeper {}, untouched = first_herd()
   samples.pass_summer(edit keeper.herd)
-  keeper.take_step(:set_companion(hilla, ruska))
-  keeper.take_step(:shed)
+  keeper.choose(:set_companion(hilla, ruska))
+  keeper.take_step(:time(:shed))
   keeper.take_back()
   pass_to_winter(edit untouched)
   expect keeper.herd == untouched
 
-  keeper.take_step(:release(ilta))
-  keeper.take_step(:begin_spring)
+  keeper.choose(:release(ilta))
+  keeper.take_step(:time(:begin_spring))
   expect keeper.named() is none
 }
 
@@ -122,9 +124,9 @@ fn replay(start: Herd, taken: [Step]) -> Herd {
 fn Diary.herd(self) -> Herd { replay(@start, @taken) }
 
 fn Diary.take_step(edit self, step: Step) {
-  if step == :begin_spring {
+  if step == :time(:begin_spring) {
     self = Diary { start: replay(@herd(), [step]) }
-  } else if step is :pass_week | :shed {
+  } else if step is :time(_) {
     @taken.push(step)
   } else if replay(@herd(), [step]) != @herd() {
     @taken.push(step)
@@ -133,15 +135,15 @@ fn Diary.take_step(edit self, step: Step) {
 }
 
 // Returns the latest choice, unless it's too far back or any antler would be different without it.
-fn Diary.take_back(edit self) -> Step? {
+fn Diary.take_back(edit self) -> Choice? {
   if @remembered == 0 { return none }
-  at = try @taken.find_last_where(step => step is not :pass_week | :shed)
+  at = try @taken.find_last_where(step => step is :choice(_))
   rest = @taken[..at] + @taken[at + 1..]
   if replay(@start, rest).members.map(it => it.animal) != @herd().members.map(it => it.animal) {
     return none
   }
 
-  latest = @taken[at]
+  :choice(latest) = copy @taken[at] else panic("it was found as one")
   (@taken, @remembered) = (rest, @remembered - 1)
   latest
 }
@@ -159,7 +161,7 @@ test "taking back gives the herd of a keeper who never made the choice" {
       presses += 1
     } else {
       step: Step = if rng.chance(0.1) {
-        :rename(rng.below(keeper.herd.members.size), "Elle {rng.below(3)}")
+        :choice(:rename(rng.below(keeper.herd.members.size), "Elle {rng.below(3)}"))
       } else {
         any_step(keeper.herd, edit rng)
       }

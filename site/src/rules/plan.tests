@@ -129,19 +129,19 @@ fn ByHand.begin_part(edit self, part: Int) {
 fn ByHand.take_step(edit self, step: Step) {
   now = if @herd.season is :summer(week) { week / 4 } else { -1 }
   match step {
-    :plan_pasture(id, part, pasture) => if @herd.is_home(id) {
+    :choice(:plan_pasture(id, part, pasture)) => if @herd.is_home(id) {
       @pastures[(id, Int(part))] = pasture
       if Int(part) == now { @lead(id, now) }
     }
-    :plan_lick(id, part, lick) => if @herd.is_home(id) {
+    :choice(:plan_lick(id, part, lick)) => if @herd.is_home(id) {
       @licks[(id, Int(part))] = lick
       if Int(part) == now and lick is some(chosen) { @herd.set_lick(id, chosen) }
     }
-    :pass_week => {
+    :time(:pass_week) => {
       @herd.pass_week()
       if @herd.season is :summer(week) and week % 4 == 0 { @begin_part(week / 4) }
     }
-    :begin_spring => {
+    :time(:begin_spring) => {
       elders = @herd.members.size
       @herd.begin_spring()
       for id in elders..@herd.members.size {

@@ -7,7 +7,7 @@ import ./care { Care, Member, Name }
 import ./herd { Herd }
 import ./plan { Part }
 import ./reindeer { Id, Nature, Reindeer }
-import ./steps { Step }
+import ./steps { Choice, Passing, Step }
 
 pub fn member(
   name: Name,
@@ -66,7 +66,7 @@ pub fn kept_for(years: Int, is_salted: Bool = false) -> Herd {
 }
 
 // One choice of each kind, for an animal among `ids`.
-fn any_choices(ids: [Id], edit rng: Rng) -> List<Step> {
+fn any_choices(ids: [Id], edit rng: Rng) -> List<Choice> {
   (id, other) = (ids[rng.below(ids.size)], ids[rng.below(ids.size)])
   part = Part.all[rng.below(3)]
   [
@@ -81,28 +81,28 @@ fn any_choices(ids: [Id], edit rng: Rng) -> List<Step> {
 
 // A step for the animals that are at home. Many are edits, so that plans fill up and meet.
 pub fn any_step(herd: Herd, edit rng: Rng) -> Step {
-  onward: Step = match herd.season {
+  onward: Passing = match herd.season {
     :summer(_) => :pass_week
     :autumn => :shed
     :winter => :begin_spring
   }
 
-  offered = any_choices(herd.at_home(), edit rng) + [onward]
+  offered = any_choices(herd.at_home(), edit rng).map(it => Step.choice(it)) + [Step.time(onward)]
   offered[rng.weighted([6.0, 3.0, 2.0, 1.0, 1.0, 1.0, 10.0]) else panic("each has a weight")]
 }
 
 // Each number stands for a choice, a week, or the rest of a summer or a year. They know nothing of
 // the herd, so some steps come out of season, or are for an animal that isn't there.
 pub fn steps_from(draws: [u32], animals: Size = 9) -> List<Step> {
-  to_winter = List.filled(summer_weeks, Step.pass_week) + [Step.shed]
+  to_winter = List.filled(summer_weeks, Step.time(:pass_week)) + [Step.time(:shed)]
   draws.flat_map(draw => {
     var rng = random.new(draw)
     choices = any_choices(List.filled_by(animals, id => Size(id)), edit rng)
     match rng.below(9) {
-      6 => [Step.pass_week]
+      6 => [Step.time(:pass_week)]
       7 => to_winter
-      8 => to_winter + [Step.begin_spring]
-      kind => [choices[kind]]
+      8 => to_winter + [Step.time(:begin_spring)]
+      kind => [Step.choice(choices[kind])]
     }
   })
 }

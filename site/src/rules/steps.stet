@@ -9,9 +9,14 @@ import ./wall { Wall }
 part take_back_proofs
 
 pub type Step =
-  | pass_week
-  | shed
-  | begin_spring
+  | choice(Choice)
+  | time(Passing)
+  // This puts back how the animals stood without a choice.
+  | take_back(List<Standing>)
+
+pub type Passing = pass_week | shed | begin_spring
+
+pub type Choice =
   | move(Id, Pasture)
   | set_lick(Id, Lick)
   | set_companion(Id, Id?)
@@ -19,7 +24,6 @@ pub type Step =
   | plan_lick(Id, Part, Lick?)
   | rename(Id, Name)
   | release(Id)
-  | take_back(List<Standing>)
 
 // What the keeper had before them when they chose a step. The seed tells one herd from another, and
 // the animals and the wall tell apart two copies that have gone their own ways.
@@ -50,10 +54,6 @@ pub fn Scene.undoes(self, earlier: Scene) -> Bool {
     or not @wall.sheds.starts_with(earlier.wall.sheds)
 }
 
-pub spec fn is_choice(step: Step) -> Bool {
-  step is not :pass_week | :shed | :begin_spring | :take_back(_)
-}
-
 // The same luck, date, wall and animals, however those stand.
 spec fn have_grown_alike(herd: Herd, other: Herd) -> Bool {
   (herd.seed, herd.year, herd.season) == (other.seed, other.year, other.season)
@@ -63,15 +63,17 @@ spec fn have_grown_alike(herd: Herd, other: Herd) -> Bool {
 }
 
 spec fn edits_plan_of(step: Step, id: Id) -> Bool {
-  step is :plan_pasture(named, _, _) | :plan_lick(named, _, _) and named == id
+  step is :choice(:plan_pasture(named, _, _) | :plan_lick(named, _, _)) and named == id
 }
 
 spec fn gives(step: Step, id: Id, lick: Lick) -> Bool {
-  step == :set_lick(id, lick) or any part: Part { step == :plan_lick(id, part, lick) }
+  step == :choice(:set_lick(id, lick))
+    or any part: Part { step == :choice(:plan_lick(id, part, lick)) }
 }
 
 spec fn leads(step: Step, id: Id, pasture: Pasture) -> Bool {
-  step == :move(id, pasture) or any part: Part { step == :plan_pasture(id, part, pasture) }
+  step == :choice(:move(id, pasture))
+    or any part: Part { step == :choice(:plan_pasture(id, part, pasture)) }
 }
 
 // The part of the summer that has begun since it was `earlier`, if one has.
@@ -93,14 +95,14 @@ pub fn apply(edit herd: Herd, step: Step) {
   claim not Scene.of(herd).undoes(Scene.of(old herd))
 
   // The keeper's choices don't touch an animal or its antlers.
-  claim step is :pass_week | :begin_spring
+  claim step is :time(:pass_week | :begin_spring)
     or every id, before in old herd.members { herd.members[id].animal == before.animal }
 
   // An animal only goes in spring, or when it's let go. It only returns if that's taken back.
   claim every id, before in old herd.members {
     herd.members[id].is_home == before.is_home
-      or step == :begin_spring
-      or step == :release(id)
+      or step == :time(:begin_spring)
+      or step == :choice(:release(id))
       or (step is :take_back(_) and herd.members[id].is_home and herd.season == :winter)
   }
 
@@ -110,15 +112,15 @@ pub fn apply(edit herd: Herd, step: Step) {
   }
 
   // Any choice can be taken straight back, and neither changes more than how the animals stand.
-  claim if is_choice(step) { herd.can_restore(old herd.standings()) }
-  claim if is_choice(step) or step is :take_back(_) { have_grown_alike(herd, old herd) }
+  claim if step is :choice(_) { herd.can_restore(old herd.standings()) }
+  claim if step is not :time(_) { have_grown_alike(herd, old herd) }
 
   // Any other step changes no lick, pasture, name or plan but the one that it names, or a
   // companion's pasture. Only a step that begins a part of the summer brings in what's planned.
   claim step is :take_back(_) or every id, before in old herd.members {
     name = herd.members[id].name
     Care { pasture, lick, companion, plan } = herd.members[id].care
-    (name == before.name or step == :rename(id, name))
+    (name == before.name or step == :choice(:rename(id, name)))
       and (plan == before.care.plan or edits_plan_of(step, id))
       and (lick == before.care.lick
         or gives(step, id, lick)
@@ -126,7 +128,7 @@ pub fn apply(edit herd: Herd, step: Step) {
       and (pasture == before.care.pasture
         or leads(step, id, pasture)
         or (companion is some(other)
-          and (leads(step, other, pasture) or step == :set_companion(other, id)))
+          and (leads(step, other, pasture) or step == :choice(:set_companion(other, id))))
         or (part_begun(herd, old herd.season) is some(part)
           and planned_pasture(herd.members, id, part) == pasture))
   }
@@ -134,7 +136,7 @@ pub fn apply(edit herd: Herd, step: Step) {
   // Otherwise an animal's company only changes when someone's companion is chosen, or when one of a
   // pair goes.
   claim step is :take_back(_) or every id, before in old herd.members {
-    if step is :set_companion(one, other) {
+    if step is :choice(:set_companion(one, other)) {
       involved = [some(id), before.care.companion]
       herd.members[id].care == before.care
         or involved.has(one)
@@ -144,14 +146,17 @@ pub fn apply(edit herd: Herd, step: Step) {
     }
   }
 
-  // Nor does a choice move the date on.
-  claim step is :pass_week | :shed | :begin_spring
-    or (herd.year, herd.season) == old (herd.year, herd.season)
-
   match step {
-    :pass_week => herd.pass_week()
-    :shed => herd.shed()
-    :begin_spring => herd.begin_spring()
+    :choice(choice) => make(edit herd, choice)
+    :time(:pass_week) => herd.pass_week()
+    :time(:shed) => herd.shed()
+    :time(:begin_spring) => herd.begin_spring()
+    :take_back(standings) => herd.restore(standings)
+  }
+}
+
+fn make(edit herd: Herd, choice: Choice) {
+  match choice {
     :move(id, pasture) => herd.move(id, pasture)
     :set_lick(id, lick) => herd.set_lick(id, lick)
     :set_companion(id, other) => herd.set_companion(id, other)
@@ -159,6 +164,5 @@ pub fn apply(edit herd: Herd, step: Step) {
     :plan_lick(id, part, lick) => herd.plan_lick(id, part, lick)
     :rename(id, name) => herd.rename(id, name)
     :release(id) => herd.release(id)
-    :take_back(standings) => herd.restore(standings)
   }
 }

@@ -9,15 +9,15 @@ import ./choice_list { ChoiceList, choice_list }
 
 pub view CarePanel(id: Id) {
   live care = keeper.herd.members[id].care
-  live pastures = choice_list(@care.pasture, on.choose: keeper.move(id, value))
-  live licks = choice_list(@care.lick, on.choose: keeper.set_lick(id, value))
+  live pastures = choice_list(@care.pasture, on.choose: keeper.choose(:move(id, value)))
+  live licks = choice_list(@care.lick, on.choose: keeper.choose(:set_lick(id, value)))
 
   <section class="panel care">
     <ChoiceList list={@pastures}>
       <fieldset class="pastures">
         <legend>"Pasture " <small>"More than two animals crowd it."</small></legend>
         for pasture in Pasture.all {
-          <Choice
+          <RadioCard
             group="pasture"
             label={pasture.label}
             note={words.pasture_note(pasture)}
@@ -25,7 +25,7 @@ pub view CarePanel(id: Id) {
             on.choose={@pastures.reach(pasture)}
           >
             <ForageBars pasture={pasture}/>
-          </Choice>
+          </RadioCard>
         }
       </fieldset>
     </ChoiceList>
@@ -35,7 +35,7 @@ pub view CarePanel(id: Id) {
           "Mineral lick " <small>"Its users share {grazing.lick_grams} g a week."</small>
         </legend>
         for lick in Lick.all {
-          <Choice
+          <RadioCard
             group="lick"
             label={lick.label}
             note={lick.effect}
@@ -49,7 +49,14 @@ pub view CarePanel(id: Id) {
   </section>
 }
 
-view Choice(group: HtmlName, label: Str, note: Str, is_chosen: Bool, children: view(), on.choose) {
+view RadioCard(
+  group: HtmlName,
+  label: Str,
+  note: Str,
+  is_chosen: Bool,
+  children: view(),
+  on.choose,
+) {
   <label class="choice">
     <input
       type="radio"
@@ -75,8 +82,10 @@ view ForageBars(pasture: Pasture) {
 }
 
 view CompanionField(id: Id) {
-  live companions =
-    choice_list(keeper.herd.members[id].care.companion, on.choose: keeper.set_companion(id, value))
+  live companions = choice_list(
+    keeper.herd.members[id].care.companion,
+    on.choose: keeper.choose(:set_companion(id, value)),
+  )
   live outlook = spring.outlook(keeper.herd.members, id)
   live crowded_out = spring.crowded_out(spring.profiles(keeper.herd.members))
 

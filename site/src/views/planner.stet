@@ -96,8 +96,9 @@ view PartCell(id: Id, part: Part) {
   live name = keeper.herd.members[id].name
   live entry = keeper.herd.members[id].care.plan.entry(part)
   live winner = overruled_by(keeper.herd.members, id, part)
-  live pastures = choice_list(@entry.pasture, on.choose: keeper.plan_pasture(id, part, value))
-  live licks = choice_list(@entry.lick, on.choose: keeper.plan_lick(id, part, value))
+  live pastures =
+    choice_list(@entry.pasture, on.choose: keeper.choose(:plan_pasture(id, part, value)))
+  live licks = choice_list(@entry.lick, on.choose: keeper.choose(:plan_lick(id, part, value)))
 
   <div class="entry">
     <ChoiceList list={@pastures}>

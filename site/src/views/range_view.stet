@@ -67,7 +67,7 @@ pub view RangeView() {
 
   fn let_go(event: PointerEvent) {
     if @hold is some(hold) and hold.pointer == event.id {
-      if @target is some(pasture) { keeper.move(hold.animal, pasture) }
+      if @target is some(pasture) { keeper.choose(:move(hold.animal, pasture)) }
       @hold = none
     }
   }

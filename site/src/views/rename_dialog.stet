@@ -13,7 +13,7 @@ pub view RenameDialog(id: Id, on.close) {
   fn save() {
     chosen = @name else return
     if @is_taken { return }
-    keeper.rename(id, chosen)
+    keeper.choose(:rename(id, chosen))
     on.close()
   }
 

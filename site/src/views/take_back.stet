@@ -2,14 +2,14 @@
 import browser
 import icons { Icon }
 import ../keeper
-import ../rules/history { Choice }
+import ../rules/history { MadeChoice }
 import ../saving
 import ../words
 
 pub view TakeBack() { <Offer named={keeper.latest_choice}/> }
 
 // A parameter holds what was last drawn, so a press is for the choice that could be read.
-view Offer(named: Choice?) {
+view Offer(named: MadeChoice?) {
   fn press() {
     choice = named else return
     keeper.take_back(choice)
