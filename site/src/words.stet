@@ -7,7 +7,7 @@ import ./rules/herd { Herd, Season }
 import ./rules/history { MadeChoice }
 import ./rules/plan { Part }
 import ./rules/reindeer { Id, Parents, Reindeer }
-import ./rules/spring { Outlook }
+import ./rules/spring { Prospect }
 import ./stakes { Stake }
 
 pub fn age(years: Int) -> Text {
@@ -113,13 +113,11 @@ pub table company(temper: Temper?) -> Str {
   some(:pushy)   => "Pushy company takes the best forage, and sometimes spars."
 }
 
-// A pair that has no room is named by `no_room`, whichever animal is picked.
-pub table outlook(found: Outlook) -> Str? {
+pub table prospect(found: Prospect) -> Str {
   :alone or :same_sex => "A cow and a bull who are companions can have a calf in spring."
   :close_kin          => "They’re too closely related to have a calf."
   :too_young          => "Both have to be two or older to have a calf."
   :leaving            => "They won’t have a calf, since this is the last year for one of them."
-  :no_room            => none
   :calf               => "If they stay together, they’ll have a calf in spring."
 }
 

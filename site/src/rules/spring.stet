@@ -19,8 +19,16 @@ const names: List<Name> = [
   "Suvi", "Aamu", "Ilta", "Pyry", "Viima", "Paju", "Kanerva", "Korpi", "Salo",
 ]
 
-// Whether an animal and its companion will have a calf next spring, and if not, why.
-pub type Outlook = alone | same_sex | close_kin | too_young | leaving | no_room | calf
+// Whether an animal and its companion would have a calf if there were room, and if not, why.
+pub type Prospect = alone | same_sex | close_kin | too_young | leaving | calf
+
+// What one animal's keeper is told of next spring's calves.
+pub data Outlook {
+  // This is none if the animal is in one of the pairs below, so a calf here is one that will come.
+  own: Prospect?,
+  // Each pair in the herd that will have no calf, only for want of room.
+  crowded_out: List<Parents>,
+}
 
 // All that spring is told about an animal. Its bumps and its antlers are left out, so that no calf
 // can get anything from them.
@@ -37,12 +45,12 @@ pub fn Profile.is_staying(self) -> Bool { @is_home and @age < last_age }
 
 pub fn outlook(members: [Member], id: Id) -> Outlook {
   herd = profiles(members)
-  found = outlook_given_room(herd, id)
-  is_expecting = expecting(herd).any(parents => parents.mother == id or parents.father == id)
-  if found == :calf and not is_expecting { :no_room } else { found }
+  pairs = crowded_out(herd)
+  is_among_them = pairs.any(parents => parents.mother == id or parents.father == id)
+  Outlook { own: if is_among_them { none } else { prospect(herd, id) }, crowded_out: pairs }
 }
 
-fn outlook_given_room(herd: [Profile], id: Id) -> Outlook {
+fn prospect(herd: [Profile], id: Id) -> Prospect {
   other = herd[id].care.companion else return :alone
   one = herd[id]
   two = herd[other]
@@ -64,7 +72,7 @@ fn ready_pairs(herd: [Profile]) -> List<Parents> {
     }
 
     father = one.care.companion else continue
-    is_ready = one.nature.sex == :cow and outlook_given_room(herd, mother) == :calf
+    is_ready = one.nature.sex == :cow and prospect(herd, mother) == :calf
     if is_ready { found.push(Parents { mother, father }) }
   }
 
@@ -82,7 +90,7 @@ fn expecting(herd: [Profile]) -> List<Parents> {
 }
 
 // The pairs that will have no calf, only for want of room.
-pub fn crowded_out(herd: [Profile]) -> List<Parents> {
+fn crowded_out(herd: [Profile]) -> List<Parents> {
   claim every parents: Parents {
     result.has(parents) == (may_breed(parents, herd) and not expecting(herd).has(parents))
   }

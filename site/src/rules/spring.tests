@@ -9,10 +9,10 @@ import ./reindeer { Reindeer }
 import ./samples { member, pass_summer, pass_to_winter, pass_year, steps_from, trio }
 import ./steps
 
-fn outlook_of(first: Member, second: Member) -> Outlook {
+fn prospect_of(first: Member, second: Member) -> Prospect? {
   var herd = Herd(1, [first, second])
   herd.set_companion(0, 1)
-  outlook(herd.members, 0)
+  outlook(herd.members, 0).own
 }
 
 test "a cow and a bull who are companions have a calf, whose mother gives milk for a summer" {
@@ -25,17 +25,17 @@ test "a cow and a bull who are companions have a calf, whose mother gives milk f
   expect [0, 1, 2].map(id => herd.budget(Size(id), 0).milk) == [60, 0, 0]
 
   herd.set_companion(0, 3)
-  expect outlook(herd.members, 0) is :close_kin | :same_sex
+  expect outlook(herd.members, 0).own is some(:close_kin | :same_sex)
   pass_year(edit herd)
   expect herd.members.size == 4 and herd.budget(0, 0).milk == 0
 }
 
 test "only a grown cow and bull who are staying can expect a calf" {
   cow = member("Aila", :cow, :mire)
-  ages = [1, 2, 8, 9].map(age => outlook_of(cow, member("Biera", :bull, :fell, age: age)))
+  ages = [1, 2, 8, 9].map(age => prospect_of(cow, member("Biera", :bull, :fell, age: age)))
   expect ages == [:too_young, :calf, :calf, :leaving]
-  expect outlook_of(cow, member("Cuoika", :cow, :fell)) == :same_sex
-  expect outlook(trio().members, 0) == :alone
+  expect prospect_of(cow, member("Cuoika", :cow, :fell)) == :same_sex
+  expect outlook(trio().members, 0).own == :alone
 }
 
 test "calves are born only while there's room" {
@@ -43,8 +43,9 @@ test "calves are born only while there's room" {
   var herd = Herd(1, sexes.map(sex => member("Same", sex, :fell)))
   herd.set_companion(0, 1)
   herd.set_companion(2, 3)
-  expect [0, 1, 2, 3].map(id => outlook(herd.members, Size(id)))
-    == [:calf, :calf, :no_room, :no_room]
+  told = herd.at_home().map(id => outlook(herd.members, id))
+  expect told.map(it => it.own) == [:calf, :calf, none, none, :alone]
+  expect told.all(it => it.crowded_out == [Parents { mother: 2, father: 3 }])
   pass_year(edit herd)
   expect herd.at_home().size == 6 and herd.is_nursing(0) and not herd.is_nursing(2)
 }
@@ -133,7 +134,7 @@ test "over many generations, just the pairs that may have a calf get one, as the
       births = modeled_births(herd)
       for id in herd.at_home() {
         is_parent = births.any(parents => parents.mother == id or parents.father == id)
-        expect (outlook(herd.members, id) == :calf) == is_parent
+        expect (outlook(herd.members, id).own == :calf) == is_parent
       }
 
       elders = herd.members.size

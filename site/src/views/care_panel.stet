@@ -3,7 +3,7 @@ import ../keeper
 import ../rules/grazing { Lick, Pasture }
 import ../rules/plan { Part }
 import ../rules/reindeer { Id }
-import ../rules/spring
+import ../rules/spring { Outlook }
 import ../words
 import ./choice_list { ChoiceList, choice_list }
 
@@ -86,8 +86,6 @@ view CompanionField(id: Id) {
     keeper.herd.members[id].care.companion,
     on.choose: keeper.choose(:set_companion(id, value)),
   )
-  live outlook = spring.outlook(keeper.herd.members, id)
-  live crowded_out = spring.crowded_out(spring.profiles(keeper.herd.members))
 
   <div class="companion">
     <ChoiceList list={@companions}>
@@ -108,14 +106,20 @@ view CompanionField(id: Id) {
       </label>
     </ChoiceList>
     <p class="hint">{words.company(keeper.herd.companion_temper(id))}</p>
-    if words.outlook(@outlook) is some(told) {
-      <p class="hint" class.expecting={@outlook == :calf}>{told}</p>
-    }
-    <div aria-live="polite">
-      for pair in @crowded_out key pair.mother {
-        <p class="hint no-room">{words.no_room(keeper.herd, pair)}</p>
-      }
-    </div>
-    if not @crowded_out.is_empty() { <p class="hint">"In winter, you can let an animal go."</p> }
+    <Calves outlook={spring.outlook(keeper.herd.members, id)}/>
   </div>
+}
+
+view Calves(outlook: Outlook) {
+  if outlook.own is some(own) {
+    <p class="hint" class.expecting={own == :calf}>{words.prospect(own)}</p>
+  }
+  <div aria-live="polite">
+    for pair in outlook.crowded_out key pair.mother {
+      <p class="hint no-room">{words.no_room(keeper.herd, pair)}</p>
+    }
+  </div>
+  if not outlook.crowded_out.is_empty() {
+    <p class="hint">"In winter, you can let an animal go."</p>
+  }
 }
