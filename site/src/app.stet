@@ -5,9 +5,8 @@ import widgets/dialog
 import widgets/tabs
 import widgets/toasts
 import widgets/tooltips
-import ./bench
 import ./keeper
-import ./playback
+import ./questions
 import ./saves
 import ./saving
 import ./screens { Screen }
@@ -36,45 +35,6 @@ claim before keeper.change(step, _) {
 
 // Nothing else writes to the browser's storage.
 claim never uses Storage.set except [keeper.change, keeper.start_over, keeper.open_copy]
-
-action ask_to_start_over() {
-  skip if running
-
-  stake = keeper.stake()
-  if await dialog.confirm(
-    "Start with a new herd?",
-    detail: words.starting_over(stake),
-    accept: "Start over",
-    is_destructive: true,
-  ) {
-    keeper.start_over(stake)
-    bench.reset()
-  }
-}
-
-action ask_to_open(file: File) {
-  restart if running
-
-  playback.pause()
-  text = await Files.read_text(file)
-  opened = saves.read_herd(text else "") else {
-    toasts.show("That file couldn’t be read as a herd.", kind: :error)
-    return
-  }
-
-  // The summer may have been started again while the file was being read.
-  playback.pause()
-  saving.catch_up()
-  stake = keeper.stake()
-  is_agreed = await dialog.confirm(
-    "Replace your herd with this copy?",
-    detail: words.opening(opened, stake),
-    accept: "Open the copy",
-    is_destructive: true,
-  )
-
-  if is_agreed and keeper.open_copy(opened, stake) { bench.reset() }
-}
 
 // A good herd is copied from the screen, since the browser may not have saved it.
 fn download_copy() {
@@ -140,10 +100,10 @@ view Page() {
       </p>
       <div class="row">
         <button on.click={download_copy()}>"Download a copy"</button>
-        <uploads.FileButton multiple={false} on.files={for file in value { ask_to_open(file) }}>
+        <uploads.FileButton multiple={false} on.files={for file in value { questions.ask_to_open(file) }}>
           "Open a copy…"
         </uploads.FileButton>
-        <button on.click={ask_to_start_over()}>"New herd…"</button>
+        <button on.click={questions.ask_to_start_over()}>"New herd…"</button>
       </div>
     </footer>
     <dialog.ConfirmDialog/>

@@ -142,6 +142,8 @@ pub fn memory(bump: Bump) -> Text {
   "Year {bump.year}, week {bump.week + 1}: its {bump.side.name} antler {bump.cause.story}."
 }
 
+pub const releasing = "That makes room for a calf. Its antlers stay on the wall. You can take this back, but spring or a reload makes it final."
+
 const erasing_unreadable = "The unreadable save will be erased."
 
 pub fn starting_over(stake: Stake) -> Text {

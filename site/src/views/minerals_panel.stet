@@ -1,7 +1,7 @@
 // Where an animal's minerals go this week, and what its antlers have come to.
-import widgets/dialog
 import ../bench
 import ../keeper
+import ../questions
 import ../rules/grazing { summer_weeks }
 import ../rules/minerals { Budget }
 import ../rules/reindeer { Id, Reindeer }
@@ -39,7 +39,7 @@ pub view MineralsPanel(id: Id) {
         <p class="row">
           <button on.click={bench.show_life(id)}>"See them on the wall"</button>
           if keeper.herd.can_release(id) {
-            <button on.click={ask_to_release(id)}>"Let {@member.name} go"</button>
+            <button on.click={questions.ask_to_release(id)}>"Let {@member.name} go"</button>
           }
         </p>
       </div>
@@ -49,15 +49,6 @@ pub view MineralsPanel(id: Id) {
       <Measures animal={@member.animal}/>
     </div>
   </section>
-}
-
-action ask_to_release(id: Id) {
-  skip if running
-
-  seen = keeper.scene
-  question = "Let {keeper.herd.members[id].name} go back to the wild herd?"
-  detail = "That makes room for a calf. Its antlers stay on the wall. You can take this back, but spring or a reload makes it final."
-  if await dialog.confirm(question, detail: detail, accept: "Let go") { keeper.release(id, seen) }
 }
 
 view Sums(budget: Budget) {
