@@ -100,7 +100,10 @@ view Page() {
       </p>
       <div class="row">
         <button on.click={download_copy()}>"Download a copy"</button>
-        <uploads.FileButton multiple={false} on.files={for file in value { questions.ask_to_open(file) }}>
+        <uploads.FileButton
+          multiple={false}
+          on.files={for file in value { questions.ask_to_open(file) }}
+        >
           "Open a copy…"
         </uploads.FileButton>
         <button on.click={questions.ask_to_start_over()}>"New herd…"</button>

@@ -1,6 +1,7 @@
 // The passing of time. The herd moves on in whole weeks, and the light follows it smoothly.
 import widgets/toasts
 import ./art/light { Light }
+import ./frames { each_frame }
 import ./keeper
 import ./words
 
@@ -21,17 +22,11 @@ pub fn run() {
   @is_playing = false
   @light = Light.of(keeper.herd.season)
   is_calm = Window.matches_media("(prefers-reduced-motion: reduce)")
-  var last_frame = await Window.next_frame()
-  loop {
-    now = await Window.next_frame()
-
-    // A hidden tab gets no frames, and the summer waits for it.
-    seconds = min(now - last_frame, 250.0) / 1000.0
-    last_frame = now
+  await each_frame(seconds => {
     @light.approach(keeper.herd.season, seconds)
     if not is_calm { @light.seconds += seconds }
     if @is_playing and @is_settled { pass_week() }
-  }
+  })
 }
 
 pub fn pause() { @is_playing = false }

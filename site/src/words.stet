@@ -1,4 +1,5 @@
 // How the page words the herd's facts.
+import ./rules/antler { Antler }
 import ./rules/bumps { Bump, Quirk }
 import ./rules/forecast { Forecast }
 import ./rules/gallery { Pair }
@@ -126,6 +127,13 @@ pub fn no_room(herd: Herd, pair: Parents) -> Text {
 }
 
 pub fn grams(amount: Int) -> Text { "{amount.with_commas()} g" }
+
+pub fn points(count: Int) -> Text { count.with_noun("point", "points") }
+
+// Such as "1,320 g · 20 points".
+pub fn weight_and_points(left: Antler, right: Antler) -> Text {
+  "{grams(left.weight() + right.weight())} · {points(left.points() + right.points())}"
+}
 
 // Such as "Kink on its left, from year 2, at 80%".
 pub fn quirk(shown: Quirk) -> Text {

@@ -63,6 +63,6 @@ fn tend(edit herd: Herd, pairs: [(Id, Id)], weeks: Int, edit rng: Rng) {
 // The better of two pastures that are picked at random.
 fn fair_pasture(week: Week, edit rng: Rng) -> Pasture {
   picked = rng.sample(Pasture.all, 2)
-  worth = picked.map(pasture => grazing.forage(pasture, week) - grazing.insects(pasture, week))
+  worth = picked.map(pasture => grazing.worth(pasture, week))
   if worth[0] >= worth[1] { picked[0] } else { picked[1] }
 }

@@ -46,7 +46,7 @@ const milk_grams = 60
 const fretting_grams = 20
 
 // The forage that a grown cow finds in a week, if the pasture isn't crowded.
-pub table forage(pasture: Pasture, week: Week) -> Grams {
+table forage(pasture: Pasture, week: Week) -> Grams {
   :shore | 0..=3 => 190
   :shore | 4..=7 => 170
   :shore | _     => 240
@@ -62,11 +62,14 @@ pub table forage(pasture: Pasture, week: Week) -> Grams {
 }
 
 // What the mosquitoes cost. The wind keeps them off the shore and the fell.
-pub table insects(pasture: Pasture, week: Week) -> Grams {
+table insects(pasture: Pasture, week: Week) -> Grams {
   :mire  | 4..=7 => 70
   :birch | 4..=7 => 30
   _      | _     => 0
 }
+
+// What a pasture is worth in a week, which is its forage less what the mosquitoes take.
+pub fn worth(pasture: Pasture, week: Week) -> Int { forage(pasture, week) - insects(pasture, week) }
 
 // How much an animal eats, as a percentage of what a grown cow does.
 table appetite(sex: Sex, age: Int) -> Size {

@@ -114,10 +114,8 @@ view Details(pair: Pair) {
 }
 
 fn figures(left: Antler, right: Antler) -> Text {
-  weight = words.grams(left.weight() + right.weight())
-  points = (left.points() + right.points()).with_noun("point", "points")
   beam = max(shape_of(left).beam_length(), shape_of(right).beam_length())
-  "{weight} · {points} · {beam.to_fixed(0)} cm beam"
+  "{words.weight_and_points(left, right)} · {beam.to_fixed(0)} cm beam"
 }
 
 view Legend() {

@@ -5,6 +5,7 @@ import ../rules/plan { Part }
 import ../rules/reindeer { Id }
 import ../rules/spring { Outlook }
 import ../words
+import ./animal_option { animal_in, value_for }
 import ./choice_list { ChoiceList, choice_list }
 
 pub view CarePanel(id: Id) {
@@ -71,11 +72,11 @@ view RadioCard(
   </label>
 }
 
-// A bar for each part of the summer, which shows the forage less what the mosquitoes take.
+// A bar for each part of the summer, which shows what the pasture is worth then.
 view ForageBars(pasture: Pasture) {
   <span class="bars stain-{pasture.name}" aria-hidden="true">
     for part in Part.all {
-      worth = grazing.forage(pasture, part.first_week) - grazing.insects(pasture, part.first_week)
+      worth = grazing.worth(pasture, part.first_week)
       <i class.now={keeper.herd.is_under_way(part)} style.height="{(worth - 100) / 10}px"></i>
     }
   </span>
@@ -92,10 +93,10 @@ view CompanionField(id: Id) {
       <label>
         "Companion"
         <select
-          value={@companions.shown.map(other => Int(other)) else -1}
-          on.change={@companions.reach(Size.of(value))}
+          value={value_for(@companions.shown)}
+          on.change={@companions.reach(animal_in(value))}
         >
-          <option value="-1">"Nobody"</option>
+          <option value="{value_for(none)}">"Nobody"</option>
           for other in keeper.herd.at_home() if other != id {
             member = keeper.herd.members[other]
             <option value="{other}">

@@ -27,9 +27,7 @@ pub view ForecastFigure(told: Forecast) {
     ></canvas>
     <figcaption>
       <h4>"Forecast: {@name}’s finished pair"</h4>
-      <p class="figures">
-        "{words.grams(told.finished.weight())} · {told.finished.points().with_noun("point", "points")}"
-      </p>
+      <p class="figures">{words.weight_and_points(told.finished.left, told.finished.right)}</p>
       <ul>
         for quirk in told.finished.left.quirks + told.finished.right.quirks key quirk.bump {
           <li>{words.quirk(quirk)}</li>

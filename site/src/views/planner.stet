@@ -63,7 +63,7 @@ pub view Planner() {
             <p class="pair">
               <span class="grams">{words.grams(told.finished.weight())}</span>
               " "
-              <span class="note">{told.finished.points().with_noun("point", "points")}</span>
+              <span class="note">{words.points(told.finished.points())}</span>
             </p>
           } else {
             <p class="knock" class.safe={told.knock_chance == 0}>"{told.knock_chance}%"</p>

@@ -4,6 +4,7 @@ import ../art/field { Walker }
 import ../art/ground
 import ../art/panorama
 import ../art/point { Point }
+import ../frames { each_frame }
 import ../keeper
 import ../playback
 import ../rules/grazing { Pasture }
@@ -28,13 +29,10 @@ pub view RangeView() {
   })
 
   fn keep_painting(canvas: HTMLCanvasElement) {
-    var last_frame = await Window.next_frame()
-    loop {
-      now = await Window.next_frame()
-      move_walkers(min(now - last_frame, 250.0) / 1000.0)
-      last_frame = now
+    await each_frame(seconds => {
+      move_walkers(seconds)
       panorama.paint(canvas, keeper.herd, @walkers, tending.picked, playback.light)
-    }
+    })
   }
 
   fn move_walkers(seconds: F64) {

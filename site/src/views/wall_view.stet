@@ -7,6 +7,7 @@ import ../keeper
 import ../rules/gallery { Pair }
 import ../rules/reindeer { Id }
 import ../words
+import ./animal_option { animal_in, value_for }
 import ./bench_view { BenchView }
 
 table Order | label: Str {
@@ -43,10 +44,10 @@ pub view WallView() {
     </div>
     <select
       aria-label="Whose antlers"
-      value={@kin_of.map(id => Int(id)) else -1}
-      on.change={@family = Size.of(value)}
+      value={value_for(@kin_of)}
+      on.change={@family = animal_in(value)}
     >
-      <option value="-1">"Everyone"</option>
+      <option value="{value_for(none)}">"Everyone"</option>
       for bay in @everyone {
         <option value="{bay.number}">"{bay.title} and close kin"</option>
       }
