@@ -9,6 +9,7 @@
   --panel: #1b202e;
   --line: #2f3649;
   --gold: #f3bd5e;
+  --chosen: #3a2f22;
   --quirk: #ff8f9c;
 }
 
@@ -47,6 +48,16 @@ canvas { display: block; width: 100% }
 .panel h3 { margin: 0 0 6px; font-size: 1.1rem }
 
 .hint { margin: 0; color: var(--muted-foreground); font-size: 0.82rem; line-height: 1.4 }
+
+/* This sits on a control's edge, so that nothing moves from under a press when it comes or goes. */
+.edge-tag {
+  position: absolute;
+  padding: 0 6px;
+  border-radius: 8px;
+  color: var(--night);
+  font: 600 0.68rem/15px var(--font-sans);
+  white-space: nowrap;
+}
 
 /* These match the stains in art/antlers.stet. */
 .stain-shore { --stain: #c9d6d6 }

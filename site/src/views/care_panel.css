@@ -21,7 +21,7 @@ legend, .companion label { margin: 0 0 4px; padding: 0; font: 500 1.1rem var(--f
 }
 
 .choice:hover { border-color: var(--muted-foreground) }
-.choice:has(:checked) { border-color: var(--gold); background: #3a2f22 }
+.choice:has(:checked) { border-color: var(--gold); background: var(--chosen) }
 .choice:has(:focus-visible) { outline: 2px solid var(--gold); outline-offset: 1px }
 .choice small { grid-column: 1; font-size: 0.74rem; font-weight: 400 }
 

@@ -61,7 +61,7 @@ pub view ChoiceList<T: Copy + Owned + Equal>(list: choice_list<T>, children: vie
   >
     children()
     <span aria-live="polite">
-      if list.is_waiting { <span class="not-yet">"Not chosen yet"</span> }
+      if list.is_waiting { <span class="edge-tag not-yet">"Not chosen yet"</span> }
     </span>
   </div>
 }

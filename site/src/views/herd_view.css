@@ -22,25 +22,10 @@
 }
 
 .roster button:hover { border-color: var(--muted-foreground) }
-.roster button[aria-pressed="true"] { border-color: var(--gold); background: #3a2f22 }
+.roster button[aria-pressed="true"] { border-color: var(--gold); background: var(--chosen) }
 .roster small { color: var(--muted-foreground); font-size: 0.75rem }
 
-/* This sits on the button's edge, so that nothing moves when it comes or goes. */
-.stalls {
-  position: absolute;
-  top: -8px;
-  display: flex;
-  align-items: center;
-  gap: 3px;
-  padding: 0 6px;
-  border-radius: 8px;
-  background: var(--quirk);
-  color: var(--night);
-  font-size: 0.68rem;
-  font-weight: 600;
-  line-height: 15px;
-  white-space: nowrap;
-}
+.stalls { top: -8px; display: flex; align-items: center; gap: 3px; background: var(--quirk) }
 
 .portrait { grid-area: portrait; position: relative; margin: 0; overflow: hidden; border-radius: var(--radius) }
 .portrait canvas { position: absolute; height: 100% }

@@ -46,7 +46,7 @@ view Roster() {
         <strong>{member.name}</strong>
         <small>{words.summary(member.animal)}</small>
         if warning is not none {
-          <span class="stalls"><Icon name={icons.triangle_alert}/>"Growth stalls"</span>
+          <span class="edge-tag stalls"><Icon name={icons.triangle_alert}/>"Growth stalls"</span>
         }
       </button>
     }

@@ -30,7 +30,7 @@ select {
   padding-inline: 6px 18px;
   border-color: var(--gold);
   border-radius: 8px;
-  background-color: #3a2f22;
+  background-color: var(--chosen);
   background-position-x: right 9px, right 5px;
   font-size: inherit;
 }
