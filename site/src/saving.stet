@@ -71,11 +71,15 @@ fn check_for_other_save() {
 pub fn save(take kept: Herd) {
   if @status == :overtaken {
     keep_unsaved(kept)
-  } else {
-    replace(kept, unreadable: if @failure?.waiting is none { none } else { saved_text() })
+    return
   }
+
+  // A waiting herd still has the unreadable save in its way, unless the storage has been cleared.
+  is_in_the_way = @failure?.waiting is not none and saved_text() is not none
+  replace(kept, unreadable: if is_in_the_way { @failure?.replaceable } else { none })
 }
 
+// Puts a herd on the screen, and leaves the other tab's save alone.
 fn keep_unsaved(take kept: Herd) {
   if edit @failure is some(failure) and failure.waiting is not none {
     failure.waiting = kept
@@ -103,6 +107,7 @@ pub fn replace(take kept: Herd, unreadable: Text? = none) {
   @failure = if @slot.has_failed { Failure { replaceable: saved_text() } } else { none }
 }
 
+// Removing a save needs no room, so this works even when the storage is full.
 pub fn erase() {
   if Storage.set(:local, save_key, none) { @slot.read_again() }
 }
