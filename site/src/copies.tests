@@ -7,7 +7,6 @@ import ./pages {
   rename, roster, saved_herd, store_herd, stored_text, two_winters,
 }
 import ./rules/samples { first_herd, kept_for, steps_from, trio }
-import ./rules/herd { Herd }
 import ./rules/steps
 import ./saves { first_version, read_herd }
 import ./screens { Screen }

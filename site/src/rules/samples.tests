@@ -95,14 +95,18 @@ pub fn any_step(herd: Herd, edit rng: Rng) -> Step {
 // the herd, so some steps come out of season, or are for an animal that isn't there.
 pub fn steps_from(draws: [u32], animals: Size = 9) -> List<Step> {
   to_winter = List.filled(summer_weeks, Step.time(:pass_week)) + [Step.time(:shed)]
-  draws.flat_map(draw => {
-    var rng = random.new(draw)
+  var taken = List<Step>()
+  for at, draw in draws {
+    // Generated numbers often repeat, so their place counts too.
+    var rng = random.stream(draw, at)
     choices = any_choices(List.filled_by(animals, id => Size(id)), edit rng)
     match rng.below(9) {
-      6 => [Step.time(:pass_week)]
-      7 => to_winter
-      8 => to_winter + [Step.time(:begin_spring)]
-      kind => [Step.choice(choices[kind])]
+      6 => taken.push(:time(:pass_week))
+      7 => taken.extend(to_winter)
+      8 => taken.append(to_winter + [Step.time(:begin_spring)])
+      kind => taken.push(:choice(choices[kind]))
     }
-  })
+  }
+
+  taken
 }
