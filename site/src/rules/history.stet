@@ -83,6 +83,11 @@ pub fn History.take_step(self, edit herd: Herd, step: Step) -> History {
     :time(_) => {
       steps.apply(edit herd, step)
       if @left is some(earlier) { choices = outlasting(choices, step, earlier.value, herd) }
+
+      // The latest choice that's left is the one from before, carried past this step.
+      prove if choices.last() is some(carried) {
+        @latest(old herd) is some(made) and made.carried_past(step, old herd, herd) == carried
+      }
     }
     :take_back(without) => if choices.last()?.without == without {
       steps.apply(edit herd, step)
